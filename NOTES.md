@@ -1,0 +1,16 @@
+# Notes
+
+## Open questions about the spec
+- **What is "urgency"?** The earliest deadline comes first. Of two equal deadlines, the job with more work left comes first, and then the one that was accepted first.
+- **Does "starting immediately" respect the capacity?** No. Each job is compared with one unbroken run from the slot in which it was accepted, as if it were alone. So the saving can be negative when jobs compete.
+- **What if a deadline is beyond the forecast?** Prices are never guessed. The job is planned within the forecast, or refused if it doesn't fit there, and may move when a longer forecast comes.
+- **Must every job that could fit be accepted?** No, since deciding that is as hard as bin packing. A job that fits around the current plan is always accepted. One that needs others to move is accepted if the planner finds how.
+
+## Rules that must always hold
+1. My jobs together never draw more than the capacity, in any slot.
+2. Once a job starts, it runs for at least its minimum.
+3. An accepted job gets exactly its duration before its deadline, whatever forecasts and jobs come later.
+4. A new forecast never leaves me paying more than if I had kept the old plan.
+5. A slot that has begun never changes: neither what ran in it nor what it cost.
+6. The starts and stops that I'm given carry out the plan exactly, with each slot's stops first.
+7. The saving that I'm told is what starting immediately would cost, less what the plan costs with its penalties.
