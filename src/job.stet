@@ -1,0 +1,27 @@
+// What the user asks for, and the numbers that it's measured in.
+
+// What one unit of load costs for one slot, in any unit of money. It may be negative.
+pub type Price = i32
+
+// A share of the capacity, in any unit, such as watts.
+pub type Load = u32 where it >= 1
+
+// An amount of money. It's wide enough for any price, at any load, in every slot of a forecast.
+pub type Cost = i128
+
+pub type Penalty = Int where it >= 0
+pub type SlotCount = Int where it >= 1
+
+pub data Job {
+  name: Text,
+  // How many slots it has to run for in all.
+  duration: SlotCount,
+  // It has to be done when this slot begins.
+  deadline: Int,
+  // What it draws while it runs.
+  load: Load = 1,
+  // Once started, it runs for at least this many slots.
+  min_run: SlotCount = 1,
+  // What it costs each time that it's stopped before it's done.
+  interruption_penalty: Penalty = 0,
+}

@@ -1,0 +1,98 @@
+// Finds the cheapest slots for one job, by dynamic programming.
+//
+// A position in the search is a pair: the slots of work that are `left`, and the `spare` slots that
+// the job can still sit out. Together they're all the slots that remain, so they also give the
+// time. It takes a step, and two bytes, for each such pair.
+
+import ./job { Cost, Job, Price }
+
+// What's known of a position, for a job that was off in the slot before it and for one that was on.
+// A job that was on has already run for its minimum, since a start takes that many slots at once.
+data ByState<T> { was_off: T, was_on: T }
+
+type Move = run | rest | stuck
+
+// Extends is_on, which says what the job has done so far, to its whole duration at the least cost.
+// `offers` has a price for each slot that follows is_on, or none where the job has no room. Of
+// equally cheap answers it returns the earliest. It returns none if the job doesn't fit.
+pub fn cheapest_slots(job: Job, take is_on: List<Bool>, offers: [Price?]) -> List<Bool>? {
+  var left = job.duration - is_on.count(on => on)
+  var spare = offers.size - left
+  if left < 0 or spare < 0 { return none }
+
+  moves = best_moves(job, offers, left)
+  while left > 0 {
+    was_on = is_on.last() == true
+    choice = moves[spare][left]
+    match if was_on { choice.was_on } else { choice.was_off } {
+      :run => {
+        slots = if was_on { 1 } else { job.min_run }
+        is_on.grow_by(slots, true)
+        left -= slots
+      }
+      :rest => {
+        is_on.push(false)
+        spare -= 1
+      }
+      :stuck => return none
+    }
+  }
+
+  is_on
+}
+
+// Returns the best move from each position, indexed by [spare][left].
+fn best_moves(job: Job, offers: [Price?], work: Size) -> List<List<ByState<Move>>> {
+  start_costs = List.filled_by(offers.size, at => start_cost(job, offers[at..]))
+
+  // The least cost of finishing, by the work that's left. Each row overwrites the one before it.
+  var costs = List.filled(work + 1, ByState<Cost?> { was_off: none, was_on: none })
+  costs[0] = ByState { was_off: 0, was_on: 0 }
+
+  var moves = List<List<ByState<Move>>>()
+  for spare in 0..=offers.size - work {
+    var row = List.filled(work + 1, ByState<Move> { was_off: :stuck, was_on: :stuck })
+    for left in 1..=work {
+      at = offers.size - spare - left
+      rest = costs[left].was_off
+      go_on = both(slot_cost(job, offers[at]), costs[left - 1].was_on)
+      start = if left < job.min_run {
+        none
+      } else {
+        both(start_costs[at], costs[left - job.min_run].was_on)
+      }
+
+      (off_move, off_cost) = cheaper(start, rest)
+      (on_move, on_cost) = cheaper(go_on, rest)
+      row[left] = ByState { was_off: off_move, was_on: on_move }
+      costs[left] = ByState { was_off: off_cost, was_on: on_cost }
+    }
+
+    moves.push(row)
+  }
+
+  moves
+}
+
+// What the shortest run costs at the front of `offers`, or none if it doesn't fit there. A job's
+// first start is no interruption, but charging for it too adds the same to every answer.
+fn start_cost(job: Job, offers: [Price?]) -> Cost? {
+  if offers.size < job.min_run { return none }
+  var cost = Cost(job.interruption_penalty)
+  for offer in offers[..job.min_run] { cost += try slot_cost(job, offer) }
+  cost
+}
+
+fn slot_cost(job: Job, offer: Price?) -> Cost? { Cost(try offer) * Cost(job.load) }
+
+fn both(first: Cost?, second: Cost?) -> Cost? { (try first) + (try second) }
+
+// A tie goes to running, since work that's done early can't be hurt by a later forecast.
+fn cheaper(run: Cost?, rest: Cost?) -> (Move, Cost?) {
+  match (run, rest) {
+    (some(running), some(resting)) if resting < running => (:rest, rest)
+    (some(_), _) => (:run, run)
+    (none, some(_)) => (:rest, rest)
+    (none, none) => (:stuck, none)
+  }
+}
