@@ -25,3 +25,12 @@ pub data Job {
   // What it costs each time that it's stopped before it's done.
   interruption_penalty: Penalty = 0,
 }
+
+// Wherever a run starts, it's still going for each of its first min_run slots.
+pub spec fn has_no_short_run(is_on: [Bool], min_run: Int) -> Bool {
+  every start in 0..is_on.size {
+    if is_on[start] and (start == 0 or not is_on[start - 1]) {
+      start + min_run <= is_on.size and every at in start..start + min_run { is_on[at] }
+    }
+  }
+}

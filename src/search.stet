@@ -4,7 +4,7 @@
 // the job can still sit out. Together they're all the slots that remain, so they also give the
 // time. It takes a step, and two bytes, for each such pair.
 
-import ./job { Cost, Job, Price }
+import ./job { Cost, Job, Price, has_no_short_run }
 
 // What's known of a position, for a job that was off in the slot before it and for one that was on.
 // A job that was on has already run for its minimum, since a start takes that many slots at once.
@@ -16,12 +16,36 @@ type Move = run | rest | stuck
 // `offers` has a price for each slot that follows is_on, or none where the job has no room. Of
 // equally cheap answers it returns the earliest. It returns none if the job doesn't fit.
 pub fn cheapest_slots(job: Job, take is_on: List<Bool>, offers: [Price?]) -> List<Bool>? {
+  proved require has_no_short_run(is_on, job.min_run)
+  spec before = old is_on
+  claim if result is some(all) {
+    before.is_prefix_of(all)
+      and all.size <= before.size + offers.size
+      and all.count(on => on) == job.duration
+      and has_no_short_run(all, job.min_run)
+      and every at in before.size..all.size {
+        if all[at] { offers[at - before.size] is not none }
+      }
+  }
+
   var left = job.duration - is_on.count(on => on)
   var spare = offers.size - left
   if left < 0 or spare < 0 { return none }
 
+  spec work = left
   moves = best_moves(job, offers, left)
   while left > 0 {
+    invariant 0 <= spare < moves.size and 0 <= left <= work
+    invariant is_on.size + spare + left == before.size + offers.size
+    invariant before.is_prefix_of(is_on)
+    invariant is_on.count(on => on) + left == job.duration
+    invariant has_no_short_run(is_on, job.min_run)
+    invariant every at in before.size..is_on.size {
+      if is_on[at] { offers[at - before.size] is not none }
+    }
+
+    decreases spare + left
+
     was_on = is_on.last() == true
     choice = moves[spare][left]
     match if was_on { choice.was_on } else { choice.was_off } {
@@ -43,6 +67,13 @@ pub fn cheapest_slots(job: Job, take is_on: List<Bool>, offers: [Price?]) -> Lis
 
 // Returns the best move from each position, indexed by [spare][left].
 fn best_moves(job: Job, offers: [Price?], work: Size) -> List<List<ByState<Move>>> {
+  require work <= offers.size
+  claim result.size == offers.size - work + 1
+  claim every spare, row in result {
+    row.size == work + 1
+      and every left in 1..row.size { is_allowed(job, offers, spare, left, row[left]) }
+  }
+
   start_costs = List.filled_by(offers.size, at => start_cost(job, offers[at..]))
 
   // The least cost of finishing, by the work that's left. Each row overwrites the one before it.
@@ -50,9 +81,25 @@ fn best_moves(job: Job, offers: [Price?], work: Size) -> List<List<ByState<Move>
   costs[0] = ByState { was_off: 0, was_on: 0 }
 
   var moves = List<List<ByState<Move>>>()
-  for spare in 0..=offers.size - work {
+  for spare in 0..offers.size - work + 1 {
+    invariant moves.size == spare and costs.size == work + 1
+    invariant every done, row in moves {
+      row.size == work + 1
+        and every left in 1..row.size { is_allowed(job, offers, done, left, row[left]) }
+    }
+
+    invariant if spare == 0 {
+      every left in 1..costs.size { costs[left].was_off is none }
+    }
+
     var row = List.filled(work + 1, ByState<Move> { was_off: :stuck, was_on: :stuck })
-    for left in 1..=work {
+    for left in 1..work + 1 {
+      invariant row.size == work + 1 and costs.size == work + 1
+      invariant every done in 1..left { is_allowed(job, offers, spare, done, row[done]) }
+      invariant if spare == 0 {
+        every later in left..costs.size { costs[later].was_off is none }
+      }
+
       at = offers.size - spare - left
       rest = costs[left].was_off
       go_on = both(slot_cost(job, offers[at]), costs[left - 1].was_on)
@@ -77,6 +124,8 @@ fn best_moves(job: Job, offers: [Price?], work: Size) -> List<List<ByState<Move>
 // What the shortest run costs at the front of `offers`, or none if it doesn't fit there. A job's
 // first start is no interruption, but charging for it too adds the same to every answer.
 fn start_cost(job: Job, offers: [Price?]) -> Cost? {
+  claim if result is not none { has_room(offers, 0, job.min_run) }
+
   if offers.size < job.min_run { return none }
   var cost = Cost(job.interruption_penalty)
   for offer in offers[..job.min_run] { cost += try slot_cost(job, offer) }
@@ -95,4 +144,24 @@ fn cheaper(run: Cost?, rest: Cost?) -> (Move, Cost?) {
     (none, some(_)) => (:rest, rest)
     (none, none) => (:stuck, none)
   }
+}
+
+// A move runs only where there's room and work to do, and rests only if there's a slot to spare.
+spec fn is_allowed(
+  job: Job,
+  offers: [Price?],
+  spare: Int,
+  left: Int,
+  moves: ByState<Move>,
+) -> Bool {
+  at = offers.size - spare - left
+  (if moves.was_off is :run { job.min_run <= left and has_room(offers, at, job.min_run) })
+    and (if moves.was_on is :run { has_room(offers, at, 1) })
+    and (if moves.was_off is :rest or moves.was_on is :rest { spare > 0 })
+}
+
+spec fn has_room(offers: [Price?], from: Int, slots: Int) -> Bool {
+  0 <= from
+    and from + slots <= offers.size
+    and every at in from..from + slots { offers[at] is not none }
 }
