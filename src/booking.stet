@@ -1,0 +1,119 @@
+// One job and the slots that it runs in.
+
+import ./job { Cost, Job, Price, has_no_short_run }
+import ./search
+
+// is_on has an item for each slot from accepted_at on, and the job is off after its last item.
+// While a plan is being drafted, a booking may hold only part of its job's duration.
+pub type Booking {
+  pub readonly job: Job,
+  pub readonly accepted_at: Size,
+  pub readonly is_on: List<Bool>,
+}
+  claim has_no_short_run(@is_on, @job.min_run)
+  claim @accepted_at + @is_on.size <= @job.deadline
+
+// A booking that has no slots yet.
+pub fn Booking.new(take job: Job, now: Size) -> Booking {
+  require now <= job.deadline
+
+  Booking { job, accepted_at: now, is_on: [] }
+}
+
+// The job doesn't run in this slot, or in any later one.
+pub fn Booking.end(self) -> Int { @accepted_at + @is_on.size }
+
+pub fn Booking.runs_in(self, slot: Int) -> Bool {
+  @accepted_at <= slot < @end() and @is_on[slot - @accepted_at]
+}
+
+pub fn Booking.load_in(self, slot: Int) -> Int {
+  if @runs_in(slot) { @job.load } else { 0 }
+}
+
+pub fn Booking.work_left(self, now: Size) -> Int {
+  @job.duration - @is_on.first_items(max(now - @accepted_at, 0)).count(on => on)
+}
+
+// What its slots cost, with a penalty for each start but the first. `prices` begins at slot 0.
+pub fn Booking.cost(self, prices: [Price]) -> Cost {
+  claim result == @exact_cost(prices)
+
+  var price_total: Cost = 0, starts = 0
+  for at, on in @is_on {
+    invariant price_total == range_list(0, at).sum(i => @price_paid(prices, i))
+    invariant starts == range_list(0, at).count(i => @is_start(i))
+
+    if not on { continue }
+    price_total += Cost(prices[@accepted_at + at])
+    if at == 0 or not @is_on[at - 1] { starts += 1 }
+  }
+
+  price_total * Cost(@job.load) + Cost(max(starts - 1, 0)) * Cost(@job.interruption_penalty)
+}
+
+// The part that can no longer be moved: the past, and what a run in progress still owes.
+pub fn Booking.committed(self, now: Size) -> Booking {
+  require @accepted_at <= now
+  claim result.has_past_of(self, now)
+  claim result.is_on.is_prefix_of(@is_on) and result.end() >= min(now, @end())
+
+  if @end() <= now { return self }
+  elapsed = now - @accepted_at
+  run_start = if @is_on[..elapsed].find_last(false) is some(rest) { rest + 1 } else { 0 }
+  size = if run_start < elapsed { max(elapsed, run_start + @job.min_run) } else { elapsed }
+
+  // If what's left is too little for a run of its own, this run has to finish the job.
+  if @work_left(@accepted_at + size) < @job.min_run { return self }
+  Booking { ..self, is_on: @is_on[..size] }
+}
+
+// Keeps what's committed, and puts the rest of the job in the cheapest slots that have room.
+// Returns none if it doesn't fit before its deadline and within `prices`.
+pub fn Booking.rebooked(
+  self,
+  now: Size,
+  prices: [Price],
+  has_room: pure fn(Int) -> Bool,
+) -> Booking? {
+  require @accepted_at <= now <= @end() <= prices.size
+  claim if result is some(moved) {
+    moved.has_past_of(self, now)
+      and moved.is_complete()
+      and now <= moved.end() <= prices.size
+      and every slot: Int {
+        if moved.runs_in(slot) and not @runs_in(slot) { now <= slot and has_room(slot) }
+      }
+  }
+
+  kept = @committed(now)
+  from = kept.end()
+  offers = List<Price?>.filled_by(min(@job.deadline, prices.size) - from, at => {
+    if has_room(from + at) { some(prices[from + at]) } else { none }
+  })
+
+  Booking { ..self, is_on: try search.cheapest_slots(@job, kept.is_on, offers) }
+}
+
+pub spec fn Booking.is_complete(self) -> Bool { @is_on.count(on => on) == @job.duration }
+
+// It's the same job, and ran in the same slots before `now`.
+pub spec fn Booking.has_past_of(self, other: Booking, now: Int) -> Bool {
+  @job == other.job
+    and @accepted_at == other.accepted_at
+    and every slot in 0..now { @runs_in(slot) == other.runs_in(slot) }
+}
+
+pub spec fn Booking.exact_cost(self, prices: [Price]) -> Int {
+  slots = range_list(0, @is_on.size)
+  interruptions = max(slots.count(at => @is_start(at)) - 1, 0)
+  slots.sum(at => @price_paid(prices, at)) * @job.load + interruptions * @job.interruption_penalty
+}
+
+spec fn Booking.price_paid(self, prices: [Price], at: Int) -> Int {
+  if @is_on.get(at) == true { prices.get(@accepted_at + at) else 0 } else { 0 }
+}
+
+spec fn Booking.is_start(self, at: Int) -> Bool {
+  @is_on.get(at) == true and @is_on.get(at - 1) != true
+}
