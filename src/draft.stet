@@ -1,0 +1,87 @@
+// A plan whose jobs can be moved one at a time, and that's within the capacity after every move.
+
+import ./booking { Booking }
+import ./job { Load, Price }
+
+pub type Draft {
+  pub readonly capacity: Load,
+  pub readonly now: Size,
+  pub readonly bookings: List<Booking>,
+  // The total load in each slot from now to the end of the forecast.
+  pub readonly loads: List<Int>,
+}
+  claim is_workable(@bookings, @capacity, @now, @now + @loads.size)
+  claim every at, load in @loads { load == total_load(@bookings, @now + at) }
+
+pub fn Draft.new(take bookings: List<Booking>, capacity: Load, now: Size, horizon: Size) -> Draft {
+  require now <= horizon
+  proved require is_workable(bookings, capacity, now, horizon)
+  claim result.bookings == old bookings and result.capacity == capacity and result.now == now
+  claim result.horizon() == horizon
+
+  var loads = List.filled(horizon - now, 0)
+  for done, booking in bookings {
+    invariant loads.size == horizon - now
+    invariant every at, load in loads { load == total_load(bookings[..done], now + at) }
+
+    add_load(edit loads, now, booking, 1)
+  }
+
+  Draft { capacity, now, bookings, loads }
+}
+
+pub fn Draft.horizon(self) -> Int { @now + @loads.size }
+
+// Returns the cheapest booking for one job in the capacity that the others leave.
+pub fn Draft.cheapest(self, index: Size, prices: [Price]) -> Booking? {
+  require index < @bookings.size and prices.size == @horizon()
+  claim if result is some(moved) { @can_take(index, moved) }
+
+  booking = @bookings[index]
+  booking.rebooked(@now, prices, slot => {
+    @loads[slot - @now] - booking.load_in(slot) + booking.job.load <= @capacity
+  })
+}
+
+pub fn Draft.move(edit self, index: Size, take moved: Booking) {
+  require index < @bookings.size
+  proved require @can_take(index, moved)
+  claim @bookings == (old @bookings).with_item_at(index, old moved)
+  claim @capacity == old @capacity and @now == old @now and @loads.size == old @loads.size
+
+  add_load(edit @loads, @now, @bookings[index], -1)
+  add_load(edit @loads, @now, moved, 1)
+  @bookings[index] = moved
+}
+
+// Adds a booking's load to the slots from now on, or with a sign of -1 takes it away.
+fn add_load(edit loads: List<Int>, now: Size, booking: Booking, sign: Int) {
+  require booking.end() <= now + loads.size
+  claim loads.size == old loads.size
+  claim every at, load in loads { load == (old loads)[at] + sign * booking.load_in(now + at) }
+
+  for at in 0..booking.end() - now { loads[at] += sign * booking.load_in(now + at) }
+}
+
+pub spec fn Draft.can_take(self, index: Int, moved: Booking) -> Bool {
+  @bookings.get(index) is some(booking)
+    and moved.has_past_of(booking, @now)
+    and moved.is_complete()
+    and moved.end() <= @now + @loads.size
+    and every slot: Int {
+      total_load(@bookings, slot) - booking.load_in(slot) + moved.load_in(slot) <= @capacity
+    }
+}
+
+// The bookings are within the capacity and the forecast, and any that's incomplete can be extended.
+pub spec fn is_workable(bookings: [Booking], capacity: Int, now: Int, horizon: Int) -> Bool {
+  (every slot: Int { total_load(bookings, slot) <= capacity }) and every booking in bookings {
+    booking.accepted_at <= now
+      and booking.end() <= horizon
+      and (booking.is_complete() or booking.end() >= now)
+  }
+}
+
+pub spec fn total_load(bookings: [Booking], slot: Int) -> Int {
+  bookings.sum(booking => if booking.runs_in(slot) { booking.job.load } else { 0 })
+}
