@@ -13,6 +13,9 @@ pub type Booking {
   claim has_no_short_run(@is_on, @job.min_run)
   claim @accepted_at + @is_on.size <= @job.deadline
 
+// An unbroken stretch of slots, from `start` up to but not including `end`.
+pub data Run { start: Int, end: Int }
+
 // A booking that has no slots yet.
 pub fn Booking.new(take job: Job, now: Size) -> Booking {
   require now <= job.deadline
@@ -33,6 +36,21 @@ pub fn Booking.load_in(self, slot: Int) -> Int {
 
 pub fn Booking.work_left(self, now: Size) -> Int {
   @job.duration - @is_on.first_items(max(now - @accepted_at, 0)).count(on => on)
+}
+
+// Its runs, in order.
+pub fn Booking.runs(self) -> List<Run> {
+  var runs = List<Run>()
+  for slot in @accepted_at..@end() {
+    if not @runs_in(slot) { continue }
+    if @runs_in(slot - 1) {
+      runs[runs.size - 1].end += 1
+    } else {
+      runs.push(Run { start: slot, end: slot + 1 })
+    }
+  }
+
+  runs
 }
 
 // What its slots cost, with a penalty for each start but the first. `prices` begins at slot 0.

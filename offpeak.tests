@@ -1,0 +1,56 @@
+// Draws a job's slots from 0 to its last one, with # where it runs.
+fn Planner.picture(self, name: Str) -> Text {
+  var picture = ""
+  for run in @runs(name) else panic("there's no job named {name}") {
+    picture = picture.pad_end(run.start, '.') + "#".repeat(run.end - run.start)
+  }
+
+  picture
+}
+
+test "a job waits for the cheapest slots before its deadline" {
+  var planner = Planner.new(1, [9, 2, 3, 9, 1, 0])
+  planner.submit(Job { name: "car", duration: 3, deadline: 5 })
+  expect planner.runs("car") == [Run { start: 1, end: 3 }, Run { start: 4, end: 5 }]
+  expect planner.runs("bus") is none
+}
+
+test "the more urgent job chooses first, even if it came later" {
+  var planner = Planner.new(1, [5, 1, 4, 3])
+  planner.submit(Job { name: "later", duration: 1, deadline: 4 })
+  expect planner.picture("later") == ".#"
+  planner.submit(Job { name: "sooner", duration: 1, deadline: 3 })
+  expect planner.picture("sooner") == ".#" and planner.picture("later") == "...#"
+}
+
+test "jobs run side by side while their loads fit" {
+  var planner = Planner.new(10, [5, 1, 4])
+  for name in ["a", "b", "c"] {
+    planner.submit(Job { name, duration: 1, deadline: 3, load: 5 })
+  }
+
+  expect [-1, 0, 1, 2, 3].map(slot => planner.load_in(slot)) == [0, 0, 10, 5, 0]
+}
+
+test "a deadline beyond the forecast is planned within it" {
+  var planner = Planner.new(1, [3, 2])
+  planner.submit(Job { name: "car", duration: 1, deadline: Int.max_value() })
+  expect planner.picture("car") == ".#"
+}
+
+test "a refusal says why" {
+  var planner = Planner.new(2, [1, 1, 1, 1])
+  planner.submit(Job { name: "first", duration: 2, deadline: 2, load: 2 })
+
+  job = Job { name: "second", duration: 2, deadline: 9 }
+  expect planner.submit(Job { ..job, name: "first" }) fails :name_in_use
+  expect planner.submit(Job { ..job, min_run: 3 }) fails :shorter_than_min_run
+  expect planner.submit(Job { ..job, load: 3 }) fails :over_capacity
+  expect planner.submit(Job { ..job, deadline: 1 }) fails :deadline_too_soon
+  expect planner.submit(Job { ..job, deadline: Int.min_value() }) fails :deadline_too_soon
+  expect planner.submit(Job { ..job, duration: 5 }) fails :forecast_too_short
+  expect planner.submit(Job { ..job, deadline: 3 }) fails :no_room
+
+  planner.submit(job)
+  expect planner.picture("first") == "##" and planner.picture("second") == "..##"
+}
