@@ -21,6 +21,9 @@ pub type Load = jobs.Load
 pub type Cost = jobs.Cost
 pub type Run = bookings.Run
 
+// What to do, as a slot begins, with the job of that name.
+pub type Command = start(Text) | stop(Text)
+
 // Why a job wasn't accepted.
 pub type Refusal =
   | name_in_use
@@ -94,6 +97,35 @@ pub fn Planner.submit(edit self, job: Job) fails Refusal {
   @bookings = plan.bookings
 }
 
+// Begins the slot `now`, which fixes what runs in it, and returns the commands to carry out. The
+// stops come first, so the load is within the capacity between commands too.
+pub fn Planner.begin_slot(edit self) -> List<Command> {
+  spec slot = old @now
+  claim @now == slot + 1 and @bookings == old @bookings
+  claim (old @prices).is_prefix_of(@prices)
+
+  // A job is told to start or stop exactly when its plan says so.
+  claim every name: Text {
+    result.has(:start(name)) == (@is_on(name, slot) and not @is_on(name, slot - 1))
+      and result.has(:stop(name)) == (@is_on(name, slot - 1) and not @is_on(name, slot))
+  }
+
+  claim every j, command in result {
+    every i in 0..j {
+      result[i] != command and not (result[i] is :start(_) and command is :stop(_))
+    }
+  }
+
+  // Time goes on when the forecast runs out. No job has this slot, so its price is never charged.
+  if @now == @prices.size { @prices.push(0) }
+
+  stopping = @bookings.filter(booking => booking.runs_in(@now - 1) and not booking.runs_in(@now))
+  starting = @bookings.filter(booking => booking.runs_in(@now) and not booking.runs_in(@now - 1))
+  @now += 1
+  stopping.map(booking => Command.stop(booking.job.name))
+    + starting.map(booking => Command.start(booking.job.name))
+}
+
 // When a job has run and is planned to run, in order, or none if there's no job with that name.
 pub fn Planner.runs(self, name: Str) -> List<Run>? {
   (try @bookings.first_where(booking => booking.job.name == name)).runs()
@@ -104,6 +136,10 @@ pub fn Planner.load_in(self, slot: Int) -> Int {
   claim result == total_load(@bookings, slot) and result <= @capacity
 
   @bookings.sum(booking => booking.load_in(slot))
+}
+
+spec fn Planner.is_on(self, name: Str, slot: Int) -> Bool {
+  any booking in @bookings { booking.job.name == name and booking.runs_in(slot) }
 }
 
 // It has all of the earlier planner's jobs, and agrees with it on each slot that had begun.

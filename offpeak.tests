@@ -54,3 +54,38 @@ test "a refusal says why" {
   planner.submit(job)
   expect planner.picture("first") == "##" and planner.picture("second") == "..##"
 }
+
+fn Planner.pass(edit self, slots: Int) {
+  for _ in 0..slots { _ = @begin_slot() }
+}
+
+test "one job is stopped before another is started in its place" {
+  var planner = Planner.new(1, [9, 1, 2, 3])
+  planner.submit(Job { name: "car", duration: 2, deadline: 4 })
+  planner.submit(Job { name: "backup", duration: 1, deadline: 2 })
+  expect planner.begin_slot() == []
+  expect planner.begin_slot() == [:start("backup")]
+  expect planner.begin_slot() == [:stop("backup"), :start("car")]
+  expect planner.begin_slot() == []
+
+  // The last stop comes in a slot that the forecast doesn't cover.
+  expect planner.begin_slot() == [:stop("car")]
+  expect planner.begin_slot() == []
+  expect planner.now == 6
+}
+
+test "an urgent job interrupts another, but only after its minimum run" {
+  var planner = Planner.new(1, [1, 1, 1, 1, 1, 1])
+  planner.submit(Job { name: "car", duration: 4, deadline: 6, min_run: 2 })
+  planner.pass(1)
+  expect planner.submit(Job { name: "backup", duration: 1, deadline: 2 }) fails :no_room
+  planner.submit(Job { name: "backup", duration: 1, deadline: 3 })
+  expect planner.picture("car") == "##.##" and planner.picture("backup") == "..#"
+}
+
+test "a job can't have a slot that has begun" {
+  var planner = Planner.new(1, [1, 5, 4])
+  planner.pass(1)
+  planner.submit(Job { name: "car", duration: 1, deadline: 3 })
+  expect planner.picture("car") == "..#"
+}
