@@ -7,7 +7,7 @@
 pub module
 
 import ./src/booking as bookings { Booking }
-import ./src/draft { Draft, total_load }
+import ./src/draft { Draft, total_cost, total_load }
 import ./src/job as jobs
 import ./src/planning
 
@@ -43,6 +43,15 @@ Refusal is Shown {
       :forecast_too_short => "the job would outlast the forecast even if it started now"
       :no_room => "no room was found for the job beside those that were already accepted"
     }
+  }
+}
+
+// A forecast began too late, and would have left slots without a price.
+pub data ForecastGap { first_unpriced_slot: Int }
+
+ForecastGap is Shown {
+  fn text(self) -> Text {
+    "the forecast has to begin no later than slot {@first_unpriced_slot}"
   }
 }
 
@@ -95,6 +104,32 @@ pub fn Planner.submit(edit self, job: Job) fails Refusal {
   with_job = Draft.new(@bookings + [Booking.new(job, @now)], @capacity, @now, @prices.size)
   plan = planning.afresh(with_job, @prices) else fail :no_room
   @bookings = plan.bookings
+}
+
+// Takes new prices for the slots from first_slot on, and plans again. Prices for slots that have
+// begun are ignored, and a slot that this forecast leaves out keeps the price that it had.
+pub fn Planner.update_forecast(edit self, first_slot: Int, prices: [Price]) fails ForecastGap {
+  claim fails == (first_slot > old @prices.size)
+  claim if fails { identical(self, old self) }
+  claim @now == old @now and @bookings.size == old @bookings.size
+  claim if succeeds {
+    @prices.size == max(old @prices.size, first_slot + prices.size)
+      and every slot in @now..@prices.size {
+        @prices[slot] == (prices.get(slot - first_slot) else (old @prices)[slot])
+      }
+  }
+
+  // At the new prices, the new plan costs no more than the old one.
+  claim total_cost(@bookings, @prices) <= total_cost(old @bookings, @prices)
+
+  if first_slot > @prices.size { fail ForecastGap { first_unpriced_slot: @prices.size } }
+
+  end = first_slot + prices.size
+  @prices.grow_to(max(end, @prices.size), 0)
+  for slot in max(first_slot, @now)..end { @prices[slot] = prices[slot - first_slot] }
+
+  current = Draft.new(@bookings, @capacity, @now, @prices.size)
+  @bookings = planning.revised(current, @prices).bookings
 }
 
 // Begins the slot `now`, which fixes what runs in it, and returns the commands to carry out. The

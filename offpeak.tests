@@ -89,3 +89,78 @@ test "a job can't have a slot that has begun" {
   planner.submit(Job { name: "car", duration: 1, deadline: 3 })
   expect planner.picture("car") == "..#"
 }
+
+test "a new forecast moves a job that's waiting" {
+  var planner = Planner.new(1, [5, 1, 5])
+  planner.submit(Job { name: "car", duration: 1, deadline: 9 })
+  planner.update_forecast(2, [5, 0])
+  expect planner.picture("car") == "...#"
+}
+
+test "a price spike stops a job, but only after its minimum run" {
+  var planner = Planner.new(1, [1, 1, 1, 1, 2, 2, 2])
+  planner.submit(Job { name: "car", duration: 4, deadline: 7, min_run: 2 })
+  expect planner.begin_slot() == [:start("car")]
+  planner.update_forecast(1, [90, 90, 90])
+  expect planner.picture("car") == "##..##"
+}
+
+test "a job that has too little left for another run isn't stopped" {
+  var planner = Planner.new(1, [1, 1, 1, 2, 2, 2])
+  planner.submit(Job { name: "car", duration: 3, deadline: 6, min_run: 2 })
+  planner.pass(2)
+  planner.update_forecast(2, [90])
+  expect planner.picture("car") == "###"
+}
+
+test "a job isn't moved to slots that are only as cheap" {
+  var planner = Planner.new(1, [5, 1])
+  planner.submit(Job { name: "car", duration: 1, deadline: 2 })
+  planner.update_forecast(0, [1, 1])
+  expect planner.picture("car") == ".#"
+}
+
+test "the urgent job doesn't get a newly cheap slot that the other can't do without" {
+  var planner = Planner.new(1, [1, 5, 5, 5])
+  planner.submit(Job { name: "backup", duration: 1, deadline: 3 })
+  planner.submit(Job { name: "kiln", duration: 3, deadline: 4, min_run: 3 })
+  planner.update_forecast(0, [5, 1, 5, 5])
+  expect planner.picture("backup") == "#" and planner.picture("kiln") == ".###"
+}
+
+test "the urgent job doesn't get a newly cheap slot if the whole plan would cost more" {
+  var planner = Planner.new(5, [1, 2, 50])
+  planner.submit(Job { name: "lamp", duration: 1, deadline: 2 })
+  planner.submit(Job { name: "kiln", duration: 1, deadline: 3, load: 5 })
+  planner.update_forecast(0, [40, 2, 50])
+  expect planner.picture("lamp") == "#" and planner.picture("kiln") == ".#"
+}
+
+test "jobs trade places when that's cheaper, though neither could move alone" {
+  var planner = Planner.new(5, [1, 2])
+  planner.submit(Job { name: "kiln", duration: 1, deadline: 2, load: 5 })
+  planner.submit(Job { name: "lamp", duration: 1, deadline: 2 })
+  planner.update_forecast(0, [2, 1])
+  expect planner.picture("kiln") == ".#" and planner.picture("lamp") == "#"
+}
+
+test "a forecast may begin in the past, but may not leave a gap" {
+  var planner = Planner.new(1, [1, 2, 3])
+  planner.pass(1)
+  planner.update_forecast(-1, [7, 7, 7])
+  planner.update_forecast(Int.min_value(), [8])
+  planner.update_forecast(3, [])
+  expect planner.update_forecast(4, [9]) fails ForecastGap { first_unpriced_slot: 3 }
+  expect planner.update_forecast(Int.max_value(), [9]) fails ForecastGap { .. }
+  expect planner.prices == [1, 7, 3]
+}
+
+test "planning resumes after the forecast has run out" {
+  var planner = Planner.new(1, [])
+  planner.pass(3)
+  job = Job { name: "car", duration: 1, deadline: 9 }
+  expect planner.submit(job) fails :forecast_too_short
+  planner.update_forecast(3, [4, 2])
+  planner.submit(job)
+  expect planner.picture("car") == "....#"
+}

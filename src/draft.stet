@@ -1,7 +1,7 @@
 // A plan whose jobs can be moved one at a time, and that's within the capacity after every move.
 
 import ./booking { Booking }
-import ./job { Load, Price }
+import ./job { Cost, Load, Price }
 
 pub type Draft {
   pub readonly capacity: Load,
@@ -31,6 +31,12 @@ pub fn Draft.new(take bookings: List<Booking>, capacity: Load, now: Size, horizo
 }
 
 pub fn Draft.horizon(self) -> Int { @now + @loads.size }
+
+pub fn Draft.cost(self, prices: [Price]) -> Cost {
+  claim result == total_cost(@bookings, prices)
+
+  @bookings.sum(booking => booking.cost(prices))
+}
 
 // Returns the cheapest booking for one job in the capacity that the others leave.
 pub fn Draft.cheapest(self, index: Size, prices: [Price]) -> Booking? {
@@ -84,4 +90,8 @@ pub spec fn is_workable(bookings: [Booking], capacity: Int, now: Int, horizon: I
 
 pub spec fn total_load(bookings: [Booking], slot: Int) -> Int {
   bookings.sum(booking => if booking.runs_in(slot) { booking.job.load } else { 0 })
+}
+
+pub spec fn total_cost(bookings: [Booking], prices: [Price]) -> Int {
+  bookings.sum(booking => booking.exact_cost(prices))
 }

@@ -1,7 +1,51 @@
 // Decides which jobs to move, and in what order.
 
-import ./draft { Draft, is_workable, total_load }
-import ./job { Price }
+import ./draft { Draft, is_workable, total_cost, total_load }
+import ./job { Cost, Price }
+
+// Returns the best plan that's found for these prices. Planning afresh can strand a job or cost
+// more, so it has to beat the current plan, even after that has been improved.
+pub fn revised(current: Draft, prices: [Price]) -> Draft {
+  require prices.size == current.horizon()
+  proved require completes(current, current)
+  claim completes(result, current)
+  claim total_cost(result.bookings, prices) <= total_cost(current.bookings, prices)
+
+  kept = improved(current, prices)
+  fresh = afresh(current, prices) else return kept
+  if fresh.cost(prices) < kept.cost(prices) { fresh } else { kept }
+}
+
+// Moves one job at a time, until none can do better in the capacity that the others leave.
+fn improved(current: Draft, prices: [Price]) -> Draft {
+  require prices.size == current.horizon()
+  proved require completes(current, current)
+  claim completes(result, current)
+  claim total_cost(result.bookings, prices) <= total_cost(current.bookings, prices)
+
+  order = by_urgency(current)
+  var plan = copy current, cost = current.cost(prices)
+  loop {
+    invariant completes(plan, current)
+    invariant cost == total_cost(plan.bookings, prices) <= total_cost(current.bookings, prices)
+    decreases cost - Cost.min_value()
+
+    cost_before = cost
+    for index in order {
+      invariant completes(plan, current)
+      invariant cost == total_cost(plan.bookings, prices) <= cost_before
+
+      moved = plan.cheapest(index, prices) else panic("a job fits where it already is")
+      gain = plan.bookings[index].cost(prices) - moved.cost(prices)
+      if gain > 0 {
+        plan.move(index, moved)
+        cost -= gain
+      }
+    }
+
+    if cost == cost_before { return plan }
+  }
+}
 
 // Plans every job again, from only what's committed. Each in turn, by urgency, takes its cheapest
 // slots in the capacity that remains. Returns none if one is left with too little room.
