@@ -102,7 +102,7 @@ pub fn Planner.submit(edit self, job: Job) fails Refusal {
   if @prices.size - @now < job.duration { fail :forecast_too_short }
 
   with_job = Draft.new(@bookings + [Booking.new(job, @now)], @capacity, @now, @prices.size)
-  plan = planning.afresh(with_job, @prices) else fail :no_room
+  plan = planning.admitted(with_job, @bookings.size, @prices) else fail :no_room
   @bookings = plan.bookings
 }
 

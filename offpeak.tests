@@ -164,3 +164,18 @@ test "planning resumes after the forecast has run out" {
   planner.submit(job)
   expect planner.picture("car") == "....#"
 }
+
+test "a job that fits around the plan is accepted, though planning afresh would strand another" {
+  var planner = Planner.new(1, [1, 1, 1, 5, 5, 5])
+  planner.submit(Job { name: "kiln", duration: 3, deadline: 5, min_run: 3 })
+  planner.update_forecast(0, [5, 5, 1, 9, 9, 9])
+  planner.submit(Job { name: "backup", duration: 1, deadline: 4 })
+  expect planner.picture("kiln") == "###" and planner.picture("backup") == "...#"
+}
+
+test "a job gives up the cheapest slot to make room for a long run" {
+  var planner = Planner.new(1, [5, 1, 5, 5, 4])
+  planner.submit(Job { name: "backup", duration: 1, deadline: 3 })
+  planner.submit(Job { name: "kiln", duration: 3, deadline: 4, min_run: 3 })
+  expect planner.picture("backup") == "#" and planner.picture("kiln") == ".###"
+}

@@ -3,6 +3,26 @@
 import ./draft { Draft, is_workable, total_cost, total_load }
 import ./job { Cost, Price }
 
+// Finds slots for the one job that has none yet. Returns none if no way to fit it is found.
+pub fn admitted(current: Draft, newcomer: Size, prices: [Price]) -> Draft? {
+  require newcomer < current.bookings.size and prices.size == current.horizon()
+  proved require every i, booking in current.bookings { i == newcomer or booking.is_complete() }
+  claim if result is some(plan) { completes(plan, current) }
+
+  if current.cheapest(newcomer, prices) is some(booking) {
+    var plan = copy current
+    plan.move(newcomer, booking)
+    return revised(plan, prices)
+  }
+
+  if afresh(current, prices) is some(plan) { return plan }
+
+  // Chasing low prices leaves gaps that are too short to use. With flat prices, every job runs as
+  // early as it can, which closes them.
+  packed = try afresh(current, List.filled(prices.size, Price(0)))
+  improved(packed, prices)
+}
+
 // Returns the best plan that's found for these prices. Planning afresh can strand a job or cost
 // more, so it has to beat the current plan, even after that has been improved.
 pub fn revised(current: Draft, prices: [Price]) -> Draft {
@@ -49,7 +69,7 @@ fn improved(current: Draft, prices: [Price]) -> Draft {
 
 // Plans every job again, from only what's committed. Each in turn, by urgency, takes its cheapest
 // slots in the capacity that remains. Returns none if one is left with too little room.
-pub fn afresh(current: Draft, prices: [Price]) -> Draft? {
+fn afresh(current: Draft, prices: [Price]) -> Draft? {
   require prices.size == current.horizon()
   claim if result is some(plan) { completes(plan, current) }
 
