@@ -10,6 +10,7 @@ import ./src/booking as bookings { Booking }
 import ./src/draft { Draft, total_cost, total_load }
 import ./src/job as jobs
 import ./src/planning
+import ./src/report as reports
 
 pub type Penalty = jobs.Penalty
 
@@ -19,6 +20,7 @@ pub type Job = jobs.Job
 pub type Price = jobs.Price
 pub type Load = jobs.Load
 pub type Cost = jobs.Cost
+pub type Report = reports.Report
 pub type Run = bookings.Run
 
 // What to do, as a slot begins, with the job of that name.
@@ -171,6 +173,25 @@ pub fn Planner.load_in(self, slot: Int) -> Int {
   claim result == total_load(@bookings, slot) and result <= @capacity
 
   @bookings.sum(booking => booking.load_in(slot))
+}
+
+// The cost and saving of all the jobs that the planner holds, including finished ones.
+pub fn Planner.report(self) -> Report {
+  claim reports.is_right(result, @bookings, @prices)
+
+  reports.of(@bookings, @prices)
+}
+
+// The cost and saving of one job, or none if there's no job with that name.
+pub fn Planner.report_for(self, name: Str) -> Report? {
+  claim (result is none) == @bookings.all(booking => booking.job.name != name)
+  claim every booking in @bookings {
+    if booking.job.name == name {
+      result is some(report) and reports.is_right(report, [booking], @prices)
+    }
+  }
+
+  reports.of([try @bookings.first_where(booking => booking.job.name == name)], @prices)
 }
 
 spec fn Planner.is_on(self, name: Str, slot: Int) -> Bool {

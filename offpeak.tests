@@ -179,3 +179,35 @@ test "a job gives up the cheapest slot to make room for a long run" {
   planner.submit(Job { name: "kiln", duration: 3, deadline: 4, min_run: 3 })
   expect planner.picture("backup") == "#" and planner.picture("kiln") == ".###"
 }
+
+test "the saving counts loads and penalties, from when each job was accepted" {
+  var planner = Planner.new(9, [10, 20, 1, 30, 2])
+  planner.submit(Job { name: "car", duration: 2, deadline: 5, load: 3, interruption_penalty: 4 })
+  planner.pass(1)
+  planner.submit(Job { name: "backup", duration: 1, deadline: 5 })
+  expect planner.report_for("car") == Report { planned_cost: 13, immediate_cost: 90, saving: 77 }
+  expect planner.report_for("backup") == Report { planned_cost: 1, immediate_cost: 20, saving: 19 }
+  expect planner.report_for("bus") is none
+  expect planner.report() == Report { planned_cost: 14, immediate_cost: 110, saving: 96 }
+}
+
+test "a new forecast reprices only the slots that haven't begun" {
+  var planner = Planner.new(1, [1, 2])
+  planner.submit(Job { name: "car", duration: 2, deadline: 2 })
+  planner.pass(1)
+  planner.update_forecast(0, [100, -200])
+  expect planner.report() == Report { planned_cost: -199, immediate_cost: -199, saving: 0 }
+}
+
+test "a job that's crowded out of its first slot can have a negative saving" {
+  var planner = Planner.new(1, [1, 5])
+  for name in ["a", "b"] { planner.submit(Job { name, duration: 1, deadline: 2 }) }
+  expect planner.report().saving == -4
+}
+
+test "the largest prices and loads are reported exactly" {
+  (low, high, load) = (i32.min_value(), i32.max_value(), u32.max_value())
+  var planner = Planner.new(load, [high, high, low, low])
+  planner.submit(Job { name: "smelter", duration: 2, deadline: 4, load })
+  expect planner.report().saving == 2 * Cost(load) * Cost(load)
+}

@@ -70,6 +70,13 @@ pub fn Booking.cost(self, prices: [Price]) -> Cost {
   price_total * Cost(@job.load) + Cost(max(starts - 1, 0)) * Cost(@job.interruption_penalty)
 }
 
+// What the job would cost in one run from the slot in which it was accepted.
+pub fn Booking.immediate_cost(self, prices: [Price]) -> Cost {
+  claim result == @exact_immediate_cost(prices)
+
+  prices[@accepted_at..@accepted_at + @job.duration].sum(price => Cost(price)) * Cost(@job.load)
+}
+
 // The part that can no longer be moved: the past, and what a run in progress still owes.
 pub fn Booking.committed(self, now: Size) -> Booking {
   require @accepted_at <= now
@@ -126,6 +133,10 @@ pub spec fn Booking.exact_cost(self, prices: [Price]) -> Int {
   slots = range_list(0, @is_on.size)
   interruptions = max(slots.count(at => @is_start(at)) - 1, 0)
   slots.sum(at => @price_paid(prices, at)) * @job.load + interruptions * @job.interruption_penalty
+}
+
+pub spec fn Booking.exact_immediate_cost(self, prices: [Price]) -> Int {
+  range_list(0, @job.duration).sum(at => Int(prices.get(@accepted_at + at) else 0)) * @job.load
 }
 
 spec fn Booking.price_paid(self, prices: [Price], at: Int) -> Int {
