@@ -12,11 +12,9 @@ import ./src/job as jobs
 import ./src/planning
 import ./src/report as reports
 
-pub type Penalty = jobs.Penalty
-
-pub type SlotCount = jobs.SlotCount
-
 pub type Job = jobs.Job
+pub type SlotCount = jobs.SlotCount
+pub type Penalty = jobs.Penalty
 pub type Price = jobs.Price
 pub type Load = jobs.Load
 pub type Cost = jobs.Cost
@@ -77,8 +75,8 @@ pub type Planner {
   claim every j, booking in @bookings {
     every i in 0..j { @bookings[i].job.name != booking.job.name }
   }
-  // No call loses a job, or changes the past.
-  claim every pub method { @has_past_of(old self) }
+  // No call changes the past, or drops a job unless it's asked to.
+  claim every pub method except [forget_finished] { @has_past_of(old self) }
 
 // Makes a planner with no jobs. `prices` is the first forecast, which begins at slot 0.
 pub fn Planner.new(capacity: Load, prices: [Price]) -> Planner {
@@ -192,6 +190,18 @@ pub fn Planner.report_for(self, name: Str) -> Report? {
   }
 
   reports.of([try @bookings.first_where(booking => booking.job.name == name)], @prices)
+}
+
+// Drops the jobs whose last stop has been issued, and returns the final report on them. That frees
+// their names, and keeps a planner that runs for a long time from slowing down.
+pub fn Planner.forget_finished(edit self) -> Report {
+  claim identical(self, Planner { ..old self, bookings: @bookings })
+  claim @bookings == (old @bookings).filter(booking => booking.end() >= @now)
+  claim reports.is_right(result, (old @bookings).filter(booking => booking.end() < @now), @prices)
+
+  report = reports.of(@bookings.filter(booking => booking.end() < @now), @prices)
+  @bookings.retain(booking => booking.end() >= @now)
+  report
 }
 
 spec fn Planner.is_on(self, name: Str, slot: Int) -> Bool {

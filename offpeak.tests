@@ -211,3 +211,19 @@ test "the largest prices and loads are reported exactly" {
   planner.submit(Job { name: "smelter", duration: 2, deadline: 4, load })
   expect planner.report().saving == 2 * Cost(load) * Cost(load)
 }
+
+test "a job can be forgotten once its last stop has been issued, which frees its name" {
+  var planner = Planner.new(1, [5, 1, 7, 2])
+  backup = Job { name: "backup", duration: 1, deadline: 4 }
+  planner.submit(backup)
+  planner.pass(2)
+  expect planner.forget_finished() == Report { planned_cost: 0, immediate_cost: 0, saving: 0 }
+
+  expect planner.begin_slot() == [:stop("backup")]
+  expect planner.submit(backup) fails :name_in_use
+  expect planner.forget_finished() == Report { planned_cost: 1, immediate_cost: 5, saving: 4 }
+  expect planner.runs("backup") is none and planner.report().planned_cost == 0
+
+  planner.submit(backup)
+  expect planner.begin_slot() == [:start("backup")]
+}
