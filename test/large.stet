@@ -1,0 +1,76 @@
+// Runs the built planner at sizes well beyond a household's, and prints how long each takes.
+
+import offpeak { Job, Load, Planner, Price }
+import random
+
+fn main() {
+  timed("200 jobs over a week of quarter hours, with a forecast each hour of the first day", () => {
+    busy_week()
+  })
+
+  timed("one job that needs half of a week of minutes", () => long_job())
+  timed("a year of quarter hours, with 20 jobs and a forecast each day", () => year())
+}
+
+fn timed(title: Str, work: fn() fails offpeak.Refusal | offpeak.ForecastGap) {
+  start = Clock.monotonic()
+  work()
+  Console.print("{title}: {(Clock.monotonic() - start).ms()} ms")
+}
+
+fn busy_week() {
+  var rng = random.new(1)
+  var planner = Planner.new(60, forecast(edit rng, 672))
+  for number in 0..200 {
+    planner.submit(random_job(edit rng, number, 96 + rng.below(577)))
+  }
+
+  var commands = 0
+  while planner.now <= 672 {
+    if planner.now < 96 and planner.now % 4 == 0 {
+      planner.update_forecast(0, forecast(edit rng, 672))
+    }
+
+    commands += planner.begin_slot().size
+  }
+
+  if commands < 400 { panic("a job wasn't started and stopped") }
+  if planner.forget_finished().saving <= 0 { panic("waiting saved nothing") }
+}
+
+fn long_job() {
+  var rng = random.new(2)
+  var planner = Planner.new(1, forecast(edit rng, 10_080))
+  planner.submit(Job { name: "long", duration: 5040, deadline: 10_080, min_run: 15 })
+  if planner.report().saving <= 0 { panic("waiting saved nothing") }
+}
+
+fn year() {
+  var rng = random.new(3)
+  var planner = Planner.new(60, [])
+  for day in 0..365 {
+    planner.update_forecast(planner.now, forecast(edit rng, 96))
+    for number in 0..20 {
+      planner.submit(random_job(edit rng, day * 20 + number, planner.now + 95))
+    }
+
+    for _ in 0..96 { _ = planner.begin_slot() }
+    if planner.forget_finished().saving <= 0 { panic("waiting saved nothing") }
+  }
+}
+
+// Prices that rise and fall every 96 slots, with noise.
+fn forecast(edit rng: random.Rng, slots: Int) -> List<Price> {
+  List.filled_by(slots, slot => Price(10 * (slot % 96 - 48).abs() + rng.below(200)))
+}
+
+fn random_job(edit rng: random.Rng, number: Int, deadline: Int) -> Job {
+  Job {
+    name: "job {number}",
+    duration: 4 + rng.below(29),
+    deadline,
+    load: Load(u32(1 + rng.below(11))),
+    min_run: 1 + rng.below(4),
+    interruption_penalty: rng.below(300),
+  }
+}
