@@ -80,6 +80,9 @@ pub type Planner {
 
 // Makes a planner with no jobs. `prices` is the first forecast, which begins at slot 0.
 pub fn Planner.new(capacity: Load, prices: [Price]) -> Planner {
+  claim result.capacity == capacity and result.prices == prices
+  claim result.now == 0 and result.bookings.is_empty()
+
   Planner { capacity, now: 0, prices, bookings: [] }
 }
 
@@ -163,6 +166,15 @@ pub fn Planner.begin_slot(edit self) -> List<Command> {
 
 // When a job has run and is planned to run, in order, or none if there's no job with that name.
 pub fn Planner.runs(self, name: Str) -> List<Run>? {
+  claim (result is none) == @bookings.all(booking => booking.job.name != name)
+  claim every booking in @bookings {
+    if booking.job.name == name {
+      result is some(runs)
+        and booking.has_runs(runs)
+        and runs.sum(run => run.end - run.start) == booking.job.duration
+    }
+  }
+
   (try @bookings.first_where(booking => booking.job.name == name)).runs()
 }
 

@@ -40,8 +40,29 @@ pub fn Booking.work_left(self, now: Size) -> Int {
 
 // Its runs, in order.
 pub fn Booking.runs(self) -> List<Run> {
+  claim @has_runs(result)
+
   var runs = List<Run>()
   for slot in @accepted_at..@end() {
+    invariant every run in runs { @accepted_at <= run.start < run.end <= slot }
+    invariant every i in 1..runs.size { runs[i - 1].end < runs[i].start }
+    invariant every run in runs {
+      not @runs_in(run.start - 1) and (run.end == slot or not @runs_in(run.end))
+    }
+
+    invariant every run in runs {
+      every at in run.start..run.end { @runs_in(at) }
+    }
+
+    invariant if @runs_in(slot - 1) { runs.last() is some(run) and run.end == slot }
+    invariant every at in 0..slot {
+      if @runs_in(at) {
+        any run in runs { run.start <= at < run.end }
+      }
+    }
+
+    invariant runs.sum(run => run.end - run.start) == @is_on[..slot - @accepted_at].count(on => on)
+
     if not @runs_in(slot) { continue }
     if @runs_in(slot - 1) {
       runs[runs.size - 1].end += 1
@@ -121,6 +142,18 @@ pub fn Booking.rebooked(
 }
 
 pub spec fn Booking.is_complete(self) -> Bool { @is_on.count(on => on) == @job.duration }
+
+// The runs are in order, and cover just the slots that it runs in. None is short or late.
+pub spec fn Booking.has_runs(self, runs: [Run]) -> Bool {
+  (every slot: Int {
+    @runs_in(slot) == any run in runs { run.start <= slot < run.end }
+  })
+    and (every i in 1..runs.size { runs[i - 1].end < runs[i].start })
+    and (every run in runs {
+      run.end - run.start >= @job.min_run and run.end <= @job.deadline
+    })
+    and runs.sum(run => run.end - run.start) == @is_on.count(on => on)
+}
 
 // It's the same job, and ran in the same slots before `now`.
 pub spec fn Booking.has_past_of(self, other: Booking, now: Int) -> Bool {
