@@ -80,9 +80,6 @@ pub fn Booking.cost(self, prices: [Price]) -> Cost {
 
   var price_total: Cost = 0, starts = 0
   for at, on in @is_on {
-    invariant price_total == range_list(0, at).sum(i => @price_paid(prices, i))
-    invariant starts == range_list(0, at).count(i => @is_start(i))
-
     if not on { continue }
     price_total += Cost(prices[@accepted_at + at])
     if at == 0 or not @is_on[at - 1] { starts += 1 }

@@ -20,12 +20,7 @@ pub fn Draft.new(take bookings: List<Booking>, capacity: Load, now: Size, horizo
   claim result.horizon() == horizon
 
   var loads = List.filled(horizon - now, 0)
-  for done, booking in bookings {
-    invariant loads.size == horizon - now
-    invariant every at, load in loads { load == total_load(bookings[..done], now + at) }
-
-    add_load(edit loads, now, booking, 1)
-  }
+  for booking in bookings { add_load(edit loads, now, booking, 1) }
 
   Draft { capacity, now, bookings, loads }
 }

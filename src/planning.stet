@@ -46,13 +46,11 @@ fn improved(current: Draft, prices: [Price]) -> Draft {
   order = by_urgency(current)
   var plan = copy current, cost = current.cost(prices)
   loop {
-    invariant completes(plan, current)
     invariant cost == total_cost(plan.bookings, prices) <= total_cost(current.bookings, prices)
     decreases cost - Cost.min_value()
 
     cost_before = cost
     for index in order {
-      invariant completes(plan, current)
       invariant cost == total_cost(plan.bookings, prices) <= cost_before
 
       moved = plan.cheapest(index, prices) else panic("a job fits where it already is")
@@ -81,7 +79,6 @@ fn afresh(current: Draft, prices: [Price]) -> Draft? {
   var plan = Draft.new(committed, current.capacity, current.now, prices.size)
   order = by_urgency(current)
   for done, index in order {
-    invariant follows(plan, current)
     invariant every i, booking in plan.bookings { booking.is_complete() or order[done..].has(i) }
 
     plan.move(index, try plan.cheapest(index, prices))

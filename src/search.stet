@@ -32,18 +32,13 @@ pub fn cheapest_slots(job: Job, take is_on: List<Bool>, offers: [Price?]) -> Lis
   var spare = offers.size - left
   if left < 0 or spare < 0 { return none }
 
-  spec work = left
   moves = best_moves(job, offers, left)
   while left > 0 {
-    invariant 0 <= spare < moves.size and 0 <= left <= work
     invariant is_on.size + spare + left == before.size + offers.size
-    invariant before.is_prefix_of(is_on)
     invariant is_on.count(on => on) + left == job.duration
-    invariant has_no_short_run(is_on, job.min_run)
-    invariant every at in before.size..is_on.size {
-      if is_on[at] { offers[at - before.size] is not none }
-    }
 
+    // A start takes a whole minimum run at once, so the job may rest after any move.
+    invariant has_no_short_run(is_on, job.min_run)
     decreases spare + left
 
     was_on = is_on.last() == true
@@ -81,20 +76,9 @@ fn best_moves(job: Job, offers: [Price?], work: Size) -> List<List<ByState<Move>
   costs[0] = ByState { was_off: 0, was_on: 0 }
 
   var moves = List<List<ByState<Move>>>()
-  for spare in 0..offers.size - work + 1 {
-    invariant moves.size == spare and costs.size == work + 1
-    invariant every done, row in moves {
-      row.size == work + 1
-        and every left in 1..row.size { is_allowed(job, offers, done, left, row[left]) }
-    }
-
-    invariant if spare == 0 {
-      every left in 1..costs.size { costs[left].was_off is none }
-    }
-
+  for spare in 0..=offers.size - work {
     var row = List.filled(work + 1, ByState<Move> { was_off: :stuck, was_on: :stuck })
     for left in 1..work + 1 {
-      invariant row.size == work + 1 and costs.size == work + 1
       invariant every done in 1..left { is_allowed(job, offers, spare, done, row[done]) }
       invariant if spare == 0 {
         every later in left..costs.size { costs[later].was_off is none }
