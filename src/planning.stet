@@ -27,7 +27,7 @@ pub fn admitted(current: Draft, newcomer: Size, prices: [Price]) -> Draft? {
 // more, so it has to beat the current plan, even after that has been improved.
 pub fn revised(current: Draft, prices: [Price]) -> Draft {
   require prices.size == current.horizon()
-  proved require completes(current, current)
+  proved require every booking in current.bookings { booking.is_complete() }
   claim completes(result, current)
   claim total_cost(result.bookings, prices) <= total_cost(current.bookings, prices)
 
@@ -39,7 +39,7 @@ pub fn revised(current: Draft, prices: [Price]) -> Draft {
 // Moves one job at a time, until none can do better in the capacity that the others leave.
 fn improved(current: Draft, prices: [Price]) -> Draft {
   require prices.size == current.horizon()
-  proved require completes(current, current)
+  proved require every booking in current.bookings { booking.is_complete() }
   claim completes(result, current)
   claim total_cost(result.bookings, prices) <= total_cost(current.bookings, prices)
 
@@ -115,6 +115,7 @@ pub spec fn follows(plan: Draft, earlier: Draft) -> Bool {
     and every i, booking in plan.bookings { booking.has_past_of(earlier.bookings[i], plan.now) }
 }
 
+// It follows the earlier plan, and gives every job its whole duration.
 pub spec fn completes(plan: Draft, earlier: Draft) -> Bool {
   follows(plan, earlier) and every booking in plan.bookings { booking.is_complete() }
 }
