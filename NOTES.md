@@ -14,3 +14,13 @@
 5. A slot that has begun never changes: neither what ran in it nor what it cost.
 6. The starts and stops that I'm given carry out the plan exactly, with each slot's stops first.
 7. The saving that I'm told is what starting immediately would cost, less what the plan costs with its penalties.
+
+## Other rules
+- Of equally cheap slots, a job takes the earliest. A new forecast moves nothing unless the plan gets cheaper.
+- Accepting a job may move other jobs to dearer slots.
+- A job whose duration is less than its minimum run is refused, and a running job with less than a minimum run left isn't interrupted.
+- A job's first start has no penalty.
+- Prices may be negative. A job still runs for no more than its duration.
+- A forecast's prices for slots that have begun are ignored, and a slot that it leaves out keeps its price.
+- Slots can still begin after the forecast has run out. New jobs are refused until there are enough prices again.
+- A finished job keeps its name, and counts in the report, until `forget_finished` is called after its last stop.
