@@ -18,7 +18,7 @@ pub fn admitted(current: Draft, newcomer: Size, prices: [Price]) -> Draft? {
   if afresh(current, prices) is some(plan) { return plan }
 
   // Chasing low prices leaves gaps that are too short to use. With flat prices, every job runs as
-  // early as it can, which closes them.
+  // early as it can without paying a penalty that it could avoid, which tends to close them.
   packed = try afresh(current, List.filled(prices.size, Price(0)))
   improved(packed, prices)
 }
