@@ -23,6 +23,32 @@ test "the more urgent job chooses first, even if it came later" {
   expect planner.picture("sooner") == ".#" and planner.picture("later") == "...#"
 }
 
+test "of two equal deadlines, the job with more work chooses first" {
+  var planner = Planner.new(1, [1, 2, 3, 4, 5])
+  planner.submit(Job { name: "short", duration: 1, deadline: 5 })
+  planner.submit(Job { name: "long", duration: 2, deadline: 5 })
+
+  // This one doesn't fit around the plan, so they all choose again.
+  planner.submit(Job { name: "urgent", duration: 1, deadline: 1 })
+  expect planner.picture("long") == ".##" and planner.picture("short") == "...#"
+}
+
+test "only the work that's left counts toward urgency" {
+  var planner = Planner.new(1, [1, 1, 1, 2, 3, 4])
+  planner.submit(Job { name: "long", duration: 3, deadline: 6 })
+  planner.submit(Job { name: "short", duration: 2, deadline: 6 })
+  planner.pass(2)
+  planner.submit(Job { name: "urgent", duration: 1, deadline: 3 })
+  expect planner.picture("short") == "...##" and planner.picture("long") == "##...#"
+}
+
+test "of two equally urgent jobs, the one that was accepted first chooses first" {
+  var planner = Planner.new(1, [1, 3, 2])
+  for name in ["older", "newer"] { planner.submit(Job { name, duration: 1, deadline: 3 }) }
+  planner.submit(Job { name: "urgent", duration: 1, deadline: 1 })
+  expect planner.picture("older") == "..#" and planner.picture("newer") == ".#"
+}
+
 test "jobs run side by side while their loads fit" {
   var planner = Planner.new(10, [5, 1, 4])
   for name in ["a", "b", "c"] {

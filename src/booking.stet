@@ -35,6 +35,8 @@ pub fn Booking.load_in(self, slot: Int) -> Int {
 }
 
 pub fn Booking.work_left(self, now: Size) -> Int {
+  claim result == @exact_work_left(now)
+
   @job.duration - @is_on.first_items(max(now - @accepted_at, 0)).count(on => on)
 }
 
@@ -157,6 +159,10 @@ pub spec fn Booking.has_past_of(self, other: Booking, now: Int) -> Bool {
   @job == other.job
     and @accepted_at == other.accepted_at
     and every slot in 0..now { @runs_in(slot) == other.runs_in(slot) }
+}
+
+pub spec fn Booking.exact_work_left(self, now: Int) -> Int {
+  @job.duration - @is_on[..min(max(now - @accepted_at, 0), @is_on.size)].count(on => on)
 }
 
 pub spec fn Booking.exact_cost(self, prices: [Price]) -> Int {

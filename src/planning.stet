@@ -93,8 +93,16 @@ fn by_urgency(plan: Draft) -> List<Int> {
     result.has(index) == (plan.bookings.get(index) is some(booking) and booking.end() >= plan.now)
   }
 
+  claim every j in 0..result.size {
+    every i in 0..j { is_more_urgent(plan, result[i], result[j]) }
+  }
+
   var order = List<Int>()
   for index, booking in plan.bookings {
+    invariant every j in 0..order.size {
+      order[j] < index and every i in 0..j { order[i] < order[j] }
+    }
+
     if booking.end() >= plan.now { order.push(index) }
   }
 
@@ -104,6 +112,16 @@ fn by_urgency(plan: Draft) -> List<Int> {
   })
 
   order
+}
+
+// The earlier deadline comes first, then more work left, and then the job that was accepted first.
+spec fn is_more_urgent(plan: Draft, first: Int, second: Int) -> Bool {
+  a = plan.bookings.get(first) else return false
+  b = plan.bookings.get(second) else return false
+  if a.job.deadline != b.job.deadline { return a.job.deadline < b.job.deadline }
+
+  (a_left, b_left) = (a.exact_work_left(plan.now), b.exact_work_left(plan.now))
+  if a_left != b_left { a_left > b_left } else { first < second }
 }
 
 // It has the same jobs and the same past.
