@@ -199,11 +199,30 @@ test "a job that fits around the plan is accepted, though planning afresh would 
   expect planner.picture("kiln") == "###" and planner.picture("backup") == "...#"
 }
 
+test "jobs that have to make room choose again by urgency, at the real prices" {
+  var planner = Planner.new(5, [1, 5, 2, 9])
+  planner.submit(Job { name: "kiln", duration: 1, deadline: 3, load: 5 })
+  planner.submit(Job { name: "lamp", duration: 1, deadline: 4 })
+  expect planner.picture("kiln") == "#" and planner.picture("lamp") == "..#"
+
+  // Packing them early would give the kiln the dear slot, and neither could then move alone.
+  planner.submit(Job { name: "urgent", duration: 1, deadline: 1, load: 5 })
+  expect planner.picture("kiln") == "..#" and planner.picture("lamp") == ".#"
+}
+
 test "a job gives up the cheapest slot to make room for a long run" {
   var planner = Planner.new(1, [5, 1, 5, 5, 4])
   planner.submit(Job { name: "backup", duration: 1, deadline: 3 })
   planner.submit(Job { name: "kiln", duration: 3, deadline: 4, min_run: 3 })
   expect planner.picture("backup") == "#" and planner.picture("kiln") == ".###"
+}
+
+test "a job that was packed early for nothing goes back to its cheapest slot" {
+  var planner = Planner.new(1, [5, 1, 5, 5, 4, 2])
+  planner.submit(Job { name: "backup", duration: 1, deadline: 3 })
+  planner.submit(Job { name: "car", duration: 1, deadline: 6 })
+  planner.submit(Job { name: "kiln", duration: 3, deadline: 4, min_run: 3 })
+  expect planner.picture("kiln") == ".###" and planner.picture("car") == ".....#"
 }
 
 test "the saving counts loads and penalties, from when each job was accepted" {

@@ -1,7 +1,7 @@
 // A slow model for the tests, written from the spec. It calls none of the package's code.
 // It writes a job's slots as a picture, such as "..##.#", where # is a slot in which it runs.
 
-import ./job { Job, Price }
+import ./job { Cost, Job, Price }
 
 pub fn picture_of(is_on: [Bool]) -> Text {
   is_on.map(on => if on { "#" } else { "." }).join("")
@@ -9,14 +9,17 @@ pub fn picture_of(is_on: [Bool]) -> Text {
 
 pub fn slots_in(picture: Str) -> List<Bool> { picture.bytes.map(mark => mark == '#') }
 
+// Leaves off the slots after the last one in which it runs.
+pub fn trimmed(picture: Str) -> Text { picture[..(picture.find_last('#') else -1) + 1] }
+
 pub fn run_lengths(picture: Str) -> List<Int> {
   picture.split('.').map(run => Int(run.size)).filter(length => length > 0)
 }
 
-pub fn cost_of(job: Job, picture: Str, prices: [Price]) -> Int {
-  var cost = max(run_lengths(picture).size - 1, 0) * job.interruption_penalty
+pub fn cost_of(job: Job, picture: Str, prices: [Price]) -> Cost {
+  var cost = Cost(max(run_lengths(picture).size - 1, 0)) * Cost(job.interruption_penalty)
   for slot, mark in picture.bytes {
-    if mark == '#' { cost += Int(prices[slot]) * Int(job.load) }
+    if mark == '#' { cost += Cost(prices[slot]) * Cost(job.load) }
   }
 
   cost

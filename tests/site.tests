@@ -1,9 +1,10 @@
 // Drives the planner as its user would, through random jobs, forecasts and slots. After each step,
-// it checks the plan against the slow model and against machines that only obey the commands.
+// it checks the plan against the plain planner and against machines that only obey the commands.
 
 import offpeak { Cost, Job, Planner, Price }
 import random
 import ../src/model
+import ./plain { Entry, Method, Plan }
 
 // No price or deadline is later than this, which keeps it cheap to try every way to run a job.
 const last_slot = 12
@@ -11,7 +12,13 @@ const capacity = 3
 
 data Machine { job: Job, accepted_at: Int, is_on: Bool = false, history: Text }
 
-data Site { planner: Planner, prices: List<Price>, machines: List<Machine> = [] }
+data Site {
+  planner: Planner,
+  prices: List<Price>,
+  machines: List<Machine> = [],
+  // How each plan so far was arrived at.
+  methods: List<Method> = [],
+}
 
 test "the rules hold through any mix of jobs, forecasts and passing time" (seed: u64) {
   _ = run_site(seed)
@@ -19,18 +26,20 @@ test "the rules hold through any mix of jobs, forecasts and passing time" (seed:
 
 test "the rules hold at many busy sites, which accept and interrupt plenty of jobs" {
   set_time_limit(120s)
-  var accepted = 0, interrupted = 0
+  var accepted = 0, interrupted = 0, methods = List<Method>()
   for seed in 0..300 {
-    machines = run_site(u64(seed))
-    accepted += machines.size
-    interrupted += machines.count(machine => model.run_lengths(machine.history).size > 1)
+    site = run_site(u64(seed))
+    accepted += site.machines.size
+    interrupted += site.machines.count(machine => model.run_lengths(machine.history).size > 1)
+    methods += site.methods
   }
 
   expect accepted > 900 and interrupted > 150
+  for method in Method.all { expect methods.count(used => used == method) >= 30 }
 }
 
-// Returns the machines, once they've all finished.
-fn run_site(seed: u64) -> List<Machine> {
+// Returns the site, once all its jobs have finished.
+fn run_site(seed: u64) -> Site {
   var rng = random.new(seed)
   prices = random_prices(edit rng, 4 + rng.below(last_slot - 3))
   var site = Site { planner: Planner.new(capacity, prices), prices }
@@ -57,7 +66,7 @@ fn run_site(seed: u64) -> List<Machine> {
 
   report = site.planner.report()
   expect site.planner.forget_finished() == report
-  site.machines
+  site
 }
 
 fn random_prices(edit rng: random.Rng, count: Int) -> List<Price> {
@@ -97,16 +106,15 @@ fn Site.begin_slot(edit self) {
 }
 
 fn Site.submit(edit self, job: Job) {
-  machine = Machine { job, accepted_at: @planner.now, history: ".".repeat(@planner.now) }
-  fits_around_plan = not @ways_to_finish(machine).is_empty()
-  before = @plans()
+  before = @plan()
+  expected = before.with_job(job, @prices)
   @planner.submit(job) catch _ {
-    expect not fits_around_plan and @plans() == before
+    expect expected is none and @plan() == before
     return
   }
 
-  @machines.push(machine)
-  @check_no_job_can_do_better()
+  @machines.push(Machine { job, accepted_at: @planner.now, history: ".".repeat(@planner.now) })
+  @check_new_plan(expected else panic("the plain planner refused this job"))
 }
 
 fn Site.update_forecast(edit self, first_slot: Int, prices: [Price]) {
@@ -119,64 +127,56 @@ fn Site.update_forecast(edit self, first_slot: Int, prices: [Price]) {
     }
   }
 
-  cost_if_kept = @planned_cost()
+  before = @plan()
   @planner.update_forecast(first_slot, prices)
-  expect @planned_cost() <= cost_if_kept
-  @check_no_job_can_do_better()
+  expect @plan().cost(@prices) <= before.cost(@prices)
+  @check_new_plan(before.at_prices(@prices))
+}
+
+// The plan is the plain planner's, slot for slot, and no job could do better by moving alone.
+fn Site.check_new_plan(edit self, expected: (Plan, Method)) {
+  (plan, method) = expected
+  expect @plan() == plan
+  @methods.push(method)
+
+  for index, entry in plan.entries {
+    best_cost = plan.cheapest(index, @prices).map(way => model.cost_of(entry.job, way, @prices))
+    expect model.cost_of(entry.job, entry.picture, @prices) == best_cost
+  }
 }
 
 fn Site.check_plan(self) {
-  var immediate_cost = 0
+  var immediate_cost: Cost = 0
   for machine in @machines {
-    (job, plan) = (machine.job, @plan_of(machine))
-    expect plan.starts_with(machine.history)
-    expect plan[..job.deadline].count("#") == job.duration and plan.count("#") == job.duration
-    expect model.run_lengths(plan).all(length => length >= job.min_run)
+    (job, picture) = (machine.job, @picture_of(machine))
+    expect picture.pad_end(@planner.now, '.').starts_with(machine.history)
+    expect picture.size <= job.deadline and picture.count("#") == job.duration
+    expect model.run_lengths(picture).all(length => length >= job.min_run)
 
     at_once = ".".repeat(machine.accepted_at) + "#".repeat(job.duration)
     immediate_cost += model.cost_of(job, at_once, @prices)
   }
 
+  plan = @plan()
   for slot in 0..=last_slot {
-    expect @planner.load_in(slot) == @load_in(slot, "") <= capacity
+    expect @planner.load_in(slot) == plan.load_in(slot) <= capacity
   }
 
-  expect @planner.report().planned_cost == Cost(@planned_cost())
-  expect @planner.report().saving == Cost(immediate_cost - @planned_cost())
+  expect @planner.report().planned_cost == plan.cost(@prices)
+  expect @planner.report().saving == immediate_cost - plan.cost(@prices)
 }
 
-fn Site.check_no_job_can_do_better(self) {
-  for machine in @machines {
-    costs = @ways_to_finish(machine).map(way => model.cost_of(machine.job, way, @prices))
-    expect model.cost_of(machine.job, @plan_of(machine), @prices) == costs.min()
+// The planner's plan, as its caller sees it.
+fn Site.plan(self) -> Plan {
+  entries = @machines.map(machine => Entry { job: machine.job, picture: @picture_of(machine) })
+  Plan { capacity, now: @planner.now, entries }
+}
+
+fn Site.picture_of(self, machine: Machine) -> Text {
+  var picture = ""
+  for run in @planner.runs(machine.job.name) else panic("an accepted job was lost") {
+    picture += ".".repeat(run.start - picture.size) + "#".repeat(run.end - run.start)
   }
-}
 
-// Every way to finish a machine's job in the capacity that the other jobs leave.
-fn Site.ways_to_finish(self, machine: Machine) -> List<Text> {
-  (job, now) = (machine.job, @planner.now)
-  has_room = List.filled_by(max(min(job.deadline, @prices.size) - now, 0), at => {
-    @load_in(now + at, job.name) + job.load <= capacity
-  })
-
-  model.ways_to_finish(job, machine.history, has_room)
-}
-
-fn Site.load_in(self, slot: Int, except_name: Str) -> Int {
-  @machines
-    .filter(machine => machine.job.name != except_name and @plan_of(machine)[slot] == '#')
-    .sum(machine => Int(machine.job.load))
-}
-
-fn Site.planned_cost(self) -> Int {
-  @machines.sum(machine => model.cost_of(machine.job, @plan_of(machine), @prices))
-}
-
-fn Site.plans(self) -> List<Text> { @machines.map(machine => @plan_of(machine)) }
-
-fn Site.plan_of(self, machine: Machine) -> Text {
-  runs = @planner.runs(machine.job.name) else panic("an accepted job was lost")
-  model.picture_of(
-    List.filled_by(last_slot + 1, slot => runs.any(run => run.start <= slot < run.end))
-  )
+  picture
 }

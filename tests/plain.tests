@@ -1,0 +1,111 @@
+// A plain, slow planner, written from SPEC.md, NOTES.md and the README's "How it plans". It calls
+// none of the package's code, and finds a job's slots by trying every way to run it.
+
+import offpeak { Cost, Job, Price }
+import ../src/model
+
+// A job, and a picture of its slots from 0 to the last one in which it runs.
+pub data Entry { job: Job, picture: Text }
+
+// The entries are in the order in which they were accepted.
+pub data Plan { capacity: Int, now: Int, entries: List<Entry> }
+
+// How a plan was arrived at.
+pub type Method = kept | afresh_for_less | afresh_for_room | packed_for_room
+
+pub fn Plan.with_job(self, job: Job, prices: [Price]) -> (Plan, Method)? {
+  var plan = Plan { ..self, entries: @entries + [Entry { job, picture: "" }] }
+  if plan.cheapest(@entries.size, prices) is some(picture) {
+    plan.entries[@entries.size].picture = picture
+    return plan.at_prices(prices)
+  }
+
+  if plan.by_the_spec(prices) is some(fresh) { return (fresh, :afresh_for_room) }
+  packed = try plan.by_the_spec(prices.map(_ => Price(0)))
+  (packed.settled(prices), :packed_for_room)
+}
+
+pub fn Plan.at_prices(self, prices: [Price]) -> (Plan, Method) {
+  kept = @settled(prices)
+  if @by_the_spec(prices) is some(fresh) and fresh.cost(prices) < kept.cost(prices) {
+    return (fresh, :afresh_for_less)
+  }
+
+  (kept, :kept)
+}
+
+pub fn Plan.cost(self, prices: [Price]) -> Cost {
+  @entries.sum(entry => model.cost_of(entry.job, entry.picture, prices))
+}
+
+pub fn Plan.load_in(self, slot: Int) -> Int { @entries.sum(entry => entry.load_in(slot)) }
+
+fn Entry.load_in(self, slot: Int) -> Int {
+  if @picture.get(slot) == '#' { @job.load } else { 0 }
+}
+
+// The earliest of the cheapest ways to finish one job, in the capacity that the others leave.
+pub fn Plan.cheapest(self, index: Int, prices: [Price]) -> Text? {
+  entry = @entries[index]
+  has_room = List.filled_by(max(min(entry.job.deadline, prices.size), @now) - @now, at => {
+    @load_in(@now + at) - entry.load_in(@now + at) + entry.job.load <= @capacity
+  })
+
+  ways = model.ways_to_finish(entry.job, @past_of(entry), has_room)
+  model.trimmed(try ways.min_by(way => model.cost_of(entry.job, way, prices)))
+}
+
+// "Taking jobs in order of urgency, the package finds each one's cheapest slots in the remaining
+// capacity."
+fn Plan.by_the_spec(self, prices: [Price]) -> Plan? {
+  var plan = copy self
+  for edit entry in plan.entries {
+    entry.picture = @past_of(entry) + "#".repeat(@owed_by(entry))
+  }
+
+  for index in @most_urgent_first() {
+    plan.entries[index].picture = try plan.cheapest(index, prices)
+  }
+
+  plan
+}
+
+// Offers each job its cheapest slots, round after round, until none gains by moving.
+fn Plan.settled(self, prices: [Price]) -> Plan {
+  var plan = copy self
+  for index in @most_urgent_first() {
+    var moved = copy plan
+    moved.entries[index].picture = plan.cheapest(index, prices) else panic("the plan isn't valid")
+    if moved.cost(prices) < plan.cost(prices) { plan = moved }
+  }
+
+  if plan == self { plan } else { plan.settled(prices) }
+}
+
+fn Plan.most_urgent_first(self) -> List<Int> {
+  var order = List<Int>()
+  for index, entry in @entries {
+    place = order.find_where(other => @is_more_urgent(entry, @entries[other])) else order.size
+    order.insert(place, index)
+  }
+
+  order
+}
+
+fn Plan.is_more_urgent(self, a: Entry, b: Entry) -> Bool {
+  a.job.deadline < b.job.deadline
+    or (a.job.deadline == b.job.deadline and @work_left(a) > @work_left(b))
+}
+
+// How many more slots a running job has to stay on for, so that no run of it is short.
+fn Plan.owed_by(self, entry: Entry) -> Int {
+  past = @past_of(entry)
+  if not past.ends_with("#") { return 0 }
+  runs = model.run_lengths(past)
+  owed = max(entry.job.min_run - runs[runs.size - 1], 0)
+  if @work_left(entry) - owed < entry.job.min_run { @work_left(entry) } else { owed }
+}
+
+fn Plan.work_left(self, entry: Entry) -> Int { entry.job.duration - @past_of(entry).count("#") }
+
+fn Plan.past_of(self, entry: Entry) -> Text { entry.picture.first_bytes(@now).pad_end(@now, '.') }
