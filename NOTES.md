@@ -11,7 +11,7 @@
 2. Once a job starts, it runs for at least its minimum.
 3. An accepted job gets exactly its duration before its deadline, whatever forecasts and jobs come later.
 4. A new forecast never leaves me paying more than if I had kept the old plan.
-5. A slot that has begun never changes: neither what ran in it nor what it cost.
+5. A slot that has begun never changes: neither what ran in it nor what it cost. If I have a finished job forgotten, I get its final report and can no longer ask about it by name, but its slots still show the load that it drew.
 6. The starts and stops that I'm given carry out the plan exactly, with each slot's stops first.
 7. The saving that I'm told is what starting immediately would cost, less what the plan costs with its penalties.
 

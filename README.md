@@ -52,7 +52,8 @@ Slots are numbered from 0, and you choose how long one is. Prices, loads and pen
 | `submit(job)` | Accepts and plans a job, or fails with a `Refusal` that says why not. |
 | `update_forecast(first_slot, prices)` | Changes or extends the forecast, and plans again. It fails with `ForecastGap` if that would skip a slot. |
 | `begin_slot()` | Begins the slot `planner.now`, and returns its stops and then its starts. |
-| `runs(name)`, `load_in(slot)` | Show the plan, past and future. |
+| `runs(name)` | Shows a job's runs, past and future, until it's forgotten. |
+| `load_in(slot)` | Shows what a slot drew, or is planned to draw. Forgetting a job doesn't change it. |
 | `report()`, `report_for(name)` | Give the planned cost, the cost of starting immediately and the saving, as `i128`s. |
 | `forget_finished()` | Drops finished jobs and returns their report. Call it now and then in a program that keeps running. |
 
@@ -69,7 +70,7 @@ These hold after any sequence of calls that return:
 - No run is shorter than its job's minimum.
 - Every accepted job is planned for exactly its duration before its deadline, whatever forecasts and jobs come later.
 - At the new prices, a new forecast's plan costs no more than keeping the old one, with penalties counted.
-- Once a slot has begun, neither its price nor which jobs ran in it changes. `forget_finished` drops only jobs that are over, and alters no others.
+- Once a slot has begun, its price and its load never change, and nor does whether a job ran in it. `forget_finished` drops only jobs that are over, and alters no others.
 - A job is told to start or stop exactly when its plan says so, once, with the stops first. `runs` shows that same plan.
 - A report's costs and saving are exact.
 - A refused job or forecast changes nothing.

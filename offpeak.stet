@@ -61,12 +61,15 @@ pub type Planner {
   pub readonly now: Size,
   // A price for each slot from 0, including the past.
   prices: List<Price>,
+  // What was drawn in each slot that has begun. It outlasts the jobs, which may be forgotten.
+  past_loads: List<u32>,
   // The accepted jobs, oldest first.
   bookings: List<Booking>,
 }
-  claim @now <= @prices.size
+  claim @past_loads.size == @now <= @prices.size
   // The planned load never exceeds the capacity.
   claim every slot: Int { total_load(@bookings, slot) <= @capacity }
+  claim every load in @past_loads { load <= @capacity }
   // Every job gets its whole duration, in slots that have a price. Booking's own claims add that
   // those are before the deadline, and that no run is short.
   claim every booking in @bookings {
@@ -75,15 +78,17 @@ pub type Planner {
   claim every j, booking in @bookings {
     every i in 0..j { @bookings[i].job.name != booking.job.name }
   }
-  // No call changes the past, or drops a job unless it's asked to.
-  claim every pub method except [forget_finished] { @has_past_of(old self) }
+  // No call changes the price or the load of a slot that has begun.
+  claim every pub method { @has_past_of(old self) }
+  // No call changes a job's past, or drops a job unless it's asked to.
+  claim every pub method except [forget_finished] { @has_jobs_of(old self) }
 
 // Makes a planner with no jobs. `prices` is the first forecast, which begins at slot 0.
 pub fn Planner.new(capacity: Load, prices: [Price]) -> Planner {
   claim result.capacity == capacity and result.prices == prices
   claim result.now == 0 and result.bookings.is_empty()
 
-  Planner { capacity, now: 0, prices, bookings: [] }
+  Planner { capacity, now: 0, prices, past_loads: [], bookings: [] }
 }
 
 // Accepts a job and plans it, which may move others. A refusal changes nothing.
@@ -141,6 +146,7 @@ pub fn Planner.begin_slot(edit self) -> List<Command> {
   spec slot = old @now
   claim @now == slot + 1 and @bookings == old @bookings
   claim (old @prices).is_prefix_of(@prices)
+  claim every at: Int { @exact_load(at) == (old self).exact_load(at) }
 
   // A job is told to start or stop exactly when its plan says so.
   claim every name: Text {
@@ -159,6 +165,7 @@ pub fn Planner.begin_slot(edit self) -> List<Command> {
 
   stopping = @bookings.filter(booking => booking.runs_in(@now - 1) and not booking.runs_in(@now))
   starting = @bookings.filter(booking => booking.runs_in(@now) and not booking.runs_in(@now - 1))
+  @past_loads.push(u32(@load_in(@now)))
   @now += 1
   stopping.map(booking => Command.stop(booking.job.name))
     + starting.map(booking => Command.start(booking.job.name))
@@ -178,10 +185,11 @@ pub fn Planner.runs(self, name: Str) -> List<Run>? {
   (try @bookings.first_where(booking => booking.job.name == name)).runs()
 }
 
-// What all the jobs draw, or drew, in a slot.
+// What all the jobs draw, or drew, in a slot. The past includes jobs that have been forgotten.
 pub fn Planner.load_in(self, slot: Int) -> Int {
-  claim result == total_load(@bookings, slot) and result <= @capacity
+  claim result == @exact_load(slot) and 0 <= result <= @capacity
 
+  if @past_loads.get(slot) is some(load) { return load }
   @bookings.sum(booking => booking.load_in(slot))
 }
 
@@ -220,17 +228,25 @@ spec fn Planner.is_on(self, name: Str, slot: Int) -> Bool {
   any booking in @bookings { booking.job.name == name and booking.runs_in(slot) }
 }
 
-// It has all of the earlier planner's jobs, and agrees with it on each slot that had begun.
+spec fn Planner.exact_load(self, slot: Int) -> Int {
+  if @past_loads.get(slot) is some(load) { load } else { total_load(@bookings, slot) }
+}
+
+// It agrees with the earlier planner on the price and the load of each slot that had begun.
 spec fn Planner.has_past_of(self, earlier: Planner) -> Bool {
   @capacity == earlier.capacity
     and @now >= earlier.now
     and @prices[..earlier.now] == earlier.prices[..earlier.now]
-    and @bookings.size >= earlier.bookings.size
-    and every i, booking in @bookings {
-      if earlier.bookings.get(i) is some(before) {
-        booking.has_past_of(before, earlier.now)
-      } else {
-        booking.accepted_at >= earlier.now
-      }
+    and every slot in 0..earlier.now { @exact_load(slot) == earlier.exact_load(slot) }
+}
+
+// It has all of the earlier planner's jobs, and each ran in the same slots of those that had begun.
+spec fn Planner.has_jobs_of(self, earlier: Planner) -> Bool {
+  @bookings.size >= earlier.bookings.size and every i, booking in @bookings {
+    if earlier.bookings.get(i) is some(before) {
+      booking.has_past_of(before, earlier.now)
+    } else {
+      booking.accepted_at >= earlier.now
     }
+  }
 }

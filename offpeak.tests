@@ -272,3 +272,16 @@ test "a job can be forgotten once its last stop has been issued, which frees its
   planner.submit(backup)
   expect planner.begin_slot() == [:start("backup")]
 }
+
+test "a past slot keeps its load after the jobs that ran in it are forgotten" {
+  var planner = Planner.new(9, [1, 1, 1, 1])
+  planner.submit(Job { name: "backup", duration: 1, deadline: 1, load: 2 })
+  planner.submit(Job { name: "car", duration: 3, deadline: 3, load: 7 })
+  for _ in 0..5 {
+    planner.pass(1)
+    _ = planner.forget_finished()
+    expect [-1, 0, 1, 2, 3].map(slot => planner.load_in(slot)) == [0, 9, 7, 7, 0]
+  }
+
+  expect planner.runs("backup") is none and planner.runs("car") is none
+}
