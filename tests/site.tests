@@ -1,22 +1,20 @@
 // Drives the planner as its user would, through random jobs, forecasts and slots. After each step,
 // it checks the plan against the plain planner and against machines that only obey the commands.
 
-import offpeak { Cost, Job, Planner, Price, Refusal, Report }
+import offpeak { Cost, Job, Load, Planner, Price, Refusal, Report }
 import random
 import ../src/model
 import ./plain { Entry, Method, Plan }
+import ./shape { Shape }
 
-// No forecast reaches further ahead than this, which keeps it cheap to try every way to run a job.
-const lookahead = 12
-const capacity = 3
-
-// There are few, so that a name is often in use, or used again.
-const names: List<Text> = ["a", "b", "c", "d", "e", "f", "g", "h"]
+// The plain planner tries every way to run a job, so it's only asked about this many slots.
+const plain_limit = 12
 
 data Machine { job: Job, accepted_at: Int, is_on: Bool = false, history: Text }
 
 data Site {
   planner: Planner,
+  capacity: Load,
   prices: List<Price>,
   machines: List<Machine> = [],
   forgotten: List<Machine> = [],
@@ -27,14 +25,18 @@ data Site {
 }
 
 test "the rules hold through any mix of jobs, forecasts and passing time" (seed: u64) {
-  _ = run_site(seed)
+  _ = run_site(Shape {}, seed)
+}
+
+test "the rules hold at any capacity" (capacity: Load, is_extreme: Bool, seed: u64) {
+  _ = run_site(Shape { capacity, is_extreme }, seed)
 }
 
 test "the rules hold at many busy sites, which accept and interrupt plenty of jobs" {
   set_time_limit(120s)
   var accepted = 0, interrupted = 0, names_reused = 0, methods = List<Method>()
   for seed in 0..300 {
-    site = run_site(u64(seed))
+    site = run_site(Shape {}, u64(seed))
     accepted += site.forgotten.size
     interrupted += site.forgotten.count(machine => model.run_lengths(machine.history).size > 1)
     names_reused += site.forgotten.size - Set.of(site.forgotten.map(m => m.job.name)).size
@@ -45,21 +47,56 @@ test "the rules hold at many busy sites, which accept and interrupt plenty of jo
   for method in Method.all { expect methods.count(used => used == method) >= 30 }
 }
 
-// Returns the site, once all its jobs have finished and been forgotten.
-fn run_site(seed: u64) -> Site {
-  var rng = random.new(seed)
-  prices = random_prices(edit rng, 4 + rng.below(lookahead - 3))
-  var site = Site { planner: Planner.new(capacity, prices), prices }
+test "the rules hold with prices, loads and penalties at the ends of their types" {
+  shape = Shape { capacity: u32.max_value(), is_extreme: true }
+  var jobs = List<Job>()
+  for seed in 0..100 {
+    jobs += run_site(shape, u64(seed)).forgotten.map(machine => machine.job)
+  }
 
-  while site.planner.now < 2 * lookahead {
+  expect jobs.count(job => job.load == u32.max_value()) > 50
+  expect jobs.count(job => job.deadline == Int.max_value()) > 50
+  expect jobs.count(job => job.interruption_penalty == Int.max_value()) > 50
+}
+
+test "the rules hold for long jobs, over hundreds of slots" {
+  set_time_limit(120s)
+  site = run_site(Shape { capacity: each(1, 60), lookahead: 200, is_extreme: each(false, true) }, 1)
+  expect site.forgotten.any(machine => machine.job.duration > 50)
+}
+
+type Call = submit(Job) | update_forecast(Int, List<Price>) | begin_slot | forget_finished
+
+test "the rules hold whatever is passed" (capacity: Load, prices: List<Price>, calls: List<Call>) {
+  var site = Site.new(capacity, prices)
+  for call in calls {
+    match call {
+      :submit(job) => site.submit(job)
+      :update_forecast(first_slot, new_prices) => site.update_forecast(first_slot, new_prices)
+      :begin_slot => site.begin_slot()
+      :forget_finished => site.forget_finished()
+    }
+
+    site.check_plan()
+  }
+
+  site.finish()
+}
+
+// Returns the site, once all its jobs have finished and been forgotten.
+fn run_site(shape: Shape, seed: u64) -> Site {
+  var rng = random.new(seed)
+  var site = Site.new(shape.capacity, shape.prices(edit rng, 4 + rng.below(shape.lookahead - 3)))
+
+  while site.planner.now < 2 * shape.lookahead {
     now = site.planner.now
     match rng.below(10) {
       0..=2 => site.begin_slot()
-      3..=5 => site.submit(random_job(edit rng, now))
+      3..=5 => site.submit(shape.job(edit rng, now))
       6..=8 => {
         first_slot = rng.below(site.prices.size + 1)
-        end = max(now + rng.below(lookahead + 2) - 1, first_slot)
-        site.update_forecast(first_slot, random_prices(edit rng, end - first_slot))
+        end = max(now + rng.below(shape.lookahead + 2) - 1, first_slot)
+        site.update_forecast(first_slot, shape.prices(edit rng, end - first_slot))
       }
       else => site.forget_finished()
     }
@@ -71,20 +108,8 @@ fn run_site(seed: u64) -> Site {
   site
 }
 
-fn random_prices(edit rng: random.Rng, count: Int) -> List<Price> {
-  List.filled_by(count, _ => Price(rng.below(12) - 2))
-}
-
-fn random_job(edit rng: random.Rng, now: Int) -> Job {
-  duration = 1 + rng.below(5)
-  Job {
-    name: names[rng.below(names.size)],
-    duration,
-    deadline: now + duration + rng.below(8),
-    load: u32(1 + rng.below(capacity)),
-    min_run: 1 + rng.below(min(duration, 3)),
-    interruption_penalty: rng.below(3) * 2,
-  }
+fn Site.new(capacity: Load, prices: [Price]) -> Site {
+  Site { planner: Planner.new(capacity, prices), capacity, prices }
 }
 
 // Lets the forecast run out, by when every job has to have finished.
@@ -109,7 +134,7 @@ fn Site.begin_slot(edit self) {
     edit machine = @machines.first_where(m => m.job.name == name) else panic("an unknown job")
     expect machine.is_on != turn_on
     machine.is_on = turn_on
-    expect @load() <= capacity
+    expect @load() <= @capacity
   }
 
   for edit machine in @machines {
@@ -142,28 +167,38 @@ fn Machine.is_finished(self) -> Bool { not @is_on and @history.count("#") == @jo
 fn Site.submit(edit self, job: Job) {
   before = @plan()
   fault = @fault_of(job)
-  expected = if fault is none { before.with_job(job, @prices) } else { none }
   @planner.submit(job) catch refusal {
-    expect expected is none and refusal == (fault else :no_room) and @plan() == before
+    expect refusal == (fault else :no_room) and @plan() == before
+    if fault is none and @is_small() { expect before.with_job(job, @prices) is none }
     return
   }
 
+  expect fault is none
   @machines.push(Machine { job, accepted_at: @planner.now, history: ".".repeat(@planner.now) })
-  @check_new_plan(expected else panic("the plain planner refused this job"))
+  if @is_small() {
+    @check_new_plan(before.with_job(job, @prices) else panic("the plain planner refused this job"))
+  }
 }
+
+fn Site.is_small(self) -> Bool { @prices.size - @planner.now <= plain_limit }
 
 // Why the job has to be refused, however much room there is.
 fn Site.fault_of(self, job: Job) -> Refusal? {
   earliest_end = i128(@planner.now) + i128(job.duration)
   if @machines.any(machine => machine.job.name == job.name) { return :name_in_use }
   if job.min_run > job.duration { return :shorter_than_min_run }
-  if job.load > capacity { return :over_capacity }
+  if job.load > @capacity { return :over_capacity }
   if earliest_end > job.deadline { return :deadline_too_soon }
   if earliest_end > @prices.size { return :forecast_too_short }
   none
 }
 
 fn Site.update_forecast(edit self, first_slot: Int, prices: [Price]) {
+  if first_slot > @prices.size {
+    expect @planner.update_forecast(first_slot, prices) fails offpeak.ForecastGap { .. }
+    return
+  }
+
   for at, price in prices {
     slot = first_slot + at
     if slot == @prices.size {
@@ -176,7 +211,7 @@ fn Site.update_forecast(edit self, first_slot: Int, prices: [Price]) {
   before = @plan()
   @planner.update_forecast(first_slot, prices)
   expect @plan().cost(@prices) <= before.cost(@prices)
-  @check_new_plan(before.at_prices(@prices))
+  if @is_small() { @check_new_plan(before.at_prices(@prices)) }
 }
 
 // The plan is the plain planner's, slot for slot, and no job could do better by moving alone.
@@ -202,7 +237,7 @@ fn Site.check_plan(self) {
 
   plan = @plan()
   for slot in -1..=@prices.size {
-    expect @planner.load_in(slot) == (@meter.get(slot) else plan.load_in(slot)) <= capacity
+    expect @planner.load_in(slot) == (@meter.get(slot) else plan.load_in(slot)) <= @capacity
   }
 
   expect @planner.report() == @report_on(@machines)
@@ -222,7 +257,7 @@ fn Site.report_on(self, machines: [Machine]) -> Report {
 // The planner's plan, as its caller sees it.
 fn Site.plan(self) -> Plan {
   entries = @machines.map(machine => Entry { job: machine.job, picture: @picture_of(machine) })
-  Plan { capacity, now: @planner.now, entries }
+  Plan { capacity: @capacity, now: @planner.now, entries }
 }
 
 fn Site.picture_of(self, machine: Machine) -> Text {
