@@ -81,6 +81,14 @@ test "a refusal says why" {
   expect planner.picture("first") == "##" and planner.picture("second") == "..##"
 }
 
+test "each failure has a message of its own" {
+  expect Set.of(Refusal.all.map(refusal => "{refusal}")).size == Refusal.all.size
+  expect "{Refusal.over_capacity}" == "the job's load is more than the whole capacity"
+
+  gap = ForecastGap { first_unpriced_slot: 3 }
+  expect "{gap}" == "the forecast has to begin no later than slot 3"
+}
+
 fn Planner.pass(edit self, slots: Int) {
   for _ in 0..slots { _ = @begin_slot() }
 }

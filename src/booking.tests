@@ -11,6 +11,9 @@ const heater = Job {
 
 // The heater, accepted in slot 2.
 fn booked(picture: Str) -> Booking {
+  require picture.size <= heater.deadline - 2 and picture.bytes.all(mark => mark is '#' | '.')
+  require model.run_lengths(picture).all(length => length >= heater.min_run)
+
   Booking { job: heater, accepted_at: 2, is_on: model.slots_in(picture) }
 }
 
