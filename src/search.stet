@@ -4,6 +4,8 @@
 // the job can still sit out. Together they're all the slots that remain, so they also give the
 // time. It takes a step, and two bytes, for each such pair.
 
+part proofs/search
+
 import ./job { Cost, Job, Price, has_no_short_run }
 
 // What's known of a position, for a job that was off in the slot before it and for one that was on.
@@ -18,14 +20,16 @@ type Move = run | rest | stuck
 pub fn cheapest_slots(job: Job, take is_on: List<Bool>, offers: [Price?]) -> List<Bool>? {
   proved require has_no_short_run(is_on, job.min_run)
   spec before = old is_on
-  claim if result is some(all) {
-    before.is_prefix_of(all)
-      and all.size <= before.size + offers.size
-      and all.count(on => on) == job.duration
-      and has_no_short_run(all, job.min_run)
-      and every at in before.size..all.size {
-        if all[at] { offers[at - before.size] is not none }
-      }
+  claim if result is some(all) { is_way_to_finish(job, before, offers, all) }
+
+  // If there's any way to finish, it finds one that costs no more.
+  claim every other: List<Bool> {
+    if is_way_to_finish(job, before, offers, other) {
+      result is some(all)
+        and added_cost(job, before.size, offers, all) <= added_cost(job, before.size, offers, other)
+    }
+  } by {
+    outlook_is_least(job, before, offers, other, before.size)
   }
 
   var left = job.duration - is_on.count(on => on)
@@ -36,9 +40,16 @@ pub fn cheapest_slots(job: Job, take is_on: List<Bool>, offers: [Price?]) -> Lis
   while left > 0 {
     invariant is_on.size + spare + left == before.size + offers.size
     invariant is_on.count(on => on) + left == job.duration
+    invariant before.is_prefix_of(is_on)
+    invariant every at in before.size..is_on.size {
+      if is_on[at] { offers[at - before.size] is not none }
+    }
 
     // A start takes a whole minimum run at once, so the job may rest after any move.
     invariant has_no_short_run(is_on, job.min_run)
+
+    // No move gives up any of the least cost.
+    invariant outlook(job, before.size, offers, is_on) == outlook(job, before.size, offers, before)
     decreases spare + left
 
     was_on = is_on.last() == true
@@ -47,6 +58,7 @@ pub fn cheapest_slots(job: Job, take is_on: List<Bool>, offers: [Price?]) -> Lis
       :run => {
         slots = if was_on { 1 } else { job.min_run }
         is_on.grow_by(slots, true)
+        proof run_adds_its_cost(job, before.size, offers, is_on, is_on.size - slots)
         left -= slots
       }
       :rest => {
@@ -69,7 +81,11 @@ fn best_moves(job: Job, offers: [Price?], work: Size) -> List<List<ByState<Move>
       and every left in 1..row.size { is_allowed(job, offers, spare, left, row[left]) }
   }
 
-  start_costs = List.filled_by(offers.size, at => start_cost(job, offers[at..]))
+  claim every spare, row in result {
+    every left in 1..row.size { are_best(job, offers, spare, left, row[left]) }
+  }
+
+  start_costs = List.filled_by(offers.size, at => start_cost(job, offers, at))
 
   // The least cost of finishing, by the work that's left. Each row overwrites the one before it.
   var costs = List.filled(work + 1, ByState<Cost?> { was_off: none, was_on: none })
@@ -77,9 +93,17 @@ fn best_moves(job: Job, offers: [Price?], work: Size) -> List<List<ByState<Move>
 
   var moves = List<List<ByState<Move>>>()
   for spare in 0..=offers.size - work {
+    invariant every left, cost in costs { are_least(job, offers, spare - 1, left, cost) }
+
     var row = List.filled(work + 1, ByState<Move> { was_off: :stuck, was_on: :stuck })
     for left in 1..work + 1 {
       invariant every done in 1..left { is_allowed(job, offers, spare, done, row[done]) }
+      invariant every done in 1..left { are_best(job, offers, spare, done, row[done]) }
+      invariant every done in 0..left { are_least(job, offers, spare, done, costs[done]) }
+      invariant every later in left..costs.size {
+        are_least(job, offers, spare - 1, later, costs[later])
+      }
+
       invariant if spare == 0 {
         every later in left..costs.size { costs[later].was_off is none }
       }
@@ -93,6 +117,10 @@ fn best_moves(job: Job, offers: [Price?], work: Size) -> List<List<ByState<Move>
         both(start_costs[at], costs[left - job.min_run].was_on)
       }
 
+      prove exact(rest) == least(job, offers, at + 1, left, false)
+      prove exact(go_on) == least_running(job, offers, at, left, true)
+      prove exact(start) == least_running(job, offers, at, left, false)
+
       (off_move, off_cost) = cheaper(start, rest)
       (on_move, on_cost) = cheaper(go_on, rest)
       row[left] = ByState { was_off: off_move, was_on: on_move }
@@ -105,14 +133,20 @@ fn best_moves(job: Job, offers: [Price?], work: Size) -> List<List<ByState<Move>
   moves
 }
 
-// What the shortest run costs at the front of `offers`, or none if it doesn't fit there. A job's
+// What the shortest run costs from offers[at] on, or none if it doesn't fit there. A job's
 // first start is no interruption, but charging for it too adds the same to every answer.
-fn start_cost(job: Job, offers: [Price?]) -> Cost? {
-  claim if result is not none { has_room(offers, 0, job.min_run) }
+fn start_cost(job: Job, offers: [Price?], at: Size) -> Cost? {
+  claim (result is not none) == has_room(offers, at, job.min_run)
+  claim if result is some(total) { total == run_cost(job, offers, at, job.min_run, false) }
 
-  if offers.size < job.min_run { return none }
+  if offers.size - at < job.min_run { return none }
   var cost = Cost(job.interruption_penalty)
-  for offer in offers[..job.min_run] { cost += try slot_cost(job, offer) }
+  for done, offer in offers[at..at + job.min_run] {
+    invariant cost == run_cost(job, offers, at, done, false)
+
+    cost += try slot_cost(job, offer)
+  }
+
   cost
 }
 
@@ -128,6 +162,31 @@ fn cheaper(run: Cost?, rest: Cost?) -> (Move, Cost?) {
     (none, some(_)) => (:rest, rest)
     (none, none) => (:stuck, none)
   }
+}
+
+// It follows `before` with slots that have room, and does the whole job with no short run.
+pub spec fn is_way_to_finish(job: Job, before: [Bool], offers: [Price?], way: [Bool]) -> Bool {
+  before.is_prefix_of(way)
+    and way.size <= before.size + offers.size
+    and way.count(on => on) == job.duration
+    and has_no_short_run(way, job.min_run)
+    and every at in before.size..way.size {
+      if way[at] { offers[at - before.size] is not none }
+    }
+}
+
+// What a way's slots cost from way[from] on, where the offers begin, with a penalty for each start.
+pub spec fn added_cost(job: Job, from: Int, offers: [Price?], way: [Bool]) -> Int {
+  if way.size <= max(from, 0) { return 0 }
+  last = way.size - 1
+  earlier = added_cost(job, from, offers, way[..last])
+  if not way[last] { return earlier }
+  penalty = if way.get(last - 1) == true { 0 } else { job.interruption_penalty }
+  earlier + offered_cost(job, offers, last - from) + penalty
+}
+
+spec fn offered_cost(job: Job, offers: [Price?], at: Int) -> Int {
+  if 0 <= at < offers.size and offers[at] is some(price) { Int(price) * job.load } else { 0 }
 }
 
 // A move runs only where there's room and work to do, and rests only if there's a slot to spare.
