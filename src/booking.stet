@@ -1,5 +1,7 @@
 // One job and the slots that it runs in.
 
+part proofs/booking
+
 import ./job { Cost, Job, Price, has_no_short_run }
 import ./search
 
@@ -12,6 +14,9 @@ pub type Booking {
 }
   claim has_no_short_run(@is_on, @job.min_run)
   claim @accepted_at + @is_on.size <= @job.deadline
+  // It never runs for too long, and ends on a rest only if a whole run is still to come.
+  claim @is_on.count(on => on) <= @job.duration
+  claim if @is_on.last() == false { @is_on.count(on => on) + @job.min_run <= @job.duration }
 
 // An unbroken stretch of slots, from `start` up to but not including `end`.
 pub data Run { start: Int, end: Int }
@@ -103,13 +108,40 @@ pub fn Booking.committed(self, now: Size) -> Booking {
   claim result.has_past_of(self, now)
   claim result.is_on.is_prefix_of(@is_on) and result.end() >= min(now, @end())
 
+  // It holds nothing that could have been moved.
+  claim every other: Booking {
+    if other.completes(self, now) { result.is_on.is_prefix_of(other.is_on) }
+  }
+
+  prove every other: Booking {
+    if other.completes(self, now) {
+      @is_on[..min(now, @end()) - @accepted_at].is_prefix_of(other.is_on)
+    }
+  } by {
+    shares_the_past(self, other, now, min(now, @end()) - @accepted_at)
+  }
+
   if @end() <= now { return self }
   elapsed = now - @accepted_at
   run_start = if @is_on[..elapsed].find_last(false) is some(rest) { rest + 1 } else { 0 }
   size = if run_start < elapsed { max(elapsed, run_start + @job.min_run) } else { elapsed }
+  prove size <= @is_on.size
+  prove every other: Booking {
+    if other.completes(self, now) { @is_on[..size].is_prefix_of(other.is_on) }
+  }
 
   // If what's left is too little for a run of its own, this run has to finish the job.
-  if @work_left(@accepted_at + size) < @job.min_run { return self }
+  if @work_left(@accepted_at + size) < @job.min_run {
+    proof finishes_in_one_run(self, size)
+    prove every other: Booking {
+      if other.completes(self, now) { @is_on.is_prefix_of(other.is_on) }
+    } by {
+      finishes_in_one_run(other, size)
+    }
+
+    return self
+  }
+
   Booking { ..self, is_on: @is_on[..size] }
 }
 
@@ -123,12 +155,16 @@ pub fn Booking.rebooked(
 ) -> Booking? {
   require @accepted_at <= now <= @end() <= prices.size
   claim if result is some(moved) {
-    moved.has_past_of(self, now)
-      and moved.is_complete()
-      and now <= moved.end() <= prices.size
-      and every slot: Int {
-        if moved.runs_in(slot) and not @runs_in(slot) { now <= slot and has_room(slot) }
-      }
+    moved.completes(self, now) and now <= moved.end() <= prices.size and every slot: Int {
+      if moved.runs_in(slot) and not @runs_in(slot) { now <= slot and has_room(slot) }
+    }
+  }
+
+  // If the job can be finished where there's room, it finds a booking that costs no more.
+  claim every other: Booking {
+    if other.completes(self, now) and other.fits(now, prices.size, has_room) {
+      result is some(moved) and moved.exact_cost(prices) <= other.exact_cost(prices)
+    }
   }
 
   kept = @committed(now)
@@ -137,7 +173,23 @@ pub fn Booking.rebooked(
     if has_room(from + at) { some(prices[from + at]) } else { none }
   })
 
-  Booking { ..self, is_on: try search.cheapest_slots(@job, kept.is_on, offers) }
+  spec start = kept
+  prove are_priced(offers, start, prices)
+  prove every other: Booking {
+    if other.completes(self, now) and other.fits(now, prices.size, has_room) {
+      other.finishes(start, offers)
+    }
+  }
+
+  best = Booking { ..self, is_on: try search.cheapest_slots(@job, kept.is_on, offers) }
+  proof costs_agree(best, start, offers, prices)
+  prove every other: Booking {
+    if other.finishes(start, offers) { best.exact_cost(prices) <= other.exact_cost(prices) }
+  } by {
+    costs_agree(other, start, offers, prices)
+  }
+
+  best
 }
 
 pub spec fn Booking.is_complete(self) -> Bool { @is_on.count(on => on) == @job.duration }
@@ -159,6 +211,18 @@ pub spec fn Booking.has_past_of(self, other: Booking, now: Int) -> Bool {
   @job == other.job
     and @accepted_at == other.accepted_at
     and every slot in 0..now { @runs_in(slot) == other.runs_in(slot) }
+}
+
+// It has the other's past, and does the whole job.
+pub spec fn Booking.completes(self, other: Booking, now: Int) -> Bool {
+  @has_past_of(other, now) and @is_complete()
+}
+
+// From now on, it runs only before the horizon and where there's room.
+pub spec fn Booking.fits(self, now: Int, horizon: Int, has_room: pure fn(Int) -> Bool) -> Bool {
+  @end() <= horizon and every slot in max(now, 0)..@end() {
+    if @runs_in(slot) { has_room(slot) }
+  }
 }
 
 pub spec fn Booking.exact_work_left(self, now: Int) -> Int {

@@ -37,6 +37,11 @@ pub fn Draft.cost(self, prices: [Price]) -> Cost {
 pub fn Draft.cheapest(self, index: Size, prices: [Price]) -> Booking? {
   require index < @bookings.size and prices.size == @horizon()
   claim if result is some(moved) { @can_take(index, moved) }
+  claim every other: Booking {
+    if @can_take(index, other) {
+      result is some(moved) and moved.exact_cost(prices) <= other.exact_cost(prices)
+    }
+  }
 
   booking = @bookings[index]
   booking.rebooked(@now, prices, slot => {

@@ -21,6 +21,7 @@ pub fn cheapest_slots(job: Job, take is_on: List<Bool>, offers: [Price?]) -> Lis
   proved require has_no_short_run(is_on, job.min_run)
   spec before = old is_on
   claim if result is some(all) { is_way_to_finish(job, before, offers, all) }
+  claim if result is some(all) { all == before or all.last() == true }
 
   // If there's any way to finish, it finds one that costs no more.
   claim every other: List<Bool> {
@@ -40,6 +41,7 @@ pub fn cheapest_slots(job: Job, take is_on: List<Bool>, offers: [Price?]) -> Lis
   while left > 0 {
     invariant is_on.size + spare + left == before.size + offers.size
     invariant is_on.count(on => on) + left == job.duration
+    invariant left > 0 or is_on == before or is_on.last() == true
     invariant before.is_prefix_of(is_on)
     invariant every at in before.size..is_on.size {
       if is_on[at] { offers[at - before.size] is not none }
