@@ -7,7 +7,7 @@
 pub module
 
 import ./src/booking as bookings { Booking }
-import ./src/draft { Draft, total_cost, total_load }
+import ./src/draft { Draft, can_replace, total_cost, total_load }
 import ./src/job as jobs
 import ./src/planning
 import ./src/report as reports
@@ -102,6 +102,7 @@ pub fn Planner.submit(edit self, job: Job) fails Refusal {
   }
 
   claim @now == old @now and @prices == old @prices
+  claim if succeeds { @is_settled() }
 
   if @bookings.any(booking => booking.job.name == job.name) { fail :name_in_use }
   if job.duration < job.min_run { fail :shorter_than_min_run }
@@ -129,6 +130,7 @@ pub fn Planner.update_forecast(edit self, first_slot: Int, prices: [Price]) fail
 
   // At the new prices, the new plan costs no more than the old one.
   claim total_cost(@bookings, @prices) <= total_cost(old @bookings, @prices)
+  claim if succeeds { @is_settled() }
 
   if first_slot > @prices.size { fail ForecastGap { first_unpriced_slot: @prices.size } }
 
@@ -226,6 +228,17 @@ pub fn Planner.forget_finished(edit self) -> Report {
 
 spec fn Planner.is_on(self, name: Str, slot: Int) -> Bool {
   any booking in @bookings { booking.job.name == name and booking.runs_in(slot) }
+}
+
+// No job could do better by moving alone.
+spec fn Planner.is_settled(self) -> Bool {
+  every index, booking in @bookings {
+    every other: Booking {
+      if can_replace(@bookings, index, other, @capacity, @now, @prices.size) {
+        booking.exact_cost(@prices) <= other.exact_cost(@prices)
+      }
+    }
+  }
 }
 
 spec fn Planner.exact_load(self, slot: Int) -> Int {

@@ -70,13 +70,33 @@ fn add_load(edit loads: List<Int>, now: Size, booking: Booking, sign: Int) {
 }
 
 pub spec fn Draft.can_take(self, index: Int, moved: Booking) -> Bool {
-  @bookings.get(index) is some(booking)
-    and moved.has_past_of(booking, @now)
-    and moved.is_complete()
-    and moved.end() <= @now + @loads.size
+  can_replace(@bookings, index, moved, @capacity, @now, @now + @loads.size)
+}
+
+// `moved` is a way to do one of the jobs, within the forecast and the capacity that the rest leave.
+pub spec fn can_replace(
+  bookings: [Booking],
+  index: Int,
+  moved: Booking,
+  capacity: Int,
+  now: Int,
+  horizon: Int,
+) -> Bool {
+  bookings.get(index) is some(booking)
+    and moved.completes(booking, now)
+    and moved.end() <= horizon
     and every slot: Int {
-      total_load(@bookings, slot) - booking.load_in(slot) + moved.load_in(slot) <= @capacity
+      total_load(bookings, slot) - booking.load_in(slot) + moved.load_in(slot) <= capacity
     }
+}
+
+// The job couldn't do better by moving alone.
+pub spec fn Draft.is_settled(self, index: Int, prices: [Price]) -> Bool {
+  every other: Booking {
+    if @can_take(index, other) {
+      @bookings[index].exact_cost(prices) <= other.exact_cost(prices)
+    }
+  }
 }
 
 // The bookings are within the capacity and the forecast, and any that's incomplete can be extended.

@@ -1,5 +1,8 @@
 // Decides which jobs to move, and in what order.
 
+part proofs/planning
+
+import ./booking as bookings { Booking }
 import ./draft { Draft, is_workable, total_cost, total_load }
 import ./job { Cost, Price }
 
@@ -7,7 +10,10 @@ import ./job { Cost, Price }
 pub fn admitted(current: Draft, newcomer: Size, prices: [Price]) -> Draft? {
   require newcomer < current.bookings.size and prices.size == current.horizon()
   proved require every i, booking in current.bookings { i == newcomer or booking.is_complete() }
-  claim if result is some(plan) { completes(plan, current) }
+  claim if result is some(plan) { completes(plan, current) and is_settled(plan, prices) }
+  claim every booking: Booking {
+    if current.can_take(newcomer, booking) { result is not none }
+  }
 
   if current.cheapest(newcomer, prices) is some(booking) {
     var plan = copy current
@@ -28,7 +34,7 @@ pub fn admitted(current: Draft, newcomer: Size, prices: [Price]) -> Draft? {
 pub fn revised(current: Draft, prices: [Price]) -> Draft {
   require prices.size == current.horizon()
   proved require every booking in current.bookings { booking.is_complete() }
-  claim completes(result, current)
+  claim completes(result, current) and is_settled(result, prices)
   claim total_cost(result.bookings, prices) <= total_cost(current.bookings, prices)
 
   kept = improved(current, prices)
@@ -40,18 +46,25 @@ pub fn revised(current: Draft, prices: [Price]) -> Draft {
 fn improved(current: Draft, prices: [Price]) -> Draft {
   require prices.size == current.horizon()
   proved require every booking in current.bookings { booking.is_complete() }
-  claim completes(result, current)
+  claim completes(result, current) and is_settled(result, prices)
   claim total_cost(result.bookings, prices) <= total_cost(current.bookings, prices)
 
   order = by_urgency(current)
   var plan = copy current, cost = current.cost(prices)
   loop {
     invariant cost == total_cost(plan.bookings, prices) <= total_cost(current.bookings, prices)
+    invariant completes(plan, current)
+    invariant every i, booking in plan.bookings { order.has(i) or booking.end() < plan.now }
     decreases cost - Cost.min_value()
 
     cost_before = cost
-    for index in order {
+    for done, index in order {
       invariant cost == total_cost(plan.bookings, prices) <= cost_before
+      invariant completes(plan, current)
+      invariant every i, booking in plan.bookings { order.has(i) or booking.end() < plan.now }
+      invariant if cost == cost_before {
+        every at in 0..done { plan.is_settled(order[at], prices) }
+      }
 
       moved = plan.cheapest(index, prices) else panic("a job fits where it already is")
       gain = plan.bookings[index].cost(prices) - moved.cost(prices)
@@ -61,6 +74,7 @@ fn improved(current: Draft, prices: [Price]) -> Draft {
       }
     }
 
+    proof finished_jobs_are_settled(plan, prices)
     if cost == cost_before { return plan }
   }
 }
@@ -69,21 +83,34 @@ fn improved(current: Draft, prices: [Price]) -> Draft {
 // slots in the capacity that remains. Returns none if one is left with too little room.
 fn afresh(current: Draft, prices: [Price]) -> Draft? {
   require prices.size == current.horizon()
-  claim if result is some(plan) { completes(plan, current) }
+  claim if result is some(plan) { completes(plan, current) and is_settled(plan, prices) }
 
   committed = current.bookings.map(booking => booking.committed(current.now))
   prove every slot: Int {
     total_load(committed, slot) <= total_load(current.bookings, slot)
   }
 
+  spec start = committed
   var plan = Draft.new(committed, current.capacity, current.now, prices.size)
   order = by_urgency(current)
   for done, index in order {
     invariant every i, booking in plan.bookings { booking.is_complete() or order[done..].has(i) }
+    invariant follows(plan, current)
+    invariant every i, booking in plan.bookings { order[..done].has(i) or booking == start[i] }
+    invariant every at in 0..done { plan.is_settled(order[at], prices) }
 
-    plan.move(index, try plan.cheapest(index, prices))
+    moved = try plan.cheapest(index, prices)
+    prove not order[..done].has(index)
+    prove plan.bookings[index].is_on.is_prefix_of(moved.is_on)
+    spec before = plan
+    plan.move(index, moved)
+    prove plan.is_settled(index, prices) by { settles(before, plan, index, prices) }
+    prove every at in 0..done { plan.is_settled(order[at], prices) } by {
+      stays_settled(before, plan, index, order[at], prices)
+    }
   }
 
+  proof finished_jobs_are_settled(plan, prices)
   plan
 }
 
@@ -136,4 +163,9 @@ pub spec fn follows(plan: Draft, earlier: Draft) -> Bool {
 // It follows the earlier plan, and gives every job its whole duration.
 pub spec fn completes(plan: Draft, earlier: Draft) -> Bool {
   follows(plan, earlier) and every booking in plan.bookings { booking.is_complete() }
+}
+
+// No job could do better by moving alone.
+pub spec fn is_settled(plan: Draft, prices: [Price]) -> Bool {
+  every index in 0..plan.bookings.size { plan.is_settled(index, prices) }
 }

@@ -48,6 +48,15 @@ proof fn shares_the_past(booking: Booking, other: Booking, now: Size, size: Int)
   }
 }
 
+// A booking that's over is the only complete one with its past.
+pub proof fn is_final(booking: Booking, other: Booking, now: Size) {
+  require booking.is_complete() and booking.end() <= now and other.completes(booking, now)
+  claim other == booking
+
+  shares_the_past(booking, other, now, booking.is_on.size)
+  finishes_in_one_run(other, booking.is_on.size)
+}
+
 // What its first slots cost, with a penalty for each start, including the first.
 spec fn Booking.cost_of_first(self, prices: [Price], size: Int) -> Int {
   slots = range_list(0, size)
