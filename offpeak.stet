@@ -104,6 +104,21 @@ pub fn Planner.submit(edit self, job: Job) fails Refusal {
   claim @now == old @now and @prices == old @prices
   claim if succeeds { @is_settled() }
 
+  // A job with a new name is accepted if there's any way to fit it around the plan.
+  spec is_new = (old @bookings).all(booking => booking.job.name != job.name)
+  claim every booking: Booking {
+    if is_new and booking.job == job and (old self).has_room_for(booking) { succeeds }
+  } by {
+    bookings.has_a_run(booking)
+  }
+
+  // A refusal's reason is true.
+  claim if fails :name_in_use { not is_new }
+  claim if fails :shorter_than_min_run { job.duration < job.min_run }
+  claim if fails :over_capacity { job.load > @capacity }
+  claim if fails :deadline_too_soon { @now + job.duration > job.deadline }
+  claim if fails :forecast_too_short { @now + job.duration > @prices.size }
+
   if @bookings.any(booking => booking.job.name == job.name) { fail :name_in_use }
   if job.duration < job.min_run { fail :shorter_than_min_run }
   if job.load > @capacity { fail :over_capacity }
@@ -228,6 +243,16 @@ pub fn Planner.forget_finished(edit self) -> Report {
 
 spec fn Planner.is_on(self, name: Str, slot: Int) -> Bool {
   any booking in @bookings { booking.job.name == name and booking.runs_in(slot) }
+}
+
+// The booking does a whole job from now on, within the forecast and the capacity that's free.
+spec fn Planner.has_room_for(self, booking: Booking) -> Bool {
+  booking.accepted_at == @now
+    and booking.is_complete()
+    and booking.end() <= @prices.size
+    and every slot: Int {
+      total_load(@bookings, slot) + booking.load_in(slot) <= @capacity
+    }
 }
 
 // No job could do better by moving alone.

@@ -57,6 +57,15 @@ pub proof fn is_final(booking: Booking, other: Booking, now: Size) {
   finishes_in_one_run(other, booking.is_on.size)
 }
 
+// A job that can be booked in full lasts for its minimum run, and draws its load at some time.
+pub proof fn has_a_run(booking: Booking) {
+  require booking.is_complete()
+  claim booking.job.min_run <= booking.job.duration
+  claim booking.load_in(booking.end() - 1) == booking.job.load
+
+  if booking.job.duration < booking.job.min_run { finishes_in_one_run(booking, 0) }
+}
+
 // What its first slots cost, with a penalty for each start, including the first.
 spec fn Booking.cost_of_first(self, prices: [Price], size: Int) -> Int {
   slots = range_list(0, size)
