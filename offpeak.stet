@@ -236,6 +236,13 @@ pub fn Planner.forget_finished(edit self) -> Report {
   claim @bookings == (old @bookings).filter(booking => booking.end() >= @now)
   claim reports.is_right(result, (old @bookings).filter(booking => booking.end() < @now), @prices)
 
+  // It never drops a job that's running, or has yet to run, so no stop or start is lost.
+  claim every name: Text {
+    every slot: Int {
+      if slot >= @now - 1 { @is_on(name, slot) == (old self).is_on(name, slot) }
+    }
+  }
+
   report = reports.of(@bookings.filter(booking => booking.end() < @now), @prices)
   @bookings.retain(booking => booking.end() >= @now)
   report
