@@ -6,6 +6,9 @@
 
 pub module
 
+// A panic would leave machines running with nothing to stop them.
+must only panic explicitly
+
 import ./src/booking as bookings { Booking }
 import ./src/draft { Draft, can_replace, total_cost, total_load }
 import ./src/job as jobs
@@ -207,7 +210,15 @@ pub fn Planner.load_in(self, slot: Int) -> Int {
   claim result == @exact_load(slot) and 0 <= result <= @capacity
 
   if @past_loads.get(slot) is some(load) { return load }
-  @bookings.sum(booking => booking.load_in(slot))
+  var total = 0
+  for done, booking in @bookings {
+    invariant 0 <= total == total_load(@bookings[..done], slot)
+
+    prove total_load(@bookings[..done], slot) <= total_load(@bookings, slot)
+    total += booking.load_in(slot)
+  }
+
+  total
 }
 
 // The cost and saving of all the jobs that the planner holds, including finished ones.

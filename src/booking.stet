@@ -83,7 +83,9 @@ pub fn Booking.runs(self) -> List<Run> {
 
 // What its slots cost, with a penalty for each start but the first. `prices` begins at slot 0.
 pub fn Booking.cost(self, prices: [Price]) -> Cost {
+  require @end() <= prices.size
   claim result == @exact_cost(prices)
+  claim -(1 << 120) <= result <= 1 << 120
 
   var price_total: Cost = 0, starts = 0
   for at, on in @is_on {
@@ -97,6 +99,7 @@ pub fn Booking.cost(self, prices: [Price]) -> Cost {
 
 // What the job would cost in one run from the slot in which it was accepted.
 pub fn Booking.immediate_cost(self, prices: [Price]) -> Cost {
+  require @job.duration <= prices.size - @accepted_at
   claim result == @exact_immediate_cost(prices)
 
   prices[@accepted_at..@accepted_at + @job.duration].sum(price => Cost(price)) * Cost(@job.load)
@@ -131,7 +134,7 @@ pub fn Booking.committed(self, now: Size) -> Booking {
   }
 
   // If what's left is too little for a run of its own, this run has to finish the job.
-  if @work_left(@accepted_at + size) < @job.min_run {
+  if @job.duration - @is_on[..size].count(on => on) < @job.min_run {
     proof finishes_in_one_run(self, size)
     prove every other: Booking {
       if other.completes(self, now) { @is_on.is_prefix_of(other.is_on) }

@@ -1,7 +1,7 @@
 // A plan whose jobs can be moved one at a time, and that's within the capacity after every move.
 
 import ./booking { Booking }
-import ./job { Cost, Load, Price }
+import ./job { Cost, Load, Price, add_costs }
 
 pub type Draft {
   pub readonly capacity: Load,
@@ -12,6 +12,7 @@ pub type Draft {
 }
   claim is_workable(@bookings, @capacity, @now, @now + @loads.size)
   claim every at, load in @loads { load == total_load(@bookings, @now + at) }
+  claim every load in @loads { 0 <= load <= @capacity }
 
 pub fn Draft.new(take bookings: List<Booking>, capacity: Load, now: Size, horizon: Size) -> Draft {
   require now <= horizon
@@ -28,15 +29,17 @@ pub fn Draft.new(take bookings: List<Booking>, capacity: Load, now: Size, horizo
 pub fn Draft.horizon(self) -> Int { @now + @loads.size }
 
 pub fn Draft.cost(self, prices: [Price]) -> Cost {
+  require prices.size == @horizon()
   claim result == total_cost(@bookings, prices)
 
-  @bookings.sum(booking => booking.cost(prices))
+  add_costs(@bookings.map(booking => booking.cost(prices)))
 }
 
 // Returns the cheapest booking for one job in the capacity that the others leave.
 pub fn Draft.cheapest(self, index: Size, prices: [Price]) -> Booking? {
   require index < @bookings.size and prices.size == @horizon()
-  claim if result is some(moved) { @can_take(index, moved) }
+  require @bookings[index].end() >= @now
+  claim if result is some(moved) { @can_take(index, moved) and moved.end() >= @now }
   claim every other: Booking {
     if @can_take(index, other) {
       result is some(moved) and moved.exact_cost(prices) <= other.exact_cost(prices)
@@ -45,7 +48,7 @@ pub fn Draft.cheapest(self, index: Size, prices: [Price]) -> Booking? {
 
   booking = @bookings[index]
   booking.rebooked(@now, prices, slot => {
-    @loads[slot - @now] - booking.load_in(slot) + booking.job.load <= @capacity
+    @loads[slot - @now] <= @capacity + booking.load_in(slot) - booking.job.load
   })
 }
 
@@ -63,6 +66,8 @@ pub fn Draft.move(edit self, index: Size, take moved: Booking) {
 // Adds a booking's load to the slots from now on, or with a sign of -1 takes it away.
 fn add_load(edit loads: List<Int>, now: Size, booking: Booking, sign: Int) {
   require booking.end() <= now + loads.size
+  require sign == 1 or sign == -1
+  proved require every load in loads { 0 <= load <= u32.max_value() }
   claim loads.size == old loads.size
   claim every at, load in loads { load == (old loads)[at] + sign * booking.load_in(now + at) }
 

@@ -26,6 +26,19 @@ pub data Job {
   interruption_penalty: Penalty = 0,
 }
 
+// Adds up the costs of several jobs.
+pub fn add_costs(costs: [Cost]) -> Cost {
+  claim result == costs.sum()
+
+  var total: Cost = 0
+  for cost in costs { total = total.checked_add(cost) else cost_overflow() }
+  total
+}
+
+// Each slot of work takes a byte of memory, and moves a total or a saving by less than 2^65. So no
+// machine can hold enough jobs to get here, but the prover knows nothing of memory.
+pub fn cost_overflow() -> never { panic("the jobs' total cost doesn't fit in 128 bits") }
+
 // Wherever a run starts, it's still going for each of its first min_run slots.
 pub spec fn has_no_short_run(is_on: [Bool], min_run: Int) -> Bool {
   every start in 0..is_on.size {

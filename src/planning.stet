@@ -4,11 +4,12 @@ part proofs/planning
 
 import ./booking as bookings { Booking }
 import ./draft { Draft, is_workable, total_cost, total_load }
-import ./job { Cost, Price }
+import ./job { Cost, Price, cost_overflow }
 
 // Finds slots for the one job that has none yet. Returns none if no way to fit it is found.
 pub fn admitted(current: Draft, newcomer: Size, prices: [Price]) -> Draft? {
   require newcomer < current.bookings.size and prices.size == current.horizon()
+  require current.bookings[newcomer].end() == current.now
   proved require every i, booking in current.bookings { i == newcomer or booking.is_complete() }
   claim if result is some(plan) { completes(plan, current) and is_settled(plan, prices) }
   claim every booking: Booking {
@@ -54,23 +55,25 @@ fn improved(current: Draft, prices: [Price]) -> Draft {
   loop {
     invariant cost == total_cost(plan.bookings, prices) <= total_cost(current.bookings, prices)
     invariant completes(plan, current)
-    invariant every i, booking in plan.bookings { order.has(i) or booking.end() < plan.now }
+    invariant every i, booking in plan.bookings { order.has(i) == (booking.end() >= plan.now) }
     decreases cost - Cost.min_value()
 
     cost_before = cost
     for done, index in order {
       invariant cost == total_cost(plan.bookings, prices) <= cost_before
       invariant completes(plan, current)
-      invariant every i, booking in plan.bookings { order.has(i) or booking.end() < plan.now }
+      invariant every i, booking in plan.bookings { order.has(i) == (booking.end() >= plan.now) }
       invariant if cost == cost_before {
         every at in 0..done { plan.is_settled(order[at], prices) }
       }
 
+      prove order.has(index)
+      prove plan.can_take(index, plan.bookings[index])
       moved = plan.cheapest(index, prices) else panic("a job fits where it already is")
       gain = plan.bookings[index].cost(prices) - moved.cost(prices)
       if gain > 0 {
         plan.move(index, moved)
-        cost -= gain
+        cost = cost.checked_sub(gain) else cost_overflow()
       }
     }
 

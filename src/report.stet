@@ -2,7 +2,7 @@
 
 import ./booking { Booking }
 import ./draft { total_cost }
-import ./job { Cost, Price }
+import ./job { Cost, Price, add_costs, cost_overflow }
 
 // Slots that have begun count at the price that they had then, and later ones at the forecast's.
 pub data Report {
@@ -15,11 +15,16 @@ pub data Report {
 }
 
 pub fn of(bookings: [Booking], prices: [Price]) -> Report {
+  proved require every booking in bookings {
+    booking.is_complete() and booking.end() <= prices.size
+  }
+
   claim is_right(result, bookings, prices)
 
-  planned_cost = bookings.sum(booking => booking.cost(prices))
-  immediate_cost = bookings.sum(booking => booking.immediate_cost(prices))
-  Report { planned_cost, immediate_cost, saving: immediate_cost - planned_cost }
+  planned_cost = add_costs(bookings.map(booking => booking.cost(prices)))
+  immediate_cost = add_costs(bookings.map(booking => booking.immediate_cost(prices)))
+  saving = immediate_cost.checked_sub(planned_cost) else cost_overflow()
+  Report { planned_cost, immediate_cost, saving }
 }
 
 pub spec fn is_right(report: Report, bookings: [Booking], prices: [Price]) -> Bool {

@@ -154,7 +154,13 @@ fn start_cost(job: Job, offers: [Price?], at: Size) -> Cost? {
 
 fn slot_cost(job: Job, offer: Price?) -> Cost? { Cost(try offer) * Cost(job.load) }
 
-fn both(first: Cost?, second: Cost?) -> Cost? { (try first) + (try second) }
+fn both(first: Cost?, second: Cost?) -> Cost? {
+  proved require if first is some(a) and second is some(b) {
+    Cost.min_value() <= a + b <= Cost.max_value()
+  }
+
+  (try first) + (try second)
+}
 
 // A tie goes to running, since work that's done early can't be hurt by a later forecast.
 fn cheaper(run: Cost?, rest: Cost?) -> (Move, Cost?) {

@@ -5,6 +5,7 @@ part of search
 
 // The least that the work that's left can cost from offers[at] on, or none if it doesn't fit.
 spec fn least(job: Job, offers: [Price?], at: Int, left: Int, was_on: Bool) -> Int? {
+  claim if result is some(cost) { -left * (1 << 64) <= cost <= left * (1 << 64) }
   decreases (max(offers.size - at, 0), 1)
 
   if left == 0 { return 0 }
@@ -14,6 +15,7 @@ spec fn least(job: Job, offers: [Price?], at: Int, left: Int, was_on: Bool) -> I
 
 // The same, if the job runs in offers[at].
 spec fn least_running(job: Job, offers: [Price?], at: Int, left: Int, was_on: Bool) -> Int? {
+  claim if result is some(cost) { -left * (1 << 64) <= cost <= left * (1 << 64) }
   decreases (max(offers.size - at, 0), 0)
 
   slots = if was_on { 1 } else { job.min_run }
@@ -30,6 +32,8 @@ spec fn lesser(first: Int?, second: Int?) -> Int? {
 
 // What it costs to run for some slots from offers[at] on.
 spec fn run_cost(job: Job, offers: [Price?], at: Int, slots: Int, was_on: Bool) -> Int {
+  claim if slots >= 0 { -slots * (1 << 63) <= result <= (slots + 1) * (1 << 63) }
+
   if slots <= 0 {
     return if was_on { 0 } else { job.interruption_penalty }
   }
