@@ -6,7 +6,8 @@
 
 pub module
 
-// A panic would leave machines running with nothing to stop them.
+// A panic would leave machines running with nothing to stop them. So every guard is proved, and
+// each call claims that it ends and never panics, apart from an overflow that no machine can reach.
 must only panic explicitly
 
 import ./src/booking as bookings { Booking }
@@ -88,6 +89,8 @@ pub type Planner {
 
 // Makes a planner with no jobs. `prices` is the first forecast, which begins at slot 0.
 pub fn Planner.new(capacity: Load, prices: [Price]) -> Planner {
+  claim never panics
+  claim terminates
   claim result.capacity == capacity and result.prices == prices
   claim result.now == 0 and result.bookings.is_empty()
 
@@ -96,6 +99,8 @@ pub fn Planner.new(capacity: Load, prices: [Price]) -> Planner {
 
 // Accepts a job and plans it, which may move others. A refusal changes nothing.
 pub fn Planner.submit(edit self, job: Job) fails Refusal {
+  claim never panics except [jobs.cost_overflow]
+  claim terminates
   claim if fails { identical(self, old self) }
   claim if succeeds {
     @bookings.size == old @bookings.size + 1
@@ -136,6 +141,8 @@ pub fn Planner.submit(edit self, job: Job) fails Refusal {
 // Takes new prices for the slots from first_slot on, and plans again. Prices for slots that have
 // begun are ignored, and a slot that this forecast leaves out keeps the price that it had.
 pub fn Planner.update_forecast(edit self, first_slot: Int, prices: [Price]) fails ForecastGap {
+  claim never panics except [jobs.cost_overflow]
+  claim terminates
   claim fails == (first_slot > old @prices.size)
   claim if fails { identical(self, old self) }
   claim @now == old @now and @bookings.size == old @bookings.size
@@ -163,6 +170,8 @@ pub fn Planner.update_forecast(edit self, first_slot: Int, prices: [Price]) fail
 // Begins the slot `now`, which fixes what runs in it, and returns the commands to carry out. The
 // stops come first, so the load is within the capacity between commands too.
 pub fn Planner.begin_slot(edit self) -> List<Command> {
+  claim never panics
+  claim terminates
   spec slot = old @now
   claim @now == slot + 1 and @bookings == old @bookings
   claim (old @prices).is_prefix_of(@prices)
@@ -193,6 +202,8 @@ pub fn Planner.begin_slot(edit self) -> List<Command> {
 
 // When a job has run and is planned to run, in order, or none if there's no job with that name.
 pub fn Planner.runs(self, name: Str) -> List<Run>? {
+  claim never panics
+  claim terminates
   claim (result is none) == @bookings.all(booking => booking.job.name != name)
   claim every booking in @bookings {
     if booking.job.name == name {
@@ -207,6 +218,8 @@ pub fn Planner.runs(self, name: Str) -> List<Run>? {
 
 // What all the jobs draw, or drew, in a slot. The past includes jobs that have been forgotten.
 pub fn Planner.load_in(self, slot: Int) -> Int {
+  claim never panics
+  claim terminates
   claim result == @exact_load(slot) and 0 <= result <= @capacity
 
   if @past_loads.get(slot) is some(load) { return load }
@@ -223,6 +236,8 @@ pub fn Planner.load_in(self, slot: Int) -> Int {
 
 // The cost and saving of all the jobs that the planner holds, including finished ones.
 pub fn Planner.report(self) -> Report {
+  claim never panics except [jobs.cost_overflow]
+  claim terminates
   claim reports.is_right(result, @bookings, @prices)
 
   reports.of(@bookings, @prices)
@@ -230,6 +245,8 @@ pub fn Planner.report(self) -> Report {
 
 // The cost and saving of one job, or none if there's no job with that name.
 pub fn Planner.report_for(self, name: Str) -> Report? {
+  claim never panics except [jobs.cost_overflow]
+  claim terminates
   claim (result is none) == @bookings.all(booking => booking.job.name != name)
   claim every booking in @bookings {
     if booking.job.name == name {
@@ -243,6 +260,8 @@ pub fn Planner.report_for(self, name: Str) -> Report? {
 // Drops the jobs whose last stop has been issued, and returns the final report on them. That frees
 // their names, and keeps a planner that runs for a long time from slowing down.
 pub fn Planner.forget_finished(edit self) -> Report {
+  claim never panics except [jobs.cost_overflow]
+  claim terminates
   claim identical(self, Planner { ..old self, bookings: @bookings })
   claim @bookings == (old @bookings).filter(booking => booking.end() >= @now)
   claim reports.is_right(result, (old @bookings).filter(booking => booking.end() < @now), @prices)
