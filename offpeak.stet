@@ -227,7 +227,6 @@ pub fn Planner.load_in(self, slot: Int) -> Int {
   for done, booking in @bookings {
     invariant 0 <= total == total_load(@bookings[..done], slot)
 
-    prove total_load(@bookings[..done], slot) <= total_load(@bookings, slot)
     total += booking.load_in(slot)
   }
 

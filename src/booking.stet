@@ -61,7 +61,6 @@ pub fn Booking.runs(self) -> List<Run> {
       every at in run.start..run.end { @runs_in(at) }
     }
 
-    invariant if @runs_in(slot - 1) { runs.last() is some(run) and run.end == slot }
     invariant every at in 0..slot {
       if @runs_in(at) {
         any run in runs { run.start <= at < run.end }

@@ -53,6 +53,7 @@ fn improved(current: Draft, prices: [Price]) -> Draft {
   order = by_urgency(current)
   var plan = copy current, cost = current.cost(prices)
   loop {
+    // The running total is the plan's real cost, and only falls.
     invariant cost == total_cost(plan.bookings, prices) <= total_cost(current.bookings, prices)
     invariant completes(plan, current)
     invariant every i, booking in plan.bookings { order.has(i) == (booking.end() >= plan.now) }
@@ -68,6 +69,8 @@ fn improved(current: Draft, prices: [Price]) -> Draft {
       }
 
       prove order.has(index)
+
+      // The search finds a booking if there is one, so this rules out the panic.
       prove plan.can_take(index, plan.bookings[index])
       moved = plan.cheapest(index, prices) else panic("a job fits where it already is")
       gain = plan.bookings[index].cost(prices) - moved.cost(prices)
@@ -103,6 +106,8 @@ fn afresh(current: Draft, prices: [Price]) -> Draft? {
     invariant every at in 0..done { plan.is_settled(order[at], prices) }
 
     moved = try plan.cheapest(index, prices)
+
+    // This job only adds to what it had committed, so it frees no room for those that went before.
     prove not order[..done].has(index)
     prove plan.bookings[index].is_on.is_prefix_of(moved.is_on)
     spec before = plan

@@ -99,16 +99,10 @@ fn best_moves(job: Job, offers: [Price?], work: Size) -> List<List<ByState<Move>
 
     var row = List.filled(work + 1, ByState<Move> { was_off: :stuck, was_on: :stuck })
     for left in 1..work + 1 {
-      invariant every done in 1..left { is_allowed(job, offers, spare, done, row[done]) }
       invariant every done in 1..left { are_best(job, offers, spare, done, row[done]) }
-      invariant every done in 0..left { are_least(job, offers, spare, done, costs[done]) }
-      invariant every later in left..costs.size {
-        are_least(job, offers, spare - 1, later, costs[later])
-      }
 
-      invariant if spare == 0 {
-        every later in left..costs.size { costs[later].was_off is none }
-      }
+      // The costs below `left` are this row's, and the rest are still the row before's.
+      invariant every done in 0..left { are_least(job, offers, spare, done, costs[done]) }
 
       at = offers.size - spare - left
       rest = costs[left].was_off
@@ -119,9 +113,10 @@ fn best_moves(job: Job, offers: [Price?], work: Size) -> List<List<ByState<Move>
         both(start_costs[at], costs[left - job.min_run].was_on)
       }
 
+      // These are the choices that `least` has.
       prove exact(rest) == least(job, offers, at + 1, left, false)
-      prove exact(go_on) == least_running(job, offers, at, left, true)
-      prove exact(start) == least_running(job, offers, at, left, false)
+        and exact(go_on) == least_running(job, offers, at, left, true)
+        and exact(start) == least_running(job, offers, at, left, false)
 
       (off_move, off_cost) = cheaper(start, rest)
       (on_move, on_cost) = cheaper(go_on, rest)
@@ -143,12 +138,7 @@ fn start_cost(job: Job, offers: [Price?], at: Size) -> Cost? {
 
   if offers.size - at < job.min_run { return none }
   var cost = Cost(job.interruption_penalty)
-  for done, offer in offers[at..at + job.min_run] {
-    invariant cost == run_cost(job, offers, at, done, false)
-
-    cost += try slot_cost(job, offer)
-  }
-
+  for offer in offers[at..at + job.min_run] { cost += try slot_cost(job, offer) }
   cost
 }
 

@@ -13,7 +13,6 @@ proof fn a_run_follows_a_rest(booking: Booking, rest: Int) {
   if booking.is_on[rest + 1] {
     end = rest + 1 + booking.job.min_run
     prove booking.is_on[rest + 1..end].count(on => on) == booking.job.min_run
-    prove booking.is_on[..end].count(on => on) <= booking.is_on.count(on => on)
   } else {
     a_run_follows_a_rest(booking, rest + 1)
   }
@@ -38,14 +37,7 @@ proof fn shares_the_past(booking: Booking, other: Booking, now: Size, size: Int)
   require 0 <= size <= min(booking.is_on.size, now - booking.accepted_at)
   claim booking.is_on[..size].is_prefix_of(other.is_on)
 
-  prove every at in 0..size { booking.is_on[at] == (other.is_on.get(at) == true) } by {
-    prove booking.runs_in(booking.accepted_at + at) == other.runs_in(booking.accepted_at + at)
-  }
-
-  if other.is_on.size < size {
-    prove booking.is_on[..other.is_on.size] == other.is_on
-    a_run_follows_a_rest(booking, other.is_on.size)
-  }
+  if other.is_on.size < size { prove booking.is_on[..other.is_on.size] == other.is_on }
 }
 
 // A booking that's over is the only complete one with its past.
@@ -54,7 +46,6 @@ pub proof fn is_final(booking: Booking, other: Booking, now: Size) {
   claim other == booking
 
   shares_the_past(booking, other, now, booking.is_on.size)
-  finishes_in_one_run(other, booking.is_on.size)
 }
 
 // A job that can be booked in full lasts for its minimum run, and draws its load at some time.
@@ -111,7 +102,6 @@ proof fn first_slots_add_up(
   first_slots_add_up(whole, kept, offers, prices, size - 1)
   one_more_slot(whole, prices, size - 1)
   one_more_slot(kept, prices, size - 1)
-  prove whole.is_on[..size][..size - 1] == whole.is_on[..size - 1]
 }
 
 proof fn one_more_slot(booking: Booking, prices: [Price], at: Int) {

@@ -44,10 +44,6 @@ proof fn stays_settled(before: Draft, after: Draft, moved: Int, index: Int, pric
   require before.is_settled(index, prices)
   claim after.is_settled(index, prices)
 
-  prove every slot: Int {
-    total_load(before.bookings, slot) <= total_load(after.bookings, slot)
-  }
-
   prove every other: Booking {
     if after.can_take(index, other) { before.can_take(index, other) }
   }

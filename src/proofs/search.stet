@@ -103,12 +103,7 @@ proof fn outlook_is_least(job: Job, before: [Bool], offers: [Price?], way: [Bool
   was_on = way.get(done - 1) == true
   next = if way[done] and not was_on { done + job.min_run } else { done + 1 }
   outlook_is_least(job, before, offers, way, next)
-  left = job.duration - way[..done].count(on => on)
-  prove 0 <= left <= way.size - done
-  prove way[..next][..done] == way[..done]
   if way[done] {
     run_adds_its_cost(job, before.size, offers, way[..next], done)
-    prove way[..next].count(on => on) == way[..done].count(on => on) + next - done
-    prove has_room(offers, done - before.size, next - done)
   }
 }
