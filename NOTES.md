@@ -19,6 +19,7 @@
 - Of equally cheap slots, a job takes the earliest. A new forecast moves nothing unless the plan gets cheaper.
 - Accepting a job may move other jobs to dearer slots.
 - A job whose duration is less than its minimum run is refused, and a running job with less than a minimum run left isn't interrupted.
+- If there are several reasons to refuse a job, the refusal gives the first that `Refusal` lists.
 - A job's first start has no penalty.
 - Prices may be negative. A job still runs for no more than its duration.
 - A forecast's prices for slots that have begun are ignored, and a slot that it leaves out keeps its price.

@@ -64,18 +64,29 @@ Taking the earliest deadline first, it gives each job its cheapest slots in the 
 
 Planning one job takes time and memory in proportion to its duration times the slots that it could sit out, and each `submit` or `update_forecast` plans every unfinished job a few times. With 200 jobs over a week of quarter hours, a call takes a few hundredths of a second. One job that needs half of 10,080 slots takes half a second and 50 MB.
 
+A long minimum run adds time in proportion to its length times the slots before the deadline. A planner also keeps the price and the load of every slot that has begun, which is 8 bytes a slot.
+
 ## What's proved
-These hold after any sequence of calls that return:
+These hold after any sequence of calls:
 - The planned load never exceeds the capacity.
 - No run is shorter than its job's minimum.
 - Every accepted job is planned for exactly its duration before its deadline, whatever forecasts and jobs come later.
 - At the new prices, a new forecast's plan costs no more than keeping the old one, with penalties counted.
-- Once a slot has begun, its price and its load never change, and nor does whether a job ran in it. `forget_finished` drops only jobs that are over, and alters no others.
+- After a job or a forecast is accepted, no job could do better by moving alone. Each has its cheapest slots in the capacity that the others leave.
+- A job with a new name is accepted if it fits around the current plan, within the forecast.
+- Once a slot has begun, its price and its load never change, and nor does whether a job ran in it. `forget_finished` drops only jobs that have had their last stop, alters no others, and leaves each past slot's load as it was.
 - A job is told to start or stop exactly when its plan says so, once, with the stops first. `runs` shows that same plan.
 - A report's costs and saving are exact.
-- A refused job or forecast changes nothing.
+- A refused job or forecast changes nothing, and the reason for refusing a job is true. Of `no_room`, that says only that the job doesn't fit around the current plan.
+- Every call ends, and none panics, with the one exception below.
+
+The proofs stop here:
+- `submit`, `update_forecast`, the reports and `forget_finished` are allowed to panic if a total cost or saving overflows 128 bits. By our own arithmetic, which isn't proved, that would take exabytes of jobs. `new`, `begin_slot`, `runs` and `load_in` have no such exception.
+- They don't limit a call's time or memory. A job of hundreds of thousands of slots can exhaust either, so limit the sizes of jobs and forecasts that come from someone you don't trust.
+- They take Stet's standard library as given.
 
 ## What's only tested
-- That a job's slots are the cheapest that it could have, and that a job which fits around the current plan is accepted. Both are compared with trying every possibility, on small random sites.
-- The order of urgency, the ways of making room for a job, and the reason that a refusal gives.
-- That no call panics. Some indexes and sums are checked at run time.
+- That the whole plan is the one that "How it plans" describes: who chooses first, the ways of making room for a job, and which of equally cheap plans is kept. Sorting the jobs by urgency is proved, with its tie rules, but planning in that order is only tested.
+- Which reason a refusal gives when several are true, and the slot that a `ForecastGap` names.
+
+Random sites compare each plan, slot for slot, with that of a plain planner that tries every possibility (tests/plain.tests). They have any capacity, numbers up to the ends of their types, and jobs that are forgotten and names that are used again. That comparison looks up to 12 slots ahead. Sites that look 200 ahead check only the rules in NOTES.md and the reasons for refusals.
