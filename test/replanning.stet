@@ -1,12 +1,16 @@
 // Checks that a new forecast takes about as long as one that changes nothing, which only has to
 // plan each job once or twice. Comparing the two leaves out the speed of the machine.
 
-import offpeak { Job, Planner, Price }
+import offpeak { Job, Load, Planner, Price }
+import random { Rng }
 
 // The most times longer that it may take. It's usually under 5, so there's room for a busy machine.
 const slowdown_limit = 25
 
-fn main() { tight_queue() }
+fn main() {
+  for seed in 0..24 { random_site(u64(seed)) }
+  tight_queue()
+}
 
 // Each job is due a slot after its place in the queue, so it can only move once the next one has.
 fn tight_queue() {
@@ -17,6 +21,57 @@ fn tight_queue() {
   }
 
   check_slowdown("a tight queue, as prices turn to falling", planner, rising, rising.reversed())
+}
+
+// A crowded site, with any kind of job, whose prices change from one curve to others.
+fn random_site(seed: u64) {
+  var rng = random.new(seed)
+  capacity = 1 + rng.below(4)
+  jobs = crowded_jobs(edit rng, capacity)
+  slots = jobs.map(job => job.deadline).max() else panic("there are jobs")
+  old_prices = curve(edit rng, slots)
+
+  var planner = Planner.new(Load(u32(capacity)), old_prices)
+  for job in jobs {
+    planner.submit(job) catch :no_room {}
+  }
+
+  for _ in 0..4 {
+    check_slowdown("site {seed}", planner, old_prices, curve(edit rng, slots))
+  }
+}
+
+// Jobs that fill the capacity one after another, each with only a few slots to spare.
+fn crowded_jobs(edit rng: Rng, capacity: Int) -> List<Job> {
+  (longest, heaviest, spare) = (1 + rng.below(3), 1 + rng.below(capacity), 1 + rng.below(4))
+  var jobs = List<Job>(), work = 0
+  for number in 0..300 {
+    (duration, load) = (1 + rng.below(longest), 1 + rng.below(heaviest))
+    work += duration * load
+    jobs.push(Job {
+      name: "job {number}",
+      duration,
+      deadline: work.ceil_div(capacity) + duration - 1 + spare,
+      load: Load(u32(load)),
+      min_run: 1 + rng.below(duration),
+      interruption_penalty: rng.below(3) * 5,
+    })
+  }
+
+  jobs
+}
+
+// Prices that rise or fall for a long stretch at a time, with or without noise.
+fn curve(edit rng: Rng, slots: Int) -> List<Price> {
+  (stretch, noise) = (slots.ceil_div(1 + rng.below(3)), 1 + 12 * rng.below(2))
+  var prices = List<Price>(), level = 0, step = if rng.below(2) == 0 { 10 } else { -10 }
+  for slot in 0..slots {
+    if slot % stretch == 0 { step = -step }
+    level += step
+    prices.push(Price(level + rng.below(noise)))
+  }
+
+  prices
 }
 
 fn check_slowdown(title: Str, planner: Planner, old_prices: [Price], new_prices: [Price]) {
