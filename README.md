@@ -60,7 +60,7 @@ Slots are numbered from 0, and you choose how long one is. Prices, loads and pen
 The planner assumes that its commands are carried out. An accepted job can't be canceled.
 
 ## How it plans
-Taking the earliest deadline first, it gives each job its cheapest slots in the capacity that remains. It also tries improving the current plan a job at a time, and keeps whichever is cheaper. So no job could do better by moving alone, but the whole plan isn't always the cheapest possible, and a job may be refused though some rearrangement would fit it. On small, crowded sites, that happened to about 1 in 100 of the jobs that could fit.
+Taking the earliest deadline first, it gives each job its cheapest slots in the capacity that remains. It also tries improving the current plan a job at a time: first by urgency, and then sweeping backward and forward by when the jobs finish, until none moves. It keeps whichever plan is cheaper. So no job could do better by moving alone, but the whole plan isn't always the cheapest possible, and a job may be refused though some rearrangement would fit it. On small, crowded sites, that happened to about 1 in 100 of the jobs that could fit.
 
 Planning one job takes time and memory in proportion to its duration times the slots that it could sit out, and each `submit` or `update_forecast` plans every unfinished job a few times. With 200 jobs over a week of quarter hours, a call takes a few hundredths of a second. One job that needs half of 10,080 slots takes half a second and 50 MB.
 
@@ -87,6 +87,7 @@ The proofs stop here:
 
 ## What's only tested
 - That the whole plan is the one that "How it plans" describes: who chooses first, the ways of making room for a job, and which of equally cheap plans is kept. Sorting the jobs by urgency is proved, with its tie rules, but planning in that order is only tested.
+- That a call plans each job only a few times. test/replanning.stet times it on crowded sites, but no limit on the sweeps is proved.
 - Which reason a refusal gives when several are true, and the slot that a `ForecastGap` names.
 
 Random sites compare each plan, slot for slot, with that of a plain planner that tries every possibility (tests/plain.tests). They have any capacity, numbers up to the ends of their types, and jobs that are forgotten and names that are used again. That comparison looks up to 12 slots ahead. Sites that look 200 ahead check only the rules in NOTES.md and the reasons for refusals.

@@ -178,6 +178,14 @@ test "jobs trade places when that's cheaper, though neither could move alone" {
   expect planner.picture("kiln") == ".#" and planner.picture("lamp") == "#"
 }
 
+test "a slot that's freed after a job's turn is offered first to the job that finishes last" {
+  var planner = Planner.new(1, [1, 2, 3, 4])
+  for name in ["first", "second"] { planner.submit(Job { name, duration: 1, deadline: 3 }) }
+  planner.submit(Job { name: "third", duration: 1, deadline: 4 })
+  planner.update_forecast(0, [5, 5, 1, 0])
+  expect ["first", "second", "third"].map(name => planner.picture(name)) == ["#", "..#", "...#"]
+}
+
 test "a forecast may begin in the past, but may not leave a gap" {
   var planner = Planner.new(1, [1, 2, 3])
   planner.pass(1)

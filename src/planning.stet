@@ -44,13 +44,18 @@ pub fn revised(current: Draft, prices: [Price]) -> Draft {
 }
 
 // Moves one job at a time, until none can do better in the capacity that the others leave.
+//
+// The first round goes by urgency. A job that moves often frees room for its neighbor in time, so
+// later rounds sweep the plan backward and forward in turn. That shifts a whole queue in one round,
+// where a fixed order could take a round for each job.
 fn improved(current: Draft, prices: [Price]) -> Draft {
   require prices.size == current.horizon()
   proved require every booking in current.bookings { booking.is_complete() }
   claim completes(result, current) and is_settled(result, prices)
   claim total_cost(result.bookings, prices) <= total_cost(current.bookings, prices)
 
-  order = by_urgency(current)
+  urgent_first = by_urgency(current)
+  var order = copy urgent_first, is_backward = true
   var plan = copy current, cost = current.cost(prices)
   loop {
     // The running total is the plan's real cost, and only falls.
@@ -82,6 +87,9 @@ fn improved(current: Draft, prices: [Price]) -> Draft {
 
     proof finished_jobs_are_settled(plan, prices)
     if cost == cost_before { return plan }
+
+    order = by_end(plan, urgent_first, is_backward)
+    is_backward = not is_backward
   }
 }
 
@@ -147,6 +155,17 @@ fn by_urgency(plan: Draft) -> List<Int> {
   })
 
   order
+}
+
+// Sorts jobs by when they finish. Those that finish together stay in the order that's given.
+fn by_end(plan: Draft, indexes: [Int], is_backward: Bool) -> List<Int> {
+  proved require every index in indexes { 0 <= index < plan.bookings.size }
+  claim every index: Int { result.has(index) == indexes.has(index) }
+
+  indexes.sorted_by(index => {
+    end = plan.bookings[index].end()
+    if is_backward { -end } else { end }
+  })
 }
 
 // The earlier deadline comes first, then more work left, and then the job that was accepted first.

@@ -71,15 +71,24 @@ fn Plan.by_the_spec(self, prices: [Price]) -> Plan? {
 }
 
 // Offers each job its cheapest slots, round after round, until none gains by moving.
-fn Plan.settled(self, prices: [Price]) -> Plan {
+fn Plan.settled(self, prices: [Price], round: Int = 1) -> Plan {
   var plan = copy self
-  for index in @most_urgent_first() {
+  for index in @order_in(round) {
     var moved = copy plan
     moved.entries[index].picture = plan.cheapest(index, prices) else panic("the plan isn't valid")
     if moved.cost(prices) < plan.cost(prices) { plan = moved }
   }
 
-  if plan == self { plan } else { plan.settled(prices) }
+  if plan == self { plan } else { plan.settled(prices, round + 1) }
+}
+
+// By urgency at first, and then from the last job to finish and from the first, in turn.
+fn Plan.order_in(self, round: Int) -> List<Int> {
+  order = @most_urgent_first()
+  if round == 1 { return order }
+  ends = Set.of(@entries.map(entry => entry.picture.size)).keys().sorted()
+  sweep = if round % 2 == 0 { ends.reversed() } else { ends }
+  sweep.flat_map(end => order.filter(index => @entries[index].picture.size == end))
 }
 
 fn Plan.most_urgent_first(self) -> List<Int> {
