@@ -74,6 +74,7 @@ These hold after any sequence of calls:
 - At the new prices, a new forecast's plan costs no more than keeping the old one, with penalties counted.
 - After a job or a forecast is accepted, no job could do better by moving alone. Each has its cheapest slots in the capacity that the others leave.
 - A job with a new name is accepted if it fits around the current plan, within the forecast.
+- Prices are never guessed: a job is only planned in slots that a forecast has covered.
 - Once a slot has begun, its price and its load never change, and nor does whether a job ran in it. `forget_finished` drops only jobs that have had their last stop, alters no others, and leaves each past slot's load as it was.
 - A job is told to start or stop exactly when its plan says so, once, with the stops first. `runs` shows that same plan.
 - A report's costs and saving are exact.

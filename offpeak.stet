@@ -127,6 +127,9 @@ pub fn Planner.submit(edit self, job: Job) fails Refusal {
   claim if fails :deadline_too_soon { @now + job.duration > job.deadline }
   claim if fails :forecast_too_short { @now + job.duration > @prices.size }
 
+  // With the claim on accepting, this says that the job doesn't fit around the plan.
+  claim if fails :no_room { is_new }
+
   if @bookings.any(booking => booking.job.name == job.name) { fail :name_in_use }
   if job.duration < job.min_run { fail :shorter_than_min_run }
   if job.load > @capacity { fail :over_capacity }
@@ -174,8 +177,10 @@ pub fn Planner.begin_slot(edit self) -> List<Command> {
   claim terminates
   spec slot = old @now
   claim @now == slot + 1 and @bookings == old @bookings
-  claim (old @prices).is_prefix_of(@prices)
   claim every at: Int { @exact_load(at) == (old self).exact_load(at) }
+
+  // It makes up no price for a slot that can still be planned.
+  claim (old @prices).is_prefix_of(@prices) and @prices.size == max(old @prices.size, @now)
 
   // A job is told to start or stop exactly when its plan says so.
   claim every name: Text {
