@@ -2,9 +2,13 @@
 
 ## Open questions about the spec
 - **What is "urgency"?** The earliest deadline comes first. Of two equal deadlines, the job with more work left comes first, and then the one that was accepted first.
-- **Does "starting immediately" respect the capacity?** No. Each job is compared with one unbroken run from the slot in which it was accepted, as if it were alone. So the saving can be negative when jobs compete.
+  - This refuses some jobs that plainly fit. At a capacity of 2, after two 1-slot jobs that are due at slot 2, a 3-slot job that's due at slot 3 gets `no_room`. Should the job with the least time to spare come first? On trial sites where every job could fit, that cut refusals from about 2,000 to 200 in 72,000, but it added some at a capacity of 1. It could also be tried only before a refusal.
+  - It ignores load, which can be dear. At a capacity of 8 and prices of 1 and 100, a 1-slot job of load 1 and then one of load 8, both due at slot 2, cost 801. Swapped, they'd cost 108. Should the planner also try the heaviest job first, and keep the cheaper plan?
+- **Does "starting immediately" respect the capacity?** No. Each job is compared with one unbroken run from the slot in which it was accepted, as if it were alone. So the saving can be negative when jobs compete, as it can when prices rise after a job has waited.
 - **What if a deadline is beyond the forecast?** Prices are never guessed. The job is planned within the forecast, or refused if it doesn't fit there, and may move when a longer forecast comes.
 - **Must every job that could fit be accepted?** No, since deciding that is as hard as bin packing. A job that fits around the current plan is always accepted. One that needs others to move is accepted if the planner finds how.
+- **Is there a largest job?** None is set. One that needs 14,400 of 86,400 slots takes 16 seconds and 2 GB, and a few times that can exhaust memory and end the program. The alternative is a limit that the caller sets, with a refusal.
+- **Should a job be cancelable, or a plan outlive a restart?** The spec asks for neither, so a car that's unplugged keeps its slots, and a restarted program has to submit the remaining work again.
 
 ## Rules that must always hold
 1. My jobs together never draw more than the capacity, in any slot.

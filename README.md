@@ -46,6 +46,8 @@ Slots are numbered from 0, and you choose how long one is. Prices, loads and pen
 | `min_run` | The fewest slots that it may run for at a time. | 1 |
 | `interruption_penalty` | What it costs each time that it's stopped before it's done. | 0 |
 
+A duration, a minimum run, a load and the capacity are each at least 1, and a penalty is at least 0. Their types say so, and your own code panics if it makes one that isn't. So skip a job that has nothing to do, or check a number from outside, as with `SlotCount.of(n)`.
+
 | Call | What it does |
 |-|-|
 | `Planner.new(capacity, prices)` | Starts at slot 0, with a first forecast. |
@@ -57,12 +59,14 @@ Slots are numbered from 0, and you choose how long one is. Prices, loads and pen
 | `report()`, `report_for(name)` | Give the planned cost, the cost of starting immediately and the saving, as `i128`s. |
 | `forget_finished()` | Drops finished jobs and returns their report. Call it now and then in a program that keeps running. |
 
-The planner assumes that its commands are carried out. An accepted job can't be canceled.
+The planner assumes that its commands are carried out. An accepted job can't be canceled, and the package has no call that saves a planner across a restart.
 
 ## How it plans
-Taking the earliest deadline first, it gives each job its cheapest slots in the capacity that remains. It also tries improving the current plan a job at a time: first by urgency, and then sweeping backward and forward by when the jobs finish, until none moves. It keeps whichever plan is cheaper. So no job could do better by moving alone, but the whole plan isn't always the cheapest possible, and a job may be refused though some rearrangement would fit it. On small, crowded sites, that happened to about 1 in 100 of the jobs that could fit.
+Taking the earliest deadline first, it gives each job its cheapest slots in the capacity that remains. It also tries improving the current plan a job at a time: first by urgency, and then sweeping backward and forward by when the jobs finish, until none moves. It keeps whichever plan is cheaper.
 
-Planning one job takes time and memory in proportion to its duration times the slots that it could sit out, and each `submit` or `update_forecast` plans every unfinished job a few times. With 200 jobs over a week of quarter hours, a call takes a few hundredths of a second. One job that needs half of 10,080 slots takes half a second and 50 MB.
+So no job could do better by moving alone, but the whole plan can be far from the cheapest, as when a light job holds the one cheap slot that a heavy job needs. A job may also be refused though some rearrangement would fit it. On small, crowded sites, that happened to about 1 in 100 of the jobs that could fit, and to as many as 1 in 10 when the site was full and the deadlines were tight. NOTES.md has an example of each.
+
+Planning one job takes time and memory in proportion to its duration times the slots that it could sit out, and each `submit` or `update_forecast` plans every unfinished job a few times. With 200 jobs over a week of quarter hours, a call takes a few hundredths of a second. One job that needs half of 10,080 slots takes half a second and 50 MB, and one that needs four hours of a day of seconds takes 16 seconds and 2 GB.
 
 A long minimum run adds time in proportion to its length times the slots before the deadline. A planner also keeps the price and the load of every slot that has begun, which is 8 bytes a slot.
 
@@ -83,12 +87,13 @@ These hold after any sequence of calls:
 
 The proofs stop here:
 - `submit`, `update_forecast`, the reports and `forget_finished` are allowed to panic if a total cost or saving overflows 128 bits. By our own arithmetic, which isn't proved, that would take exabytes of jobs. `new`, `begin_slot`, `runs` and `load_in` have no such exception.
-- They don't limit a call's time or memory. A job of hundreds of thousands of slots can exhaust either, so limit the sizes of jobs and forecasts that come from someone you don't trust.
+- They don't limit a call's time or memory. A job of tens of thousands of slots can exhaust either, so limit the sizes of jobs and forecasts that come from someone you don't trust.
 - They take Stet's standard library as given.
 
 ## What's only tested
 - That the whole plan is the one that "How it plans" describes: who chooses first, the ways of making room for a job, and which of equally cheap plans is kept. Sorting the jobs by urgency is proved, with its tie rules, but planning in that order is only tested.
 - That a call plans each job only a few times. test/replanning.stet times it on crowded sites, but no limit on the sweeps is proved.
+- That a new forecast moves nothing unless the plan gets cheaper.
 - Which reason a refusal gives when several are true, and the slot that a `ForecastGap` names.
 
 Random sites compare each plan, slot for slot, with that of a plain planner that tries every possibility (tests/plain.tests). They have any capacity, numbers up to the ends of their types, and jobs that are forgotten and names that are used again. That comparison looks up to 12 slots ahead. Sites that look 200 ahead check only the rules in NOTES.md and the reasons for refusals.
