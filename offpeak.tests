@@ -241,6 +241,27 @@ test "a job that was packed early for nothing goes back to its cheapest slot" {
   expect planner.picture("kiln") == ".###" and planner.picture("car") == ".....#"
 }
 
+test "short jobs take turns beside one that can't wait for its deadline or the forecast's end" {
+  var planner = Planner.new(2, [5, 5, 5])
+  for name in ["a", "b"] { planner.submit(Job { name, duration: 1, deadline: 2 }) }
+  planner.submit(Job { name: "c", duration: 3, deadline: each(3, 50) })
+  expect ["a", "b", "c"].map(name => planner.picture(name)) == ["#", ".#", "###"]
+  expect planner.report().planned_cost == 25
+
+  before = copy planner
+  expect planner.submit(Job { name: "d", duration: 1, deadline: 2 }) fails :no_room
+  expect planner == before
+}
+
+test "a job gives up the cheapest slot to make room beside one that can't wait" {
+  var planner = Planner.new(2, [5, 1, 1, 1])
+  planner.submit(Job { name: "a", duration: 1, deadline: 2 })
+  planner.submit(Job { name: "b", duration: 2, deadline: 3, min_run: 2 })
+  planner.submit(Job { name: "c", duration: 4, deadline: 4 })
+  expect ["a", "b", "c"].map(name => planner.picture(name)) == ["#", ".##", "####"]
+  expect planner.report().planned_cost == 15
+}
+
 test "the saving counts loads and penalties, from when each job was accepted" {
   var planner = Planner.new(9, [10, 20, 1, 30, 2])
   planner.submit(Job { name: "car", duration: 2, deadline: 5, load: 3, interruption_penalty: 4 })
