@@ -11,7 +11,13 @@ pub data Entry { job: Job, picture: Text }
 pub data Plan { capacity: Int, now: Int, entries: List<Entry> }
 
 // How a plan was arrived at.
-pub type Method = kept | afresh_for_less | afresh_for_room | packed_for_room
+pub type Method =
+  | kept
+  | afresh_for_less
+  | afresh_for_room
+  | packed_for_room
+  | tightest_first
+  | packed_tightest_first
 
 pub fn Plan.with_job(self, job: Job, prices: [Price]) -> (Plan, Method)? {
   var plan = Plan { ..self, entries: @entries + [Entry { job, picture: "" }] }
@@ -20,9 +26,14 @@ pub fn Plan.with_job(self, job: Job, prices: [Price]) -> (Plan, Method)? {
     return plan.at_prices(prices)
   }
 
+  flat = prices.map(_ => Price(0))
   if plan.by_the_spec(prices) is some(fresh) { return (fresh, :afresh_for_room) }
-  packed = try plan.by_the_spec(prices.map(_ => Price(0)))
-  (packed.settled(prices), :packed_for_room)
+  if plan.by_the_spec(flat) is some(packed) { return (packed.settled(prices), :packed_for_room) }
+
+  order = plan.least_first(entry => plan.time_to_spare(entry, prices.size))
+  if plan.in_order(order, prices) is some(fresh) { return (fresh, :tightest_first) }
+  packed = try plan.in_order(order, flat)
+  (packed.settled(prices), :packed_tightest_first)
 }
 
 pub fn Plan.at_prices(self, prices: [Price]) -> (Plan, Method) {
@@ -57,13 +68,15 @@ pub fn Plan.cheapest(self, index: Int, prices: [Price]) -> Text? {
 
 // "Taking jobs in order of urgency, the package finds each one's cheapest slots in the remaining
 // capacity."
-fn Plan.by_the_spec(self, prices: [Price]) -> Plan? {
+fn Plan.by_the_spec(self, prices: [Price]) -> Plan? { @in_order(@most_urgent_first(), prices) }
+
+fn Plan.in_order(self, order: [Int], prices: [Price]) -> Plan? {
   var plan = copy self
   for edit entry in plan.entries {
     entry.picture = @past_of(entry) + "#".repeat(@owed_by(entry))
   }
 
-  for index in @most_urgent_first() {
+  for index in order {
     plan.entries[index].picture = try plan.cheapest(index, prices)
   }
 
@@ -89,6 +102,23 @@ fn Plan.order_in(self, round: Int) -> List<Int> {
   ends = Set.of(@entries.map(entry => entry.picture.size)).keys().sorted()
   sweep = if round % 2 == 0 { ends.reversed() } else { ends }
   sweep.flat_map(end => order.filter(index => @entries[index].picture.size == end))
+}
+
+// Ties go by urgency.
+fn Plan.least_first(self, measure: fn(Entry) -> Int) -> List<Int> {
+  amounts = @entries.map(measure)
+  Set.of(amounts).keys().sorted().flat_map(amount => {
+    @most_urgent_first().filter(index => amounts[index] == amount)
+  })
+}
+
+fn Plan.time_to_spare(self, entry: Entry, forecast_end: Int) -> Int {
+  var slots = 0
+  for slot in @now..forecast_end {
+    if slot < entry.job.deadline { slots += 1 }
+  }
+
+  slots - @work_left(entry)
 }
 
 fn Plan.most_urgent_first(self) -> List<Int> {
