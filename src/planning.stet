@@ -6,6 +6,9 @@ import ./booking as bookings { Booking }
 import ./draft { Draft, is_workable, total_cost, total_load }
 import ./job { Cost, Price, cost_overflow }
 
+// Which job chooses first, when they're all planned afresh. Ties go by urgency.
+pub type Priority = most_urgent | least_time_to_spare
+
 // Finds slots for the one job that has none yet. Returns none if no way to fit it is found.
 pub fn admitted(current: Draft, newcomer: Size, prices: [Price]) -> Draft? {
   require newcomer < current.bookings.size and prices.size == current.horizon()
@@ -22,11 +25,19 @@ pub fn admitted(current: Draft, newcomer: Size, prices: [Price]) -> Draft? {
     return revised(plan, prices)
   }
 
-  if afresh(current, prices) is some(plan) { return plan }
+  fitted(current, :most_urgent, prices) else fitted(current, :least_time_to_spare, prices)
+}
+
+// Plans every job afresh, and gives up low prices if that's what it takes to fit them all.
+fn fitted(current: Draft, priority: Priority, prices: [Price]) -> Draft? {
+  require prices.size == current.horizon()
+  claim if result is some(plan) { completes(plan, current) and is_settled(plan, prices) }
+
+  if afresh(current, priority, prices) is some(plan) { return plan }
 
   // Chasing low prices leaves gaps that are too short to use. With flat prices, every job runs as
   // early as it can without paying a penalty that it could avoid, which tends to close them.
-  packed = try afresh(current, List.filled(prices.size, Price(0)))
+  packed = try afresh(current, priority, List.filled(prices.size, Price(0)))
   improved(packed, prices)
 }
 
@@ -39,7 +50,7 @@ pub fn revised(current: Draft, prices: [Price]) -> Draft {
   claim total_cost(result.bookings, prices) <= total_cost(current.bookings, prices)
 
   kept = improved(current, prices)
-  fresh = afresh(current, prices) else return kept
+  fresh = afresh(current, :most_urgent, prices) else return kept
   if fresh.cost(prices) < kept.cost(prices) { fresh } else { kept }
 }
 
@@ -93,9 +104,9 @@ fn improved(current: Draft, prices: [Price]) -> Draft {
   }
 }
 
-// Plans every job again, from only what's committed. Each in turn, by urgency, takes its cheapest
+// Plans every job again, from only what's committed. Each in turn, by priority, takes its cheapest
 // slots in the capacity that remains. Returns none if one is left with too little room.
-fn afresh(current: Draft, prices: [Price]) -> Draft? {
+fn afresh(current: Draft, priority: Priority, prices: [Price]) -> Draft? {
   require prices.size == current.horizon()
   claim if result is some(plan) { completes(plan, current) and is_settled(plan, prices) }
 
@@ -106,7 +117,7 @@ fn afresh(current: Draft, prices: [Price]) -> Draft? {
 
   spec start = committed
   var plan = Draft.new(committed, current.capacity, current.now, prices.size)
-  order = by_urgency(current)
+  order = by_priority(current, priority)
   for done, index in order {
     invariant every i, booking in plan.bookings { booking.is_complete() or order[done..].has(i) }
     invariant follows(plan, current)
@@ -128,6 +139,27 @@ fn afresh(current: Draft, prices: [Price]) -> Draft? {
 
   proof finished_jobs_are_settled(plan, prices)
   plan
+}
+
+// The indexes of the jobs that aren't over, in the order in which they choose.
+fn by_priority(plan: Draft, priority: Priority) -> List<Int> {
+  claim every index: Int {
+    result.has(index) == (plan.bookings.get(index) is some(booking) and booking.end() >= plan.now)
+  }
+
+  claim every j in 0..result.size {
+    every i in 0..j { goes_before(plan, priority, result[i], result[j]) }
+  }
+
+  by_urgency(plan).sorted_by(index => {
+    booking = plan.bookings[index]
+    match priority {
+      :most_urgent => 0
+      :least_time_to_spare => {
+        min(booking.job.deadline, plan.horizon()) - plan.now - booking.work_left(plan.now)
+      }
+    }
+  })
 }
 
 // The indexes of the jobs that aren't over. The sort is stable, so the first accepted wins a tie.
@@ -166,6 +198,19 @@ fn by_end(plan: Draft, indexes: [Int], is_backward: Bool) -> List<Int> {
     end = plan.bookings[index].end()
     if is_backward { -end } else { end }
   })
+}
+
+spec fn goes_before(plan: Draft, priority: Priority, first: Int, second: Int) -> Bool {
+  a = plan.bookings.get(first) else return false
+  b = plan.bookings.get(second) else return false
+  (a_spare, b_spare) = (time_to_spare(plan, a), time_to_spare(plan, b))
+  if priority is :least_time_to_spare and a_spare != b_spare { return a_spare < b_spare }
+
+  is_more_urgent(plan, first, second)
+}
+
+spec fn time_to_spare(plan: Draft, booking: Booking) -> Int {
+  min(booking.job.deadline - plan.now, plan.loads.size) - booking.exact_work_left(plan.now)
 }
 
 // The earlier deadline comes first, then more work left, and then the job that was accepted first.

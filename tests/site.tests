@@ -5,7 +5,7 @@ import offpeak { Cost, Job, Load, Planner, Price, Refusal, Report }
 import random
 import ../src/model
 import ./plain { Entry, Method, Plan }
-import ./shape { Shape }
+import ./shape { Shape, tight_job }
 
 // The plain planner tries every way to run a job, so it's only asked about this many slots.
 const plain_limit = 12
@@ -44,6 +44,15 @@ test "the rules hold at many busy sites, which accept and interrupt plenty of jo
   }
 
   expect accepted > 2000 and interrupted > 300 and names_reused > 500
+  for method in [Method.kept, :afresh_for_less, :afresh_for_room, :packed_for_room] {
+    expect methods.count(used => used == method) >= 30
+  }
+}
+
+test "the rules hold at many tight sites, which need every way of planning" {
+  set_time_limit(120s)
+  var methods = List<Method>()
+  for seed in 0..2000 { methods += run_tight_site(u64(seed)).methods }
   for method in Method.all { expect methods.count(used => used == method) >= 30 }
 }
 
@@ -101,6 +110,21 @@ fn run_site(shape: Shape, seed: u64) -> Site {
       else => site.forget_finished()
     }
 
+    site.check_plan()
+  }
+
+  site.finish()
+  site
+}
+
+// A site that's offered more work than it can do, while its first jobs are under way.
+fn run_tight_site(seed: u64) -> Site {
+  shape = Shape {}
+  var rng = random.new(seed)
+  var site = Site.new(shape.capacity, shape.prices(edit rng, 5 + rng.below(4)))
+  for number in 0..10 {
+    if rng.below(6) == 0 { site.begin_slot() }
+    site.submit(tight_job(edit rng, "job {number}", site.planner.now))
     site.check_plan()
   }
 
