@@ -262,6 +262,57 @@ test "a job gives up the cheapest slot to make room beside one that can't wait" 
   expect planner.report().planned_cost == 15
 }
 
+const light = Job { name: "light", duration: 1, deadline: 2 }
+const heavy = Job { name: "heavy", duration: 1, deadline: 2, load: 8 }
+
+test "a heavy job takes the cheap slot from a light one" {
+  var planner = Planner.new(8, [1, 100])
+  for job in [light, heavy] { planner.submit(job) }
+  expect planner.picture("heavy") == "#" and planner.picture("light") == ".#"
+  expect planner.report().planned_cost == 108
+}
+
+test "a light job keeps the cheap slot if it can't do without it" {
+  var planner = Planner.new(8, [1, 100])
+  for job in [Job { ..light, deadline: 1 }, heavy] { planner.submit(job) }
+  expect planner.picture("light") == "#" and planner.picture("heavy") == ".#"
+  expect planner.report().planned_cost == 801
+}
+
+test "a heavy job only takes a light one's slot once that's cheaper" {
+  var planner = Planner.new(8, [5, 5])
+  for job in [light, heavy] { planner.submit(job) }
+  expect planner.picture("light") == "#" and planner.picture("heavy") == ".#"
+  expect planner.report().planned_cost == 45
+
+  planner.update_forecast(0, [1, 100])
+  expect planner.picture("heavy") == "#" and planner.picture("light") == ".#"
+  expect planner.report().planned_cost == 108
+}
+
+// The light job has run for one of its two slots when the next one turns cheap.
+fn with_light_job_running(min_run: SlotCount) -> Planner {
+  var planner = Planner.new(8, [5, 5, 5])
+  planner.submit(Job { ..light, duration: 2, deadline: 3, min_run, interruption_penalty: 10 })
+  planner.submit(Job { ..heavy, deadline: 3 })
+  expect planner.begin_slot() == [:start("light")]
+  planner.update_forecast(1, [1, 100])
+  planner
+}
+
+test "a heavy job interrupts a light one, if that saves more than the penalty" {
+  var planner = with_light_job_running(min_run: 1)
+  expect planner.picture("light") == "#.#" and planner.picture("heavy") == ".#"
+  expect planner.report().planned_cost == 123
+  expect planner.begin_slot() == [:stop("light"), :start("heavy")]
+}
+
+test "a heavy job doesn't cut a light one's minimum run short" {
+  planner = with_light_job_running(min_run: 2)
+  expect planner.picture("light") == "##" and planner.picture("heavy") == "..#"
+  expect planner.report().planned_cost == 806
+}
+
 test "the saving counts loads and penalties, from when each job was accepted" {
   var planner = Planner.new(9, [10, 20, 1, 30, 2])
   planner.submit(Job { name: "car", duration: 2, deadline: 5, load: 3, interruption_penalty: 4 })
