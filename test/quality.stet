@@ -4,9 +4,12 @@
 import offpeak { Job, Load, Planner, Price }
 import random { Rng }
 
-fn main() { refusals() }
+fn main() {
+  check_refusals()
+  check_costs()
+}
 
-fn refusals() {
+fn check_refusals() {
   var submitted = 0, refused = 0, sites_that_refused = 0
   for seed in 0..3000 {
     var rng = random.new(u64(seed))
@@ -47,4 +50,56 @@ fn jobs_that_fit(edit rng: Rng, capacity: Int, slots: Int) -> List<Job> {
 
   rng.shuffle(edit jobs)
   jobs
+}
+
+// Nights of 12 hours in a house with an 8 kW supply, where power is cheapest in the small hours.
+fn check_costs() {
+  var excesses = List<F64>()
+  for seed in 0..200 {
+    var rng = random.new(u64(seed))
+    prices = List.filled_by(12, hour => Price(5 + 3 * (hour - 7).abs() + rng.below(8)))
+    jobs = appliances(edit rng)
+    var planner = Planner.new(8, prices)
+    for job in jobs { planner.submit(job) }
+
+    best = least_cost(jobs, List.filled(12, 8), prices) else panic("the planner found a plan")
+    excesses.push(100.0 * F64(Int(planner.report().planned_cost) - best) / F64(best))
+  }
+
+  mean = excesses.sum() / F64(excesses.size)
+  worst = excesses.max() else panic("there are nights")
+  Console.print("paid {mean.to_fixed(1)}% too much on average, and {worst.to_fixed(0)}% at worst")
+  if mean > 2.5 { panic("the plans cost too much more than the best ones") }
+}
+
+// They come in any order, and none can be interrupted.
+fn appliances(edit rng: Rng) -> List<Job> {
+  kinds = [("car", 7, 3), ("water heater", 3, 1), ("dryer", 2, 1), ("dishwasher", 2, 1)]
+  var jobs = kinds.map(((name, load, shortest)) => {
+    duration = shortest + rng.below(2)
+    Job { name, duration, deadline: 10 + rng.below(3), load: Load(u32(load)), min_run: duration }
+  })
+
+  rng.shuffle(edit jobs)
+  jobs
+}
+
+// What the best plan costs, found by trying every start for each job.
+fn least_cost(jobs: [Job], free: [Int], prices: [Price]) -> Int? {
+  claim terminates
+
+  job = jobs.first() else return 0
+  var costs = List<Int>()
+  for start in 0..=job.deadline - job.duration {
+    var left = copy free, cost = 0
+    for slot in start..start + job.duration {
+      left[slot] -= job.load
+      cost += Int(prices[slot]) * job.load
+    }
+
+    if left.any(room => room < 0) { continue }
+    if least_cost(jobs[1..], left, prices) is some(rest) { costs.push(cost + rest) }
+  }
+
+  costs.min()
 }

@@ -16,33 +16,58 @@ pub type Method =
   | afresh_for_less
   | afresh_for_room
   | packed_for_room
+  | heaviest_for_less
+  | heaviest_for_room
   | tightest_first
   | packed_tightest_first
 
 pub fn Plan.with_job(self, job: Job, prices: [Price]) -> (Plan, Method)? {
-  var plan = Plan { ..self, entries: @entries + [Entry { job, picture: "" }] }
-  if plan.cheapest(@entries.size, prices) is some(picture) {
-    plan.entries[@entries.size].picture = picture
-    return plan.at_prices(prices)
-  }
-
-  flat = prices.map(_ => Price(0))
-  if plan.by_the_spec(prices) is some(fresh) { return (fresh, :afresh_for_room) }
-  if plan.by_the_spec(flat) is some(packed) { return (packed.settled(prices), :packed_for_room) }
+  plan = Plan { ..self, entries: @entries + [Entry { job, picture: "" }] }
+  if plan.fit_by_urgency(prices) is some(usual) { return plan.or_heaviest_first(usual, prices) }
+  if plan.heaviest_first(prices) is some(fresh) { return (fresh, :heaviest_for_room) }
 
   order = plan.least_first(entry => plan.time_to_spare(entry, prices.size))
   if plan.in_order(order, prices) is some(fresh) { return (fresh, :tightest_first) }
-  packed = try plan.in_order(order, flat)
+  packed = try plan.in_order(order, prices.map(_ => Price(0)))
   (packed.settled(prices), :packed_tightest_first)
 }
 
 pub fn Plan.at_prices(self, prices: [Price]) -> (Plan, Method) {
+  @or_heaviest_first(@kept_or_by_urgency(prices), prices)
+}
+
+// Finds slots for the last entry, which has none.
+fn Plan.fit_by_urgency(self, prices: [Price]) -> (Plan, Method)? {
+  if @cheapest(@entries.size - 1, prices) is some(picture) {
+    var plan = copy self
+    plan.entries[@entries.size - 1].picture = picture
+    return plan.kept_or_by_urgency(prices)
+  }
+
+  if @by_the_spec(prices) is some(fresh) { return (fresh, :afresh_for_room) }
+  packed = try @by_the_spec(prices.map(_ => Price(0)))
+  (packed.settled(prices), :packed_for_room)
+}
+
+fn Plan.kept_or_by_urgency(self, prices: [Price]) -> (Plan, Method) {
   kept = @settled(prices)
   if @by_the_spec(prices) is some(fresh) and fresh.cost(prices) < kept.cost(prices) {
     return (fresh, :afresh_for_less)
   }
 
   (kept, :kept)
+}
+
+fn Plan.or_heaviest_first(self, usual: (Plan, Method), prices: [Price]) -> (Plan, Method) {
+  if @heaviest_first(prices) is some(fresh) and fresh.cost(prices) < usual.0.cost(prices) {
+    return (fresh, :heaviest_for_less)
+  }
+
+  usual
+}
+
+fn Plan.heaviest_first(self, prices: [Price]) -> Plan? {
+  @in_order(@least_first(entry => -Int(entry.job.load)), prices)
 }
 
 pub fn Plan.cost(self, prices: [Price]) -> Cost {
