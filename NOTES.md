@@ -2,7 +2,6 @@
 
 ## Open questions about the spec
 - **What is "urgency"?** The earliest deadline comes first. Of two equal deadlines, the job with more work left comes first, and then the one that was accepted first.
-  - It ignores load, which can be dear. At a capacity of 8 and prices of 1 and 100, a 1-slot job of load 1 and then one of load 8, both due at slot 2, cost 801. Swapped, they'd cost 108. Should the planner also try the heaviest job first, and keep the cheaper plan?
 - **Does "starting immediately" respect the capacity?** No. Each job is compared with one unbroken run from the slot in which it was accepted, as if it were alone. So the saving can be negative when jobs compete, as it can when prices rise after a job has waited.
 - **What if a deadline is beyond the forecast?** Prices are never guessed. The job is planned within the forecast, or refused if it doesn't fit there, and may move when a longer forecast comes.
 - **Must every job that could fit be accepted?** No, since deciding that is as hard as bin packing. A job that fits around the current plan is always accepted. One that needs others to move is accepted if the planner finds how.
@@ -18,6 +17,7 @@
 6. The starts and stops that I'm given carry out the plan exactly, with each slot's stops first.
 7. The saving that I'm told is what starting immediately would cost, less what the plan costs with its penalties.
 8. I never get `no_room` for a job that fits around the current plan, or when the jobs are planned afresh in any of the ways in README.md's "How it plans".
+9. After a job or a forecast is accepted, my plan costs no more than planning afresh by urgency, or by greatest load, wherever that fits every job.
 
 ## Other rules
 - Of equally cheap slots, a job takes the earliest. A new forecast moves nothing unless the plan gets cheaper.

@@ -7,7 +7,7 @@ import ./draft { Draft, is_workable, total_cost, total_load }
 import ./job { Cost, Price, cost_overflow }
 
 // Which job chooses first, when they're all planned afresh. Ties go by urgency.
-pub type Priority = most_urgent | least_time_to_spare
+pub type Priority = most_urgent | greatest_load | least_time_to_spare
 
 // Finds slots for the one job that has none yet. Returns none if no way to fit it is found.
 pub fn admitted(current: Draft, newcomer: Size, prices: [Price]) -> Draft? {
@@ -22,10 +22,14 @@ pub fn admitted(current: Draft, newcomer: Size, prices: [Price]) -> Draft? {
   if current.cheapest(newcomer, prices) is some(booking) {
     var plan = copy current
     plan.move(newcomer, booking)
-    return revised(plan, prices)
+    return kept_or_afresh(improved(plan, prices), current, prices)
   }
 
-  fitted(current, :most_urgent, prices) else fitted(current, :least_time_to_spare, prices)
+  if fitted(current, :most_urgent, prices) is some(plan) {
+    return cheaper(plan, afresh(current, :greatest_load, prices), prices)
+  }
+
+  afresh(current, :greatest_load, prices) else fitted(current, :least_time_to_spare, prices)
 }
 
 // Plans every job afresh, and gives up low prices if that's what it takes to fit them all.
@@ -41,17 +45,26 @@ fn fitted(current: Draft, priority: Priority, prices: [Price]) -> Draft? {
   improved(packed, prices)
 }
 
-// Returns the best plan that's found for these prices. Planning afresh can strand a job or cost
-// more, so it has to beat the current plan, even after that has been improved.
+// Returns the best plan that's found for these prices.
 pub fn revised(current: Draft, prices: [Price]) -> Draft {
   require prices.size == current.horizon()
   proved require every booking in current.bookings { booking.is_complete() }
   claim completes(result, current) and is_settled(result, prices)
   claim total_cost(result.bookings, prices) <= total_cost(current.bookings, prices)
 
-  kept = improved(current, prices)
-  fresh = afresh(current, :most_urgent, prices) else return kept
-  if fresh.cost(prices) < kept.cost(prices) { fresh } else { kept }
+  kept_or_afresh(improved(current, prices), current, prices)
+}
+
+// Planning afresh can strand a job or cost more, so it has to beat the plan that would be kept.
+fn kept_or_afresh(take kept: Draft, current: Draft, prices: [Price]) -> Draft {
+  best = cheaper(kept, afresh(current, :most_urgent, prices), prices)
+  cheaper(best, afresh(current, :greatest_load, prices), prices)
+}
+
+// A tie goes to the first plan, so that no job is moved for nothing.
+fn cheaper(take first: Draft, take second: Draft?, prices: [Price]) -> Draft {
+  other = second else return first
+  if other.cost(prices) < first.cost(prices) { other } else { first }
 }
 
 // Moves one job at a time, until none can do better in the capacity that the others leave.
@@ -155,6 +168,7 @@ fn by_priority(plan: Draft, priority: Priority) -> List<Int> {
     booking = plan.bookings[index]
     match priority {
       :most_urgent => 0
+      :greatest_load => -Int(booking.job.load)
       :least_time_to_spare => {
         min(booking.job.deadline, plan.horizon()) - plan.now - booking.work_left(plan.now)
       }
@@ -203,6 +217,8 @@ fn by_end(plan: Draft, indexes: [Int], is_backward: Bool) -> List<Int> {
 spec fn goes_before(plan: Draft, priority: Priority, first: Int, second: Int) -> Bool {
   a = plan.bookings.get(first) else return false
   b = plan.bookings.get(second) else return false
+  if priority is :greatest_load and a.job.load != b.job.load { return a.job.load > b.job.load }
+
   (a_spare, b_spare) = (time_to_spare(plan, a), time_to_spare(plan, b))
   if priority is :least_time_to_spare and a_spare != b_spare { return a_spare < b_spare }
 
