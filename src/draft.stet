@@ -35,6 +35,14 @@ pub fn Draft.cost(self, prices: [Price]) -> Cost {
   add_costs(@bookings.map(booking => booking.cost(prices)))
 }
 
+// The part of the plan that can no longer be moved.
+pub fn Draft.committed(self) -> Draft {
+  committed = @bookings.map(booking => booking.committed(@now))
+  prove every slot: Int { total_load(committed, slot) <= total_load(@bookings, slot) }
+
+  Draft.new(committed, @capacity, @now, @horizon())
+}
+
 // Returns the cheapest booking for one job in the capacity that the others leave.
 pub fn Draft.cheapest(self, index: Size, prices: [Price]) -> Booking? {
   require index < @bookings.size and prices.size == @horizon()

@@ -3,7 +3,8 @@
 part proofs/planning
 
 import ./booking as bookings { Booking }
-import ./draft { Draft, is_workable, total_cost, total_load }
+import ./draft { Draft, total_cost }
+import ./hopeless { is_hopeless }
 import ./job { Cost, Price, cost_overflow }
 
 // Which job chooses first, when they're all planned afresh. Ties go by urgency.
@@ -24,6 +25,9 @@ pub fn admitted(current: Draft, newcomer: Size, prices: [Price]) -> Draft? {
     plan.move(newcomer, booking)
     return kept_or_afresh(improved(plan, prices), current, prices)
   }
+
+  // Going by load could plan nearly every job before it found that a light, urgent one has no room.
+  if is_hopeless(current, newcomer, prices) { return none }
 
   if fitted(current, :most_urgent, prices) is some(plan) {
     return cheaper(plan, afresh(current, :greatest_load, prices), prices)
@@ -123,13 +127,8 @@ fn afresh(current: Draft, priority: Priority, prices: [Price]) -> Draft? {
   require prices.size == current.horizon()
   claim if result is some(plan) { completes(plan, current) and is_settled(plan, prices) }
 
-  committed = current.bookings.map(booking => booking.committed(current.now))
-  prove every slot: Int {
-    total_load(committed, slot) <= total_load(current.bookings, slot)
-  }
-
-  spec start = committed
-  var plan = Draft.new(committed, current.capacity, current.now, prices.size)
+  var plan = current.committed()
+  spec start = plan.bookings
   order = by_priority(current, priority)
   for done, index in order {
     invariant every i, booking in plan.bookings { booking.is_complete() or order[done..].has(i) }

@@ -1,7 +1,8 @@
 // Checks that a new forecast takes about as long as one that changes nothing, which only has to
-// plan each job once or twice. Comparing the two leaves out the speed of the machine.
+// plan each job two or three times, and that refusing a hopeless job takes far less. Comparing two
+// times leaves out the speed of the machine.
 
-import offpeak { Job, Load, Planner, Price }
+import offpeak { ForecastGap, Job, Load, Planner, Price, Refusal }
 import random { Rng }
 
 // The most times longer that it may take. It's usually under 5, so there's room for a busy machine.
@@ -10,6 +11,7 @@ const slowdown_limit = 25
 fn main() {
   for seed in 0..24 { random_site(u64(seed)) }
   tight_queue()
+  hopeless_jobs()
 }
 
 // Each job is due a slot after its place in the queue, so it can only move once the next one has.
@@ -21,6 +23,30 @@ fn tight_queue() {
   }
 
   check_slowdown("a tight queue, as prices turn to falling", planner, rising, rising.reversed())
+}
+
+// Heavy jobs that are in no hurry don't have to be planned to see that the first slots are full.
+fn hopeless_jobs() {
+  prices = List.filled_by(672, slot => Price(-slot))
+  var planner = Planner.new(60, prices)
+  planner.submit(Job { name: "kiln", duration: 5, deadline: 5, load: 59, min_run: 5 })
+  _ = planner.begin_slot()
+  for number in 0..100 {
+    planner.submit(Job { name: "job {number}", duration: 30, deadline: 672, load: 3 })
+  }
+
+  check_refusal(planner, prices, Job { name: "too heavy", duration: 1, deadline: 5, load: 2 })
+  planner.submit(Job { name: "pump", duration: 3, deadline: 5 })
+  check_refusal(planner, prices, Job { name: "too long", duration: 2, deadline: 4 })
+}
+
+fn check_refusal(planner: Planner, prices: [Price], job: Job) {
+  micros = least_micros(planner, trial => {
+    trial.submit(job) catch :no_room { return }
+    panic("{job.name} was accepted")
+  })
+
+  if micros > micros_to_replan(planner, prices) / 10 { panic("{job.name} was slow to be refused") }
 }
 
 // A crowded site, with any kind of job, whose prices change from one curve to others.
@@ -79,13 +105,17 @@ fn check_slowdown(title: Str, planner: Planner, old_prices: [Price], new_prices:
   if slowdown > slowdown_limit { panic("{title}: replanning took {slowdown} times as long") }
 }
 
-// The best of three tries, since the machine may pause during any one of them.
 fn micros_to_replan(planner: Planner, prices: [Price]) -> Int {
+  least_micros(planner, trial => trial.update_forecast(0, prices))
+}
+
+// The best of three tries, since the machine may pause during any one of them.
+fn least_micros(planner: Planner, call: fn(edit Planner) fails Refusal | ForecastGap) -> Int {
   var best = Int.max_value()
   for _ in 0..3 {
     var trial = copy planner
     start = Clock.monotonic()
-    trial.update_forecast(0, prices)
+    call(edit trial)
     best = min(best, (Clock.monotonic() - start).micros())
   }
 
