@@ -10,6 +10,7 @@ pub type Draft {
   // The total load in each slot from now to the end of the forecast.
   pub readonly loads: List<Int>,
 }
+  claim @now + @loads.size <= Size.largest()
   claim is_workable(@bookings, @capacity, @now, @now + @loads.size)
   claim every at, load in @loads { load == total_load(@bookings, @now + at) }
   claim every load in @loads { 0 <= load <= @capacity }
@@ -110,6 +111,20 @@ pub spec fn Draft.is_settled(self, index: Int, prices: [Price]) -> Bool {
       @bookings[index].exact_cost(prices) <= other.exact_cost(prices)
     }
   }
+}
+
+// It has the same jobs and the same past.
+pub spec fn follows(plan: Draft, earlier: Draft) -> Bool {
+  plan.capacity == earlier.capacity
+    and plan.now == earlier.now
+    and plan.loads.size == earlier.loads.size
+    and plan.bookings.size == earlier.bookings.size
+    and every i, booking in plan.bookings { booking.has_past_of(earlier.bookings[i], plan.now) }
+}
+
+// It follows the earlier plan, and gives every job its whole duration.
+pub spec fn completes(plan: Draft, earlier: Draft) -> Bool {
+  follows(plan, earlier) and every booking in plan.bookings { booking.is_complete() }
 }
 
 // The bookings are within the capacity and the forecast, and any that's incomplete can be extended.

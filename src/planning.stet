@@ -3,7 +3,7 @@
 part proofs/planning
 
 import ./booking as bookings { Booking }
-import ./draft { Draft, total_cost }
+import ./draft { Draft, completes, follows, total_cost }
 import ./hopeless { is_hopeless }
 import ./job { Cost, Price, cost_overflow }
 
@@ -61,12 +61,17 @@ pub fn revised(current: Draft, prices: [Price]) -> Draft {
 
 // Planning afresh can strand a job or cost more, so it has to beat the plan that would be kept.
 fn kept_or_afresh(take kept: Draft, current: Draft, prices: [Price]) -> Draft {
+  require prices.size == current.horizon() == kept.horizon()
+
   best = cheaper(kept, afresh(current, :most_urgent, prices), prices)
   cheaper(best, afresh(current, :greatest_load, prices), prices)
 }
 
 // A tie goes to the first plan, so that no job is moved for nothing.
 fn cheaper(take first: Draft, take second: Draft?, prices: [Price]) -> Draft {
+  require prices.size == first.horizon()
+  require if second is some(plan) { prices.size == plan.horizon() }
+
   other = second else return first
   if other.cost(prices) < first.cost(prices) { other } else { first }
 }
@@ -236,20 +241,6 @@ spec fn is_more_urgent(plan: Draft, first: Int, second: Int) -> Bool {
 
   (a_left, b_left) = (a.exact_work_left(plan.now), b.exact_work_left(plan.now))
   if a_left != b_left { a_left > b_left } else { first < second }
-}
-
-// It has the same jobs and the same past.
-pub spec fn follows(plan: Draft, earlier: Draft) -> Bool {
-  plan.capacity == earlier.capacity
-    and plan.now == earlier.now
-    and plan.loads.size == earlier.loads.size
-    and plan.bookings.size == earlier.bookings.size
-    and every i, booking in plan.bookings { booking.has_past_of(earlier.bookings[i], plan.now) }
-}
-
-// It follows the earlier plan, and gives every job its whole duration.
-pub spec fn completes(plan: Draft, earlier: Draft) -> Bool {
-  follows(plan, earlier) and every booking in plan.bookings { booking.is_complete() }
 }
 
 // No job could do better by moving alone.
