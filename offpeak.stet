@@ -111,6 +111,9 @@ pub fn Planner.submit(edit self, job: Job) fails Refusal {
 
   claim @now == old @now and @prices == old @prices
   claim if succeeds { @is_settled() }
+  claim if succeeds {
+    planning.is_as_cheap_as_afresh(@bookings, (old self).draft_with(job), @prices)
+  }
 
   // A job with a new name is accepted if there's any way to fit it around the plan.
   spec is_new = (old @bookings).all(booking => booking.job.name != job.name)
@@ -129,6 +132,9 @@ pub fn Planner.submit(edit self, job: Job) fails Refusal {
 
   // With the claim on accepting, this says that the job doesn't fit around the plan.
   claim if fails :no_room { is_new }
+  claim if fails :no_room {
+    not planning.fits_afresh((old self).draft_with(job), @prices)
+  }
 
   if @bookings.any(booking => booking.job.name == job.name) { fail :name_in_use }
   if job.duration < job.min_run { fail :shorter_than_min_run }
@@ -136,9 +142,15 @@ pub fn Planner.submit(edit self, job: Job) fails Refusal {
   if job.deadline < @now or job.deadline - @now < job.duration { fail :deadline_too_soon }
   if @prices.size - @now < job.duration { fail :forecast_too_short }
 
-  with_job = Draft.new(@bookings + [Booking.new(job, @now)], @capacity, @now, @prices.size)
-  plan = planning.admitted(with_job, @bookings.size, @prices) else fail :no_room
+  plan = planning.admitted(@draft_with(job), @bookings.size, @prices) else fail :no_room
   @bookings = plan.bookings
+}
+
+// The current plan, and one more job that has no slots yet.
+fn Planner.draft_with(self, job: Job) -> Draft {
+  require @now <= job.deadline
+
+  Draft.new(@bookings + [Booking.new(job, @now)], @capacity, @now, @prices.size)
 }
 
 // Takes new prices for the slots from first_slot on, and plans again. Prices for slots that have
@@ -159,6 +171,10 @@ pub fn Planner.update_forecast(edit self, first_slot: Int, prices: [Price]) fail
   // At the new prices, the new plan costs no more than the old one.
   claim total_cost(@bookings, @prices) <= total_cost(old @bookings, @prices)
   claim if succeeds { @is_settled() }
+  claim if succeeds {
+    old_plan = Draft.new(old @bookings, @capacity, @now, @prices.size)
+    planning.is_as_cheap_as_afresh(@bookings, old_plan, @prices)
+  }
 
   if first_slot > @prices.size { fail ForecastGap { first_unpriced_slot: @prices.size } }
 

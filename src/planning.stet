@@ -8,7 +8,7 @@ import ./hopeless { is_hopeless }
 import ./job { Cost, Price, cost_overflow }
 
 // Which job chooses first, when they're all planned afresh. Ties go by urgency.
-pub type Priority = most_urgent | greatest_load | least_time_to_spare
+type Priority = most_urgent | greatest_load | least_time_to_spare
 
 // Finds slots for the one job that has none yet. Returns none if no way to fit it is found.
 pub fn admitted(current: Draft, newcomer: Size, prices: [Price]) -> Draft? {
@@ -19,6 +19,9 @@ pub fn admitted(current: Draft, newcomer: Size, prices: [Price]) -> Draft? {
   claim every booking: Booking {
     if current.can_take(newcomer, booking) { result is not none }
   }
+
+  claim if result is none { not fits_afresh(current, prices) }
+  claim if result is some(plan) { is_as_cheap_as_afresh(plan.bookings, current, prices) }
 
   if current.cheapest(newcomer, prices) is some(booking) {
     var plan = copy current
@@ -45,9 +48,11 @@ fn fitted(current: Draft, priority: Priority, prices: [Price]) -> Draft? {
 
   // Chasing low prices leaves gaps that are too short to use. With flat prices, every job runs as
   // early as it can without paying a penalty that it could avoid, which tends to close them.
-  packed = try afresh(current, priority, List.filled(prices.size, Price(0)))
+  packed = try afresh(current, priority, flat(prices))
   improved(packed, prices)
 }
+
+fn flat(prices: [Price]) -> List<Price> { List.filled(prices.size, Price(0)) }
 
 // Returns the best plan that's found for these prices.
 pub fn revised(current: Draft, prices: [Price]) -> Draft {
@@ -55,6 +60,7 @@ pub fn revised(current: Draft, prices: [Price]) -> Draft {
   proved require every booking in current.bookings { booking.is_complete() }
   claim completes(result, current) and is_settled(result, prices)
   claim total_cost(result.bookings, prices) <= total_cost(current.bookings, prices)
+  claim is_as_cheap_as_afresh(result.bookings, current, prices)
 
   kept_or_afresh(improved(current, prices), current, prices)
 }
@@ -62,6 +68,7 @@ pub fn revised(current: Draft, prices: [Price]) -> Draft {
 // Planning afresh can strand a job or cost more, so it has to beat the plan that would be kept.
 fn kept_or_afresh(take kept: Draft, current: Draft, prices: [Price]) -> Draft {
   require prices.size == current.horizon() == kept.horizon()
+  claim is_as_cheap_as_afresh(result.bookings, current, prices)
 
   best = cheaper(kept, afresh(current, :most_urgent, prices), prices)
   cheaper(best, afresh(current, :greatest_load, prices), prices)
@@ -246,4 +253,26 @@ spec fn is_more_urgent(plan: Draft, first: Int, second: Int) -> Bool {
 // No job could do better by moving alone.
 pub spec fn is_settled(plan: Draft, prices: [Price]) -> Bool {
   every index in 0..plan.bookings.size { plan.is_settled(index, prices) }
+}
+
+// One of the ways of planning afresh fits every job.
+pub spec fn fits_afresh(current: Draft, prices: [Price]) -> Bool {
+  require prices.size == current.horizon()
+
+  afresh(current, :most_urgent, prices) is not none
+    or afresh(current, :most_urgent, flat(prices)) is not none
+    or afresh(current, :greatest_load, prices) is not none
+    or afresh(current, :least_time_to_spare, prices) is not none
+    or afresh(current, :least_time_to_spare, flat(prices)) is not none
+}
+
+// The plan costs no more than planning afresh by urgency, or by load, wherever that fits every job.
+pub spec fn is_as_cheap_as_afresh(plan: [Booking], current: Draft, prices: [Price]) -> Bool {
+  require prices.size == current.horizon()
+
+  every priority in [Priority.most_urgent, :greatest_load] {
+    if afresh(current, priority, prices) is some(fresh) {
+      total_cost(plan, prices) <= total_cost(fresh.bookings, prices)
+    }
+  }
 }
