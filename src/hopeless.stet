@@ -46,15 +46,7 @@ fn is_overloaded(fixed: Draft) -> Bool {
 
     end = min(booking.job.deadline, horizon)
     start = end - booking.work_left(booking.end())
-    if start < booking.end() {
-      prove every plan: Draft { not extends(plan, fixed) } by {
-        if extends(plan, fixed) {
-          keeps_pace(plan.bookings[done], booking, horizon, booking.end())
-        }
-      }
-
-      return true
-    }
+    if start < booking.end() { return true }
 
     spec before = late_loads
     for slot in start..end {
@@ -72,7 +64,6 @@ fn is_overloaded(fixed: Draft) -> Bool {
     invariant unused == unused_capacity(fixed, now + at)
 
     unused += i128(fixed.capacity) - fixed.loads[at] - load
-    prove unused == unused_capacity(fixed, now + at + 1)
     prove every plan: Draft {
       if extends(plan, fixed) { unused >= 0 }
     } by {

@@ -57,11 +57,6 @@ proof fn keeps_pace(whole: Booking, fixed: Booking, horizon: Int, slot: Int) {
   claim if slot <= fixed.end() { whole.exact_work_left(slot) == fixed.exact_work_left(slot) }
 }
 
-proof fn one_slot_of_work(booking: Booking, slot: Int) {
-  claim booking.exact_work_left(slot) - booking.exact_work_left(slot + 1)
-    == if booking.runs_in(slot) { 1 } else { 0 }
-}
-
 proof fn lead_changes(whole: Booking, fixed: Booking, horizon: Int, slot: Int) {
   require finishes(whole, fixed, horizon)
   claim lead(whole, fixed, horizon, slot + 1) * fixed.job.load
@@ -69,9 +64,6 @@ proof fn lead_changes(whole: Booking, fixed: Booking, horizon: Int, slot: Int) {
       + whole.load_in(slot)
       - fixed.load_in(slot)
       - late_load(fixed, horizon, slot)
-
-  one_slot_of_work(whole, slot)
-  one_slot_of_work(fixed, slot)
 }
 
 proof fn total_lead_changes(plan: Draft, fixed: Draft, jobs: Int, slot: Int) {
@@ -99,9 +91,6 @@ proof fn stays_ahead(plan: Draft, fixed: Draft, jobs: Int, slot: Int) {
   stays_ahead(plan, fixed, jobs - 1, slot)
   (whole, part) = (plan.bookings[jobs - 1], fixed.bookings[jobs - 1])
   keeps_pace(whole, part, fixed.horizon(), slot)
-  keeps_pace(whole, part, fixed.horizon(), part.end())
-  prove lead(whole, part, fixed.horizon(), slot) >= 0
-  prove if slot == fixed.now { lead(whole, part, fixed.horizon(), slot) == 0 }
 }
 
 proof fn leaves_capacity_unused(plan: Draft, fixed: Draft, until: Int) {
@@ -119,7 +108,4 @@ proof fn leaves_capacity_unused(plan: Draft, fixed: Draft, until: Int) {
 proof fn each_job_fits_alone(plan: Draft, fixed: Draft, index: Int) {
   require extends(plan, fixed) and 0 <= index < fixed.bookings.size
   claim fixed.can_take(index, plan.bookings[index])
-
-  alone = fixed.bookings.with_item_at(index, plan.bookings[index])
-  prove every slot: Int { total_load(alone, slot) <= total_load(plan.bookings, slot) }
 }
