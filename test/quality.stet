@@ -5,18 +5,19 @@ import offpeak { Job, Load, Planner, Price }
 import random { Rng }
 
 fn main() {
-  check_refusals()
+  check_refusals(percent_full: 80, at_most_one_in: 1000)
+  check_refusals(percent_full: 100, at_most_one_in: 30)
   check_costs()
 }
 
-fn check_refusals() {
+fn check_refusals(percent_full: Int, at_most_one_in: Int) {
   var submitted = 0, refused = 0, sites_that_refused = 0
   for seed in 0..3000 {
     var rng = random.new(u64(seed))
     (capacity, slots) = (1 + rng.below(8), 6 + rng.below(19))
     var planner = Planner.new(Load(u32(capacity)), List.filled_by(slots, _ => Price(rng.below(30))))
     refused_before = refused
-    for job in jobs_that_fit(edit rng, capacity, slots) {
+    for job in jobs_that_fit(edit rng, capacity, slots, percent_full) {
       submitted += 1
       planner.submit(job) catch :no_room { refused += 1 }
     }
@@ -24,15 +25,15 @@ fn check_refusals() {
     if refused > refused_before { sites_that_refused += 1 }
   }
 
-  Console.print("refused {refused} of {submitted} jobs that fit, at {sites_that_refused} sites")
-  if refused > submitted / 50 { panic("too many jobs that fit were refused") }
+  Console.print("{percent_full}% full: {sites_that_refused} sites refused {refused} of {submitted}")
+  if refused > submitted / at_most_one_in { panic("too many jobs that fit were refused") }
 }
 
-// Nearly fills a site with runs, and makes each a job that's due within two slots of the run's end.
-fn jobs_that_fit(edit rng: Rng, capacity: Int, slots: Int) -> List<Job> {
+// Fills a site with runs, and makes each a job that's due within two slots of the run's end.
+fn jobs_that_fit(edit rng: Rng, capacity: Int, slots: Int, percent_full: Int) -> List<Job> {
   heaviest = 1 + rng.below(capacity)
   var jobs = List<Job>(), free = List.filled(slots, capacity)
-  while free.sum() > capacity * slots / 5 {
+  while free.sum() > capacity * slots * (100 - percent_full) / 100 {
     (duration, load) = (1 + rng.below(slots), 1 + rng.below(heaviest))
     start = rng.below(slots - duration + 1)
     if free[start..start + duration].any(room => room < load) { continue }
