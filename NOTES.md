@@ -1,12 +1,9 @@
 # Notes
 
 ## Open questions about the spec
-- **What is "urgency"?** The earliest deadline comes first. Of two equal deadlines, the job with more work left comes first, and then the one that was accepted first.
+- **Is the time that's allowed for the extra orders a limit on every call?** It's taken as one on a site's calls together: half as long again as planning by urgency alone, and three times as long for refusals. Single calls have taken 2.5 times as long, and refusals 8 times. Urgency can fail at its first few jobs, while rules 8 and 9 need the other orders to be tried to their end.
 - **Does "starting immediately" respect the capacity?** No. Each job is compared with one unbroken run from the slot in which it was accepted, as if it were alone. So the saving can be negative when jobs compete, as it can when prices rise after a job has waited.
 - **What if a deadline is beyond the forecast?** Prices are never guessed. The job is planned within the forecast, or refused if it doesn't fit there, and may move when a longer forecast comes.
-- **Must every job that could fit be accepted?** No, since deciding that is as hard as bin packing. A job that fits around the current plan is always accepted. One that needs others to move is accepted if the planner finds how.
-- **Is there a largest job?** None is set. One that needs 14,400 of 86,400 slots takes 16 seconds and 2 GB, and a few times that can exhaust memory and end the program. The alternative is a limit that the caller sets, with a refusal.
-- **Should a job be cancelable, or a plan outlive a restart?** The spec asks for neither, so a car that's unplugged keeps its slots, and a restarted program has to submit the remaining work again.
 
 ## Rules that must always hold
 1. My jobs together never draw more than the capacity, in any slot.

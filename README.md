@@ -62,11 +62,28 @@ A duration, a minimum run, a load and the capacity are each at least 1, and a pe
 The planner assumes that its commands are carried out. An accepted job can't be canceled, and the package has no call that saves a planner across a restart.
 
 ## How it plans
-Taking the earliest deadline first, it gives each job its cheapest slots in the capacity that remains. It also tries improving the current plan a job at a time: first by urgency, and then sweeping backward and forward by when the jobs finish, until none moves. It keeps whichever plan is cheaper.
+To plan *afresh*, it takes the unfinished jobs in some order, and gives each its cheapest slots in the capacity that remains. That leaves alone the slots that have begun, and the rest of a minimum run that's under way. There are three orders:
 
-So no job could do better by moving alone, but the whole plan can be far from the cheapest, as when a light job holds the one cheap slot that a heavy job needs. A job may also be refused though some rearrangement would fit it. On small, crowded sites, that happened to about 1 in 100 of the jobs that could fit, and to as many as 1 in 10 when the site was full and the deadlines were tight. NOTES.md has an example of each.
+| Order | Who chooses first |
+|-|-|
+| Urgency | The earliest deadline, then the most work left, and then the first to be accepted. |
+| Greatest load | The heaviest job. Ties go by urgency. |
+| Least time to spare | The job with the fewest slots from `now` to its deadline, or to the forecast's end if that's sooner, less its work left. Ties go by urgency. |
 
-Planning one job takes time and memory in proportion to its duration times the slots that it could sit out, and each `submit` or `update_forecast` plans every unfinished job a few times. With 200 jobs over a week of quarter hours, a call takes a few hundredths of a second. One job that needs half of 10,080 slots takes half a second and 50 MB, and one that needs four hours of a day of seconds takes 16 seconds and 2 GB.
+For a new forecast, or a job that fits around the current plan, it makes three plans:
+1. The current plan, improved a job at a time: first by urgency, and then sweeping backward and forward by when the jobs finish, until none moves.
+2. Afresh by urgency.
+3. Afresh by greatest load.
+
+Of those that fit every job, it keeps the cheapest, and a tie goes to the first.
+
+For a job that doesn't fit around the current plan, it chooses between the last two in the same way. If urgency leaves a job without room, it tries that order again at flat prices, which packs the jobs early, and then improves the result. If there's still no plan, its last resort is the least time to spare, at the real prices and then at flat ones. Only if that fails too does the job get `no_room`.
+
+So no job could do better by moving alone, but there are two limits, which test/quality.stet measures:
+- **The plan may not be the cheapest of all.** Over 200 nights with four appliances that can't be interrupted, it cost 1.2% more than the best one on average, and 11% more at worst. Other jobs and prices can do worse.
+- **A job may be refused though some rearrangement would fit it.** On 3,000 small sites with tight deadlines, where every job could fit, 10 of 22,395 jobs were refused when the sites were filled to at least 80%. When they were completely full, it was 987 of 44,337, or 1 in 45, and 3 sites in 10 refused a job.
+
+Planning one job takes time and memory in proportion to its duration times the slots that it could sit out, and each `submit` or `update_forecast` plans every unfinished job a few times. With 200 jobs over a week of quarter hours, a call takes a few hundredths of a second. One job that needs half of 10,080 slots takes 0.7 seconds and 50 MB, and one that needs four hours of a day of seconds takes about 25 seconds and 2 GB. A refusal plans each job up to five times, unless a quick test shows that no plan could fit them all.
 
 A long minimum run adds time in proportion to its length times the slots before the deadline. A planner also keeps the price and the load of every slot that has begun, which is 8 bytes a slot.
 
@@ -77,23 +94,26 @@ These hold after any sequence of calls:
 - Every accepted job is planned for exactly its duration before its deadline, whatever forecasts and jobs come later.
 - At the new prices, a new forecast's plan costs no more than keeping the old one, with penalties counted.
 - After a job or a forecast is accepted, no job could do better by moving alone. Each has its cheapest slots in the capacity that the others leave.
+- After a job or a forecast is accepted, the plan costs no more than planning afresh by urgency, or by greatest load, wherever that fits every job at the real prices.
 - A job with a new name is accepted if it fits around the current plan, within the forecast.
+- A job never gets `no_room` if planning afresh fits every job: in any of the three orders at the real prices, or by urgency or least time to spare at flat ones.
 - Prices are never guessed: a job is only planned in slots that a forecast has covered.
 - Once a slot has begun, its price and its load never change, and nor does whether a job ran in it. `forget_finished` drops only jobs that have had their last stop, alters no others, and leaves each past slot's load as it was.
 - A job is told to start or stop exactly when its plan says so, once, with the stops first. `runs` shows that same plan.
 - A report's costs and saving are exact.
-- A refused job or forecast changes nothing, and the reason for refusing a job is true. Of `no_room`, that says only that the job doesn't fit around the current plan.
+- A refused job or forecast changes nothing, and the reason for refusing a job is true. Of `no_room`, that says only that the job fits neither around the current plan nor afresh.
 - Every call ends, and none panics, with the one exception below.
 
 The proofs stop here:
+- "Planning afresh" means the package's own code for it. It's proved to sort the jobs in each of the three orders, with their tie rules, and that any plan it gives keeps the rules above. That it follows the order, and only gives up when a job has no room, is only tested.
 - `submit`, `update_forecast`, the reports and `forget_finished` are allowed to panic if a total cost or saving overflows 128 bits. By our own arithmetic, which isn't proved, that would take exabytes of jobs. `new`, `begin_slot`, `runs` and `load_in` have no such exception.
 - They don't limit a call's time or memory. A job of tens of thousands of slots can exhaust either, so limit the sizes of jobs and forecasts that come from someone you don't trust.
 - They take Stet's standard library as given.
 
 ## What's only tested
-- That the whole plan is the one that "How it plans" describes: who chooses first, the ways of making room for a job, and which of equally cheap plans is kept. Sorting the jobs by urgency is proved, with its tie rules, but planning in that order is only tested.
+- That the whole plan is the one that "How it plans" describes: who chooses first, which way of making room is used when several would do, and which of equally cheap plans is kept.
 - That a call plans each job only a few times. test/replanning.stet times it on crowded sites, but no limit on the sweeps is proved.
 - That a new forecast moves nothing unless the plan gets cheaper.
 - Which reason a refusal gives when several are true, and the slot that a `ForecastGap` names.
 
-Random sites compare each plan, slot for slot, with that of a plain planner that tries every possibility (tests/plain.tests). They have any capacity, numbers up to the ends of their types, and jobs that are forgotten and names that are used again. That comparison looks up to 12 slots ahead. Sites that look 200 ahead check only the rules in NOTES.md and the reasons for refusals.
+Random sites compare each plan, slot for slot, with that of a plain planner that tries every possibility (tests/plain.tests). They have any capacity, numbers up to the ends of their types, and jobs that are forgotten and names that are used again. That comparison looks up to 12 slots ahead. Sites that look 200 ahead check only rules 1 to 7 in NOTES.md and the reasons for refusals.
