@@ -148,7 +148,7 @@ pub fn Planner.submit(edit self, job: Job) fails Refusal {
 
 // The current plan, and one more job that has no slots yet.
 fn Planner.draft_with(self, job: Job) -> Draft {
-  require @now <= job.deadline
+  require job.min_run <= job.duration and @now + job.duration <= min(job.deadline, @prices.size)
 
   Draft.new(@bookings + [Booking.new(job, @now)], @capacity, @now, @prices.size)
 }

@@ -13,7 +13,9 @@ pub type Booking {
   pub readonly is_on: List<Bool>,
 }
   claim has_no_short_run(@is_on, @job.min_run)
-  claim @accepted_at + @is_on.size <= @job.deadline
+  // There's time before the deadline for any work that has no slots yet.
+  claim @earliest_end() <= @job.deadline
+  claim @job.min_run <= @job.duration
   // It never runs for too long, and ends on a rest only if a whole run is still to come.
   claim @is_on.count(on => on) <= @job.duration
   claim if @is_on.last() == false { @is_on.count(on => on) + @job.min_run <= @job.duration }
@@ -23,7 +25,7 @@ pub data Run { start: Int, end: Int }
 
 // A booking that has no slots yet.
 pub fn Booking.new(take job: Job, now: Size) -> Booking {
-  require now <= job.deadline
+  require job.min_run <= job.duration and now + job.duration <= job.deadline
 
   Booking { job, accepted_at: now, is_on: [] }
 }
@@ -104,11 +106,18 @@ pub fn Booking.immediate_cost(self, prices: [Price]) -> Cost {
   prices[@accepted_at..@accepted_at + @job.duration].sum(price => Cost(price)) * Cost(@job.load)
 }
 
-// The part that can no longer be moved: the past, and what a run in progress still owes.
+// The part that can no longer be moved: the past, and what a run in progress still owes. If the job
+// has just been given more work, that can include slots that it doesn't have yet.
 pub fn Booking.committed(self, now: Size) -> Booking {
   require @accepted_at <= now
   claim result.has_past_of(self, now)
-  claim result.is_on.is_prefix_of(@is_on) and result.end() >= min(now, @end())
+  claim result.end() >= min(now, @end()) and result.earliest_end() <= @earliest_end()
+  claim if @is_complete() { result.is_on.is_prefix_of(@is_on) }
+
+  // Only a job that's running is committed to slots that haven't begun.
+  claim every slot: Int {
+    if slot >= now and result.runs_in(slot) { @runs_in(now - 1) }
+  }
 
   // It holds nothing that could have been moved.
   claim every other: Booking {
@@ -123,28 +132,36 @@ pub fn Booking.committed(self, now: Size) -> Booking {
     shares_the_past(self, other, now, min(now, @end()) - @accepted_at)
   }
 
-  if @end() <= now { return self }
+  if @end() < now { return self }
+  var is_on = copy @until_free_to_stop(now)
+  spec begun = is_on
+  prove every other: Booking {
+    if other.completes(self, now) { begun.is_prefix_of(other.is_on) }
+  }
+
+  // If what's left is too little for a run of its own, this run has to finish the job.
+  left = @job.duration - is_on.count(on => on)
+  if left < @job.min_run {
+    is_on.grow_by(left, true)
+    prove every other: Booking {
+      if other.completes(self, now) { is_on.is_prefix_of(other.is_on) }
+    } by {
+      finishes_in_one_run(other, begun.size)
+    }
+  }
+
+  Booking { ..self, is_on }
+}
+
+// The items of is_on for the slots that have begun, and the rest of a minimum run that's under way.
+fn Booking.until_free_to_stop(self, now: Size) -> [Bool] {
+  require @accepted_at <= now <= @end()
+
   elapsed = now - @accepted_at
   run_start = if @is_on[..elapsed].find_last(false) is some(rest) { rest + 1 } else { 0 }
   size = if run_start < elapsed { max(elapsed, run_start + @job.min_run) } else { elapsed }
   prove size <= @is_on.size
-  prove every other: Booking {
-    if other.completes(self, now) { @is_on[..size].is_prefix_of(other.is_on) }
-  }
-
-  // If what's left is too little for a run of its own, this run has to finish the job.
-  if @job.duration - @is_on[..size].count(on => on) < @job.min_run {
-    proof finishes_in_one_run(self, size)
-    prove every other: Booking {
-      if other.completes(self, now) { @is_on.is_prefix_of(other.is_on) }
-    } by {
-      finishes_in_one_run(other, size)
-    }
-
-    return self
-  }
-
-  Booking { ..self, is_on: @is_on[..size] }
+  @is_on[..size]
 }
 
 // Keeps what's committed, and puts the rest of the job in the cheapest slots that have room.
@@ -171,6 +188,10 @@ pub fn Booking.rebooked(
 
   kept = @committed(now)
   from = kept.end()
+  for slot in @end()..from {
+    if not has_room(slot) { return none }
+  }
+
   offers = List<Price?>.filled_by(min(@job.deadline, prices.size) - from, at => {
     if has_room(from + at) { some(prices[from + at]) } else { none }
   })
@@ -195,6 +216,11 @@ pub fn Booking.rebooked(
 }
 
 pub spec fn Booking.is_complete(self) -> Bool { @is_on.count(on => on) == @job.duration }
+
+// When it would end, if the work that has no slots yet came straight after the rest.
+pub spec fn Booking.earliest_end(self) -> Int {
+  @accepted_at + @is_on.size + @job.duration - @is_on.count(on => on)
+}
 
 // The runs are in order, and cover just the slots that it runs in. None is short or late.
 pub spec fn Booking.has_runs(self, runs: [Run]) -> Bool {

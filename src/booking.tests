@@ -42,6 +42,18 @@ test "a run is committed to the end once the rest is too short to stand alone" {
   expect booked(".#####").committed(7).picture() == ".#####"
 }
 
+test "work that has no slots yet is committed if the run has to go straight on" {
+  expect booked(".####").committed(7).picture() == ".#####"
+  expect booked("##.##").committed(6).picture() == "##.###"
+  expect booked(".###").committed(6).picture() == ".###"
+}
+
+test "a run that has to go straight on needs room to do so" {
+  prices = List.filled(12, Price(1))
+  expect booked(".####").rebooked(7, prices, _ => true)?.picture() == ".#####"
+  expect booked(".####").rebooked(7, prices, slot => slot != 7) is none
+}
+
 test "rebooking keeps what's committed, and stays before the deadline" {
   prices: List<Price> = [0, 0, 9, 9, 9, 9, 1, 1, 1, 2, 2, 2, 0, 0, 0]
   expect booked("#####").rebooked(3, prices, _ => true)?.picture() == "##..###"

@@ -39,7 +39,11 @@ pub fn Draft.cost(self, prices: [Price]) -> Cost {
 // The part of the plan that can no longer be moved.
 pub fn Draft.committed(self) -> Draft {
   committed = @bookings.map(booking => booking.committed(@now))
-  prove every slot: Int { total_load(committed, slot) <= total_load(@bookings, slot) }
+
+  // The jobs that have to go on are all running now, so they fit side by side.
+  prove every slot: Int {
+    total_load(committed, slot) <= total_load(@bookings, min(slot, @now - 1))
+  }
 
   Draft.new(committed, @capacity, @now, @horizon())
 }
@@ -131,7 +135,7 @@ pub spec fn completes(plan: Draft, earlier: Draft) -> Bool {
 pub spec fn is_workable(bookings: [Booking], capacity: Int, now: Int, horizon: Int) -> Bool {
   (every slot: Int { total_load(bookings, slot) <= capacity }) and every booking in bookings {
     booking.accepted_at <= now
-      and booking.end() <= horizon
+      and booking.earliest_end() <= horizon
       and (booking.is_complete() or booking.end() >= now)
   }
 }
