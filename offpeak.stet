@@ -50,6 +50,13 @@ Refusal is Shown {
   }
 }
 
+// Why a job wasn't canceled.
+pub type CancelRefusal = | unknown_job
+
+CancelRefusal is Shown {
+  fn text(self) -> Text { "the planner holds no job with that name" }
+}
+
 // A forecast began too late, and would have left slots without a price.
 pub data ForecastGap { first_unpriced_slot: Int }
 
@@ -84,8 +91,9 @@ pub type Planner {
   }
   // No call changes the price or the load of a slot that has begun.
   claim every pub method { @has_past_of(old self) }
-  // No call changes a job's past, or drops a job unless it's asked to.
-  claim every pub method except [forget_finished] { @has_jobs_of(old self) }
+  // No call changes a job's past, or changes or drops a job unless it's asked to.
+  claim every pub method except [forget_finished] { @has_past_runs_of(old self) }
+  claim every pub method except [cancel, forget_finished] { @has_jobs_of(old self) }
 
 // Makes a planner with no jobs. `prices` is the first forecast, which begins at slot 0.
 pub fn Planner.new(capacity: Load, prices: [Price]) -> Planner {
@@ -151,6 +159,33 @@ fn Planner.draft_with(self, job: Job) -> Draft {
   require job.min_run <= job.duration and @now + job.duration <= min(job.deadline, @prices.size)
 
   Draft.new(@bookings + [Booking.new(job, @now)], @capacity, @now, @prices.size)
+}
+
+// Calls a job off, and plans the others again. A job that has never started is dropped. Any other
+// stops as soon as its minimum run allows, and its duration becomes what it will have run.
+// Canceling a finished job changes nothing.
+pub fn Planner.cancel(edit self, name: Str) fails CancelRefusal {
+  index = @index_of(name) else fail :unknown_job
+  if @bookings[index].end() < @now { return }
+  @bookings = planning.revised(@draft_canceling(index), @prices).bookings
+}
+
+// The current plan, less all that one job can give up.
+fn Planner.draft_canceling(self, index: Size) -> Draft {
+  require index < @bookings.size and @bookings[index].end() >= @now
+
+  var remaining = copy @bookings
+  if @bookings[index].canceled(@now) is some(stopped) {
+    remaining[index] = stopped
+  } else {
+    _ = remaining.remove(index)
+  }
+
+  Draft.new(remaining, @capacity, @now, @prices.size)
+}
+
+fn Planner.index_of(self, name: Str) -> Size? {
+  @bookings.find_where(booking => booking.job.name == name)
 }
 
 // Takes new prices for the slots from first_slot on, and plans again. Prices for slots that have
@@ -333,6 +368,13 @@ spec fn Planner.has_past_of(self, earlier: Planner) -> Bool {
     and @now >= earlier.now
     and @prices[..earlier.now] == earlier.prices[..earlier.now]
     and every slot in 0..earlier.now { @exact_load(slot) == earlier.exact_load(slot) }
+}
+
+// It agrees with the earlier planner on which jobs ran in each slot that had begun.
+spec fn Planner.has_past_runs_of(self, earlier: Planner) -> Bool {
+  every name: Text {
+    every slot in 0..earlier.now { @is_on(name, slot) == earlier.is_on(name, slot) }
+  }
 }
 
 // It has all of the earlier planner's jobs, and each ran in the same slots of those that had begun.

@@ -373,3 +373,58 @@ test "a past slot keeps its load after the jobs that ran in it are forgotten" {
 
   expect planner.runs("backup") is none and planner.runs("car") is none
 }
+
+fn costs(planned_cost: Cost, immediate_cost: Cost, saving: Cost) -> Report {
+  Report { planned_cost, immediate_cost, saving }
+}
+
+test "a job that's canceled before it starts is dropped, which frees its slots and its name" {
+  var planner = Planner.new(1, [1, 5, 9])
+  a = Job { name: "a", duration: 1, deadline: 2 }
+  for job in [a, Job { name: "b", duration: 1, deadline: 3 }] { planner.submit(job) }
+  expect planner.picture("a") == "#" and planner.picture("b") == ".#"
+
+  planner.cancel("a")
+  expect planner.picture("b") == "#" and planner.report() == costs(1, 1, 0)
+  expect planner.runs("a") is none and planner.report_for("a") is none
+  expect planner.cancel("a") fails :unknown_job
+  planner.submit(a)
+}
+
+test "a running job that's canceled stops once it has run for its minimum" {
+  var planner = Planner.new(1, [1, 2, 3, 4, 5, 6])
+  planner.submit(Job { name: "car", duration: 4, deadline: 4, min_run: 3 })
+  planner.submit(Job { name: "b", duration: 1, deadline: 6 })
+  expect planner.picture("b") == "....#"
+  planner.pass(1)
+
+  planner.cancel("car")
+  expect planner.picture("car") == "###" and planner.picture("b") == "...#"
+  expect planner.report_for("car") == costs(6, 6, 0)
+  for _ in 1..=2 { expect planner.begin_slot() == [] }
+  expect planner.begin_slot() == [:stop("car"), :start("b")]
+
+  before = copy planner
+  planner.cancel("car")
+  expect planner == before
+}
+
+// The job has run for three of its five slots, and has been stopped for a dear one.
+fn with_paused_job() -> Planner {
+  var planner = Planner.new(1, [1, 1, 1, 50, 2, 2])
+  planner.submit(Job { name: "a", duration: 5, deadline: 6, min_run: 2, interruption_penalty: 3 })
+  expect planner.picture("a") == "###.##" and planner.report().planned_cost == 10
+  planner.pass(4)
+  planner
+}
+
+test "a paused job that's left with no work is finished at once, and pays no penalty" {
+  var planner = with_paused_job()
+  planner.cancel("a")
+  expect planner.report() == costs(3, 3, 0)
+
+  var forgetful = copy planner
+  expect forgetful.forget_finished() == costs(3, 3, 0)
+  expect forgetful.runs("a") is none
+  for _ in 4..=7 { expect planner.begin_slot() == [] }
+}

@@ -2,7 +2,7 @@
 
 part proofs/booking
 
-import ./job { Cost, Job, Price, has_no_short_run }
+import ./job { Cost, Job, Price, SlotCount, has_no_short_run }
 import ./search
 
 // is_on has an item for each slot from accepted_at on, and the job is off after its last item.
@@ -151,6 +151,36 @@ pub fn Booking.committed(self, now: Size) -> Booking {
   }
 
   Booking { ..self, is_on }
+}
+
+// The work that's done, and the rest of a minimum run that's under way.
+pub fn Booking.least_duration(self, now: Size) -> Int {
+  require @accepted_at <= now <= @end()
+
+  @until_free_to_stop(now).count(on => on)
+}
+
+// Stops the job for good as soon as its minimum run allows, and makes its duration what it will
+// have run. Returns none if it has never started.
+pub fn Booking.canceled(self, now: Size) -> Booking? {
+  require @accepted_at <= now <= @end()
+
+  duration = try SlotCount.of(@least_duration(now))
+  @cut_back(Job { ..@job, duration }, now)
+}
+
+// Takes new terms, and gives up the slots that were planned after the job is free to stop.
+fn Booking.cut_back(self, take job: Job, now: Size) -> Booking {
+  require @accepted_at <= now <= @end()
+
+  var is_on = copy @until_free_to_stop(now)
+
+  // A paused job with no work left has already had its last stop.
+  if job.duration == @least_duration(now) and is_on.find_last(true) is some(last) {
+    is_on.truncate(last + 1)
+  }
+
+  Booking { job, accepted_at: @accepted_at, is_on }
 }
 
 // The items of is_on for the slots that have begun, and the rest of a minimum run that's under way.

@@ -36,6 +36,20 @@ pub fn Plan.at_prices(self, prices: [Price]) -> (Plan, Method) {
   @or_heaviest_first(@kept_or_by_urgency(prices), prices)
 }
 
+// What's left of the plan when a job is canceled, before any other job moves.
+pub fn Plan.canceling(self, index: Int) -> Plan {
+  var plan = copy self
+  entry = @entries[index]
+  picture = model.trimmed(@past_of(entry) + "#".repeat(@short_of_minimum(entry)))
+  if picture.is_empty() {
+    _ = plan.entries.remove(index)
+  } else {
+    plan.entries[index] = Entry { job: Job { ..entry.job, duration: picture.count("#") }, picture }
+  }
+
+  plan
+}
+
 // Finds slots for the last entry, which has none.
 fn Plan.fit_by_urgency(self, prices: [Price]) -> (Plan, Method)? {
   if @cheapest(@entries.size - 1, prices) is some(picture) {
@@ -163,11 +177,17 @@ fn Plan.is_more_urgent(self, a: Entry, b: Entry) -> Bool {
 
 // How many more slots a running job has to stay on for, so that no run of it is short.
 fn Plan.owed_by(self, entry: Entry) -> Int {
+  if not @past_of(entry).ends_with("#") { return 0 }
+  owed = @short_of_minimum(entry)
+  if @work_left(entry) - owed < entry.job.min_run { @work_left(entry) } else { owed }
+}
+
+// How many more slots a run that's under way needs to reach its minimum.
+pub fn Plan.short_of_minimum(self, entry: Entry) -> Int {
   past = @past_of(entry)
   if not past.ends_with("#") { return 0 }
   runs = model.run_lengths(past)
-  owed = max(entry.job.min_run - runs[runs.size - 1], 0)
-  if @work_left(entry) - owed < entry.job.min_run { @work_left(entry) } else { owed }
+  max(entry.job.min_run - runs[runs.size - 1], 0)
 }
 
 fn Plan.work_left(self, entry: Entry) -> Int { entry.job.duration - @past_of(entry).count("#") }

@@ -9,6 +9,8 @@ pub data Shape {
   lookahead: Int = 12,
   // Whether prices, loads, penalties and deadlines go to the ends of their types.
   is_extreme: Bool = false,
+  // Whether jobs are changed after they're accepted.
+  has_changes: Bool = false,
 }
 
 pub fn Shape.prices(self, edit rng: Rng, count: Int) -> List<Price> {

@@ -2,7 +2,7 @@
 // it checks the plan against the plain planner and against machines that only obey the commands.
 
 import offpeak { Cost, Job, Load, Planner, Price, Refusal, Report }
-import random
+import random { Rng }
 import ../src/model
 import ./plain { Entry, Method, Plan }
 import ./shape { Shape, tight_job }
@@ -11,6 +11,8 @@ import ./shape { Shape, tight_job }
 const plain_limit = 12
 
 data Machine { job: Job, accepted_at: Int, is_on: Bool = false, history: Text }
+
+type Stage = waiting | running | paused | finished
 
 data Site {
   planner: Planner,
@@ -22,6 +24,8 @@ data Site {
   meter: List<Int> = [],
   // How each plan so far was arrived at.
   methods: List<Method> = [],
+  // The stage that each job was at when it was canceled.
+  canceled: List<Stage> = [],
 }
 
 test "the rules hold through any mix of jobs, forecasts and passing time" (seed: u64) {
@@ -74,13 +78,41 @@ test "the rules hold for long jobs, over hundreds of slots" {
   expect site.forgotten.any(machine => machine.job.duration > 50)
 }
 
-type Call = submit(Job) | update_forecast(Int, List<Price>) | begin_slot | forget_finished
+test "the rules hold when jobs are changed" (capacity: Load, is_extreme: Bool, seed: u64) {
+  _ = run_site(Shape { capacity, is_extreme, has_changes: true }, seed)
+}
+
+test "the rules hold when long jobs are changed" {
+  set_time_limit(120s)
+  site = run_site(Shape { capacity: each(1, 60), lookahead: 200, has_changes: true }, 1)
+  expect site.forgotten.any(machine => machine.job.duration > 50)
+}
+
+test "the rules hold at many sites that change jobs at every stage" {
+  set_time_limit(120s)
+  var canceled = List<Stage>()
+  for seed in 0..300 {
+    site = run_site(Shape { has_changes: true }, u64(seed))
+    canceled += site.canceled
+  }
+
+  for stage in Stage.all { expect canceled.count(seen => seen == stage) >= 30 }
+}
+
+// A u8 picks one of the site's jobs, since a generated name would seldom be in use.
+type Call =
+  | submit(Job)
+  | cancel(u8)
+  | update_forecast(Int, List<Price>)
+  | begin_slot
+  | forget_finished
 
 test "the rules hold whatever is passed" (capacity: Load, prices: List<Price>, calls: List<Call>) {
   var site = Site.new(capacity, prices)
   for call in calls {
     match call {
       :submit(job) => site.submit(job)
+      :cancel(pick) => site.cancel(site.name_of(pick))
       :update_forecast(first_slot, new_prices) => site.update_forecast(first_slot, new_prices)
       :begin_slot => site.begin_slot()
       :forget_finished => site.forget_finished()
@@ -111,6 +143,7 @@ fn run_site(shape: Shape, seed: u64) -> Site {
     }
 
     site.check_plan()
+    if shape.has_changes and rng.below(shape.lookahead) < 6 { site.change_a_job(edit rng) }
   }
 
   site.finish()
@@ -202,6 +235,47 @@ fn Site.submit(edit self, job: Job) {
   if @is_small() {
     @check_new_plan(before.with_job(job, @prices) else panic("the plain planner refused this job"))
   }
+}
+
+fn Machine.stage(self) -> Stage {
+  if @is_on { return :running }
+  if @is_finished() { return :finished }
+  if @history.has('#') { :paused } else { :waiting }
+}
+
+// The name of one of the jobs, or now and then of none.
+fn Site.name_of(self, pick: Int) -> Text {
+  if @machines.get(pick % (@machines.size + 1)) is some(machine) { return machine.job.name }
+  @machines.map(machine => machine.job.name).join("") + "?"
+}
+
+fn Site.change_a_job(edit self, edit rng: Rng) {
+  @cancel(@name_of(rng.below(256)))
+  @check_plan()
+}
+
+fn Site.cancel(edit self, name: Str) {
+  before = @plan()
+  index = @machines.find_where(machine => machine.job.name == name) else {
+    expect @planner.cancel(name) fails :unknown_job
+    expect @plan() == before
+    return
+  }
+
+  (stage, remaining) = (@machines[index].stage(), before.canceling(index))
+  @planner.cancel(name)
+  @canceled.push(stage)
+  match stage {
+    :waiting => _ = @machines.remove(index)
+    :running | :paused => @machines[index].job = remaining.entries[index].job
+    :finished => {
+      expect @plan() == before
+      return
+    }
+  }
+
+  expect @plan().cost(@prices) <= remaining.cost(@prices)
+  if @is_small() { @check_new_plan(remaining.at_prices(@prices)) }
 }
 
 fn Site.is_small(self) -> Bool { @prices.size - @planner.now <= plain_limit }
