@@ -50,6 +50,32 @@ Refusal is Shown {
   }
 }
 
+// Why a job wasn't amended. If several reasons apply, it's the first.
+pub type AmendRefusal =
+  | unknown_job
+  | already_finished
+  | shorter_than_min_run
+  | too_late_to_shorten
+  | deadline_too_soon
+  | forecast_too_short
+  | no_room
+
+AmendRefusal is Shown {
+  fn text(self) -> Text {
+    match self {
+      :unknown_job => CancelRefusal.unknown_job.text()
+      :already_finished => "the job has already had its last stop"
+      :shorter_than_min_run => Refusal.shorter_than_min_run.text()
+      :too_late_to_shorten =>
+        "that duration would undo work, or make a run shorter than its minimum"
+      :deadline_too_soon => "the work that's left would miss the deadline even if it started now"
+      :forecast_too_short =>
+        "the work that's left would outlast the forecast even if it started now"
+      :no_room => "no room was found for the work that's left beside the other jobs"
+    }
+  }
+}
+
 // Why a job wasn't canceled.
 pub type CancelRefusal = | unknown_job
 
@@ -93,7 +119,7 @@ pub type Planner {
   claim every pub method { @has_past_of(old self) }
   // No call changes a job's past, or changes or drops a job unless it's asked to.
   claim every pub method except [forget_finished] { @has_past_runs_of(old self) }
-  claim every pub method except [cancel, forget_finished] { @has_jobs_of(old self) }
+  claim every pub method except [amend, cancel, forget_finished] { @has_jobs_of(old self) }
 
 // Makes a planner with no jobs. `prices` is the first forecast, which begins at slot 0.
 pub fn Planner.new(capacity: Load, prices: [Price]) -> Planner {
@@ -159,6 +185,33 @@ fn Planner.draft_with(self, job: Job) -> Draft {
   require job.min_run <= job.duration and @now + job.duration <= min(job.deadline, @prices.size)
 
   Draft.new(@bookings + [Booking.new(job, @now)], @capacity, @now, @prices.size)
+}
+
+// Gives a job a new duration and deadline, and plans again, which may move others. The duration is
+// the total, including the work that's done. A refusal changes nothing.
+pub fn Planner.amend(edit self, name: Str, duration: SlotCount, deadline: Int) fails AmendRefusal {
+  index = @index_of(name) else fail :unknown_job
+  booking = @bookings[index]
+  if booking.end() < @now { fail :already_finished }
+  if duration < booking.job.min_run { fail :shorter_than_min_run }
+  if booking.is_too_late_for(duration, @now) { fail :too_late_to_shorten }
+
+  left = duration - booking.work_done(@now)
+  if deadline < @now or deadline - @now < left { fail :deadline_too_soon }
+  if @prices.size - @now < left { fail :forecast_too_short }
+
+  current = @draft_amending(index, duration, deadline)
+  plan = planning.admitted(current, index, @prices) else fail :no_room
+  @bookings = plan.bookings
+}
+
+// The current plan, with new terms for one job, which may leave some of its work without slots.
+fn Planner.draft_amending(self, index: Size, duration: SlotCount, deadline: Int) -> Draft {
+  require index < @bookings.size
+
+  var amended = copy @bookings
+  amended[index] = @bookings[index].amended(duration, deadline, @now)
+  Draft.new(amended, @capacity, @now, @prices.size)
 }
 
 // Calls a job off, and plans the others again. A job that has never started is dropped. Any other

@@ -84,6 +84,8 @@ test "a refusal says why" {
 test "each failure has a message of its own" {
   expect Set.of(Refusal.all.map(refusal => "{refusal}")).size == Refusal.all.size
   expect "{Refusal.over_capacity}" == "the job's load is more than the whole capacity"
+  expect Set.of(AmendRefusal.all.map(refusal => "{refusal}")).size == AmendRefusal.all.size
+  expect "{CancelRefusal.unknown_job}" == "the planner holds no job with that name"
 
   gap = ForecastGap { first_unpriced_slot: 3 }
   expect "{gap}" == "the forecast has to begin no later than slot 3"
@@ -388,6 +390,7 @@ test "a job that's canceled before it starts is dropped, which frees its slots a
   expect planner.picture("b") == "#" and planner.report() == costs(1, 1, 0)
   expect planner.runs("a") is none and planner.report_for("a") is none
   expect planner.cancel("a") fails :unknown_job
+  expect planner.amend("a", 1, 2) fails :unknown_job
   planner.submit(a)
 }
 
@@ -397,6 +400,7 @@ test "a running job that's canceled stops once it has run for its minimum" {
   planner.submit(Job { name: "b", duration: 1, deadline: 6 })
   expect planner.picture("b") == "....#"
   planner.pass(1)
+  expect planner.amend("car", 2, 4) fails :shorter_than_min_run
 
   planner.cancel("car")
   expect planner.picture("car") == "###" and planner.picture("b") == "...#"
@@ -420,11 +424,109 @@ fn with_paused_job() -> Planner {
 
 test "a paused job that's left with no work is finished at once, and pays no penalty" {
   var planner = with_paused_job()
-  planner.cancel("a")
+  if each(false, true) { planner.amend("a", 3, 6) } else { planner.cancel("a") }
   expect planner.report() == costs(3, 3, 0)
+  expect planner.amend("a", each(1, 3, 5), 6) fails :already_finished
 
   var forgetful = copy planner
   expect forgetful.forget_finished() == costs(3, 3, 0)
   expect forgetful.runs("a") is none
   for _ in 4..=7 { expect planner.begin_slot() == [] }
+}
+
+test "a refused amendment gives the first reason that applies, and changes nothing" {
+  var planner = with_paused_job()
+  expect planner.amend("b", 1, 0) fails :unknown_job
+  expect planner.amend("a", 1, 0) fails :shorter_than_min_run
+  expect planner.amend("a", each(2, 4), each(0, 6)) fails :too_late_to_shorten
+  expect planner.amend("a", 6, 6) fails :deadline_too_soon
+  expect planner.amend("a", 3, 3) fails :deadline_too_soon
+  expect planner.amend("a", Int.max_value(), Int.min_value()) fails :deadline_too_soon
+  expect planner.amend("a", 6, 9) fails :forecast_too_short
+  expect planner.amend("a", Int.max_value() - 1, Int.max_value()) fails :forecast_too_short
+  expect planner == with_paused_job()
+}
+
+test "a job can be extended during its last slot, and goes straight on" {
+  var planner = Planner.new(1, [1, 1, 2, 7, 9])
+  planner.submit(Job { name: "backup", duration: 2, deadline: 2, min_run: 2 })
+  planner.submit(Job { name: "b", duration: 1, deadline: 4 })
+  expect planner.picture("b") == "..#"
+  planner.pass(2)
+
+  var too_late = copy planner
+  too_late.pass(1)
+  expect too_late.amend("backup", 3, 5) fails :already_finished
+
+  planner.amend("backup", 3, 5)
+  expect planner.picture("backup") == "###" and planner.picture("b") == "...#"
+  expect planner.report().planned_cost == 11
+  expect planner.begin_slot() == []
+}
+
+test "a sooner deadline moves other jobs, and a later one lets them move back" {
+  var planner = Planner.new(1, [9, 5, 1, 1])
+  planner.submit(Job { name: "a", duration: 1, deadline: 2 })
+  planner.submit(Job { name: "car", duration: 2, deadline: 4, min_run: 2 })
+  expect planner.picture("a") == ".#" and planner.picture("car") == "..##"
+  expect planner.report().planned_cost == 7
+  first = copy planner
+
+  planner.amend("car", 2, 3)
+  expect planner.picture("a") == "#" and planner.picture("car") == ".##"
+  expect planner.report() == costs(15, 23, 8)
+
+  second = copy planner
+  expect planner.amend("car", 2, 2) fails :no_room
+  expect planner == second
+
+  planner.amend("car", 2, 4)
+  expect planner == first
+}
+
+test "work that's dropped is no saving" {
+  var planner = Planner.new(8, [30, 20, 10, 5, 8])
+  planner.submit(Job { name: "car", duration: 3, deadline: 5, load: 7 })
+  expect planner.report() == costs(161, 420, 259)
+  planner.pass(1)
+  planner.amend("car", 1, 5)
+  expect planner.picture("car") == "...#" and planner.report() == costs(35, 210, 175)
+}
+
+test "an amended job keeps its slots only while they suit it" {
+  var planner = Planner.new(1, [5, 1])
+  planner.submit(Job { name: "a", duration: 1, deadline: 2 })
+  planner.update_forecast(0, [1, 1, 1])
+  expect planner.picture("a") == ".#"
+  planner.amend("a", 1, 3)
+  expect planner.picture("a") == ".#"
+  planner.amend("a", 2, 3)
+  expect planner.picture("a") == "##"
+}
+
+test "a second run that's under way can't be cut below the minimum" {
+  var planner = with_paused_job()
+  expect planner.begin_slot() == [:start("a")]
+  expect planner.amend("a", 4, 6) fails :too_late_to_shorten
+  planner.cancel("a")
+  expect planner.picture("a") == "###.##"
+}
+
+test "a canceled job can be extended until its stop" {
+  var planner = Planner.new(1, [1, 1, 1])
+  planner.submit(Job { name: "car", duration: 3, deadline: 3 })
+  planner.pass(1)
+  planner.cancel("car")
+  planner.amend("car", 2, 3)
+  expect planner.begin_slot() == []
+  expect planner.begin_slot() == [:stop("car")]
+}
+
+test "less work may find no room, if it needs a longer run" {
+  var planner = Planner.new(1, [1, 1, 1, 1, 1])
+  planner.submit(Job { name: "car", duration: 4, deadline: 5, min_run: 2 })
+  planner.pass(2)
+  planner.submit(Job { name: "urgent", duration: 1, deadline: 3 })
+  expect planner.amend("car", 3, 5) fails :no_room
+  expect planner.picture("car") == "##.##"
 }

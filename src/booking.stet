@@ -44,7 +44,11 @@ pub fn Booking.load_in(self, slot: Int) -> Int {
 pub fn Booking.work_left(self, now: Size) -> Int {
   claim result == @exact_work_left(now)
 
-  @job.duration - @is_on.first_items(max(now - @accepted_at, 0)).count(on => on)
+  @job.duration - @work_done(now)
+}
+
+pub fn Booking.work_done(self, now: Size) -> Int {
+  @is_on.first_items(max(now - @accepted_at, 0)).count(on => on)
 }
 
 // Its runs, in order.
@@ -158,6 +162,25 @@ pub fn Booking.least_duration(self, now: Size) -> Int {
   require @accepted_at <= now <= @end()
 
   @until_free_to_stop(now).count(on => on)
+}
+
+// Whether that duration would undo work, or leave a run shorter than the minimum.
+pub fn Booking.is_too_late_for(self, duration: SlotCount, now: Size) -> Bool {
+  require @accepted_at <= now <= @end()
+
+  left = duration - @least_duration(now)
+  left < 0 or (not @runs_in(now - 1) and 0 < left < @job.min_run)
+}
+
+// Takes new terms. It keeps its slots if they still suit, and otherwise only those that it has to.
+pub fn Booking.amended(self, duration: SlotCount, deadline: Int, now: Size) -> Booking {
+  require @accepted_at <= now <= @end()
+  require @job.min_run <= duration and not @is_too_late_for(duration, now)
+  require now + duration - @work_done(now) <= deadline
+
+  terms = Job { ..@job, duration, deadline }
+  if duration == @job.duration and @end() <= deadline { return Booking { ..self, job: terms } }
+  @cut_back(terms, now)
 }
 
 // Stops the job for good as soon as its minimum run allows, and makes its duration what it will

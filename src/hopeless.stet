@@ -7,9 +7,9 @@ import ./draft { Draft, completes, total_load }
 import ./job { Price }
 
 // Whether it's plain that the jobs can't all be done, however they're moved. It may miss a case.
-pub fn is_hopeless(current: Draft, newcomer: Size, prices: [Price]) -> Bool {
-  require newcomer < current.bookings.size and prices.size == current.horizon()
-  require current.bookings[newcomer].end() >= current.now
+pub fn is_hopeless(current: Draft, index: Size, prices: [Price]) -> Bool {
+  require index < current.bookings.size and prices.size == current.horizon()
+  require current.bookings[index].end() >= current.now
   claim every plan: Draft {
     if completes(plan, current) { not result }
   }
@@ -20,12 +20,12 @@ pub fn is_hopeless(current: Draft, newcomer: Size, prices: [Price]) -> Bool {
   }
 
   prove every plan: Draft {
-    if extends(plan, fixed) { fixed.can_take(newcomer, plan.bookings[newcomer]) }
+    if extends(plan, fixed) { fixed.can_take(index, plan.bookings[index]) }
   } by {
-    each_job_fits_alone(plan, fixed, newcomer)
+    each_job_fits_alone(plan, fixed, index)
   }
 
-  is_overloaded(fixed) or fixed.cheapest(newcomer, prices) is none
+  is_overloaded(fixed) or fixed.cheapest(index, prices) is none
 }
 
 // Puts the work that has no slots yet as late as it can go, and looks for a time by which more work

@@ -10,27 +10,29 @@ import ./job { Cost, Price, cost_overflow }
 // Which job chooses first, when they're all planned afresh. Ties go by urgency.
 type Priority = most_urgent | greatest_load | least_time_to_spare
 
-// Finds slots for the one job that has none yet. Returns none if no way to fit it is found.
-pub fn admitted(current: Draft, newcomer: Size, prices: [Price]) -> Draft? {
-  require newcomer < current.bookings.size and prices.size == current.horizon()
-  require current.bookings[newcomer].end() == current.now
-  proved require every i, booking in current.bookings { i == newcomer or booking.is_complete() }
+// Finds any slots that a new or amended job still needs. Returns none if no way to fit it is found.
+pub fn admitted(current: Draft, index: Size, prices: [Price]) -> Draft? {
+  require index < current.bookings.size and prices.size == current.horizon()
+  proved require every i, booking in current.bookings { i == index or booking.is_complete() }
   claim if result is some(plan) { completes(plan, current) and is_settled(plan, prices) }
   claim every booking: Booking {
-    if current.can_take(newcomer, booking) { result is not none }
+    if current.can_take(index, booking) { result is not none }
   }
 
   claim if result is none { not fits_afresh(current, prices) }
   claim if result is some(plan) { is_as_cheap_as_afresh(plan.bookings, current, prices) }
 
-  if current.cheapest(newcomer, prices) is some(booking) {
+  // A job whose slots still suit it isn't moved for nothing.
+  if current.bookings[index].work_left(prices.size) == 0 { return revised(current, prices) }
+
+  if current.cheapest(index, prices) is some(booking) {
     var plan = copy current
-    plan.move(newcomer, booking)
+    plan.move(index, booking)
     return kept_or_afresh(improved(plan, prices), current, prices)
   }
 
   // Going by load could plan nearly every job before it found that a light, urgent one has no room.
-  if is_hopeless(current, newcomer, prices) { return none }
+  if is_hopeless(current, index, prices) { return none }
 
   if fitted(current, :most_urgent, prices) is some(plan) {
     return cheaper(plan, afresh(current, :greatest_load, prices), prices)
