@@ -23,12 +23,30 @@ pub type Method =
 
 pub fn Plan.with_job(self, job: Job, prices: [Price]) -> (Plan, Method)? {
   plan = Plan { ..self, entries: @entries + [Entry { job, picture: "" }] }
-  if plan.fit_by_urgency(prices) is some(usual) { return plan.or_heaviest_first(usual, prices) }
-  if plan.heaviest_first(prices) is some(fresh) { return (fresh, :heaviest_for_room) }
+  plan.fit(@entries.size, prices)
+}
 
-  order = plan.least_first(entry => plan.time_to_spare(entry, prices.size))
-  if plan.in_order(order, prices) is some(fresh) { return (fresh, :tightest_first) }
-  packed = try plan.in_order(order, prices.map(_ => Price(0)))
+// Gives one of the jobs new terms.
+pub fn Plan.amended(self, index: Int, job: Job, prices: [Price]) -> (Plan, Method)? {
+  var plan = copy self
+  plan.entries[index].job = job
+  picture = @entries[index].picture
+  if picture.count("#") == job.duration and picture.size <= job.deadline {
+    return plan.at_prices(prices)
+  }
+
+  plan.entries[index].picture = @past_of(@entries[index])
+  plan.fit(index, prices)
+}
+
+// Finds slots for one entry, which has none but those that have begun.
+fn Plan.fit(self, index: Int, prices: [Price]) -> (Plan, Method)? {
+  if @fit_by_urgency(index, prices) is some(usual) { return @or_heaviest_first(usual, prices) }
+  if @heaviest_first(prices) is some(fresh) { return (fresh, :heaviest_for_room) }
+
+  order = @least_first(entry => @time_to_spare(entry, prices.size))
+  if @in_order(order, prices) is some(fresh) { return (fresh, :tightest_first) }
+  packed = try @in_order(order, prices.map(_ => Price(0)))
   (packed.settled(prices), :packed_tightest_first)
 }
 
@@ -50,11 +68,10 @@ pub fn Plan.canceling(self, index: Int) -> Plan {
   plan
 }
 
-// Finds slots for the last entry, which has none.
-fn Plan.fit_by_urgency(self, prices: [Price]) -> (Plan, Method)? {
-  if @cheapest(@entries.size - 1, prices) is some(picture) {
+fn Plan.fit_by_urgency(self, index: Int, prices: [Price]) -> (Plan, Method)? {
+  if @cheapest(index, prices) is some(picture) {
     var plan = copy self
-    plan.entries[@entries.size - 1].picture = picture
+    plan.entries[index].picture = picture
     return plan.kept_or_by_urgency(prices)
   }
 

@@ -33,6 +33,22 @@ pub fn Shape.job(self, edit rng: Rng, now: Int) -> Job {
   }
 }
 
+// The job with a duration and a deadline that are usually near its own, and often the same.
+pub fn Shape.amended(self, edit rng: Rng, job: Job) -> Job {
+  duration = @or_extreme(edit rng, max(@near(edit rng, job.duration), 1), 1, Int.max_value())
+  deadline = @near(edit rng, job.deadline)
+  Job {
+    ..job,
+    duration,
+    deadline: @or_extreme(edit rng, deadline, Int.min_value(), Int.max_value()),
+  }
+}
+
+fn Shape.near(self, edit rng: Rng, number: Int) -> Int {
+  if rng.below(4) == 0 { return number }
+  number.checked_add(rng.below(@lookahead / 2 + 1) - @lookahead / 4) else number
+}
+
 // A short job that can wait a little, or a longer one that can't, though it may be due later.
 pub fn tight_job(edit rng: Rng, name: Str, now: Int) -> Job {
   is_long = rng.below(3) == 0

@@ -1,7 +1,7 @@
 // Drives the planner as its user would, through random jobs, forecasts and slots. After each step,
 // it checks the plan against the plain planner and against machines that only obey the commands.
 
-import offpeak { Cost, Job, Load, Planner, Price, Refusal, Report }
+import offpeak { AmendRefusal, Cost, Job, Load, Planner, Price, Refusal, Report, SlotCount }
 import random { Rng }
 import ../src/model
 import ./plain { Entry, Method, Plan }
@@ -24,8 +24,12 @@ data Site {
   meter: List<Int> = [],
   // How each plan so far was arrived at.
   methods: List<Method> = [],
-  // The stage that each job was at when it was canceled.
+  // The stage that each job was at when it was canceled or amended.
   canceled: List<Stage> = [],
+  amended: List<Stage> = [],
+  // How each amendment was planned, or why it was refused.
+  amend_methods: List<Method> = [],
+  amend_refusals: List<AmendRefusal> = [],
 }
 
 test "the rules hold through any mix of jobs, forecasts and passing time" (seed: u64) {
@@ -88,20 +92,38 @@ test "the rules hold when long jobs are changed" {
   expect site.forgotten.any(machine => machine.job.duration > 50)
 }
 
-test "the rules hold at many sites that change jobs at every stage" {
+test "the rules hold at many sites that change jobs at every stage, and give every refusal" {
   set_time_limit(120s)
-  var canceled = List<Stage>()
-  for seed in 0..300 {
+  var canceled = List<Stage>(), amended = List<Stage>(), refusals = List<AmendRefusal>()
+  for seed in 0..1000 {
     site = run_site(Shape { has_changes: true }, u64(seed))
     canceled += site.canceled
+    amended += site.amended
+    refusals += site.amend_refusals
   }
 
-  for stage in Stage.all { expect canceled.count(seen => seen == stage) >= 30 }
+  for stage in Stage.all {
+    expect canceled.count(seen => seen == stage) >= 30
+    if stage != :finished { expect amended.count(seen => seen == stage) >= 30 }
+  }
+
+  for refusal in AmendRefusal.all { expect refusals.count(given => given == refusal) >= 30 }
+}
+
+test "the rules hold at many tight sites, whose amendments need every way of planning" {
+  set_time_limit(120s)
+  var methods = List<Method>()
+  for seed in 0..3000 {
+    methods += run_tight_site(u64(seed), by_amending: true).amend_methods
+  }
+
+  for method in Method.all { expect methods.count(used => used == method) >= 30 }
 }
 
 // A u8 picks one of the site's jobs, since a generated name would seldom be in use.
 type Call =
   | submit(Job)
+  | amend(u8, SlotCount, Int)
   | cancel(u8)
   | update_forecast(Int, List<Price>)
   | begin_slot
@@ -112,6 +134,7 @@ test "the rules hold whatever is passed" (capacity: Load, prices: List<Price>, c
   for call in calls {
     match call {
       :submit(job) => site.submit(job)
+      :amend(pick, duration, deadline) => site.amend(site.name_of(pick), duration, deadline)
       :cancel(pick) => site.cancel(site.name_of(pick))
       :update_forecast(first_slot, new_prices) => site.update_forecast(first_slot, new_prices)
       :begin_slot => site.begin_slot()
@@ -143,21 +166,30 @@ fn run_site(shape: Shape, seed: u64) -> Site {
     }
 
     site.check_plan()
-    if shape.has_changes and rng.below(shape.lookahead) < 6 { site.change_a_job(edit rng) }
+    if shape.has_changes and rng.below(shape.lookahead) < 6 { site.change_a_job(shape, edit rng) }
   }
 
   site.finish()
   site
 }
 
-// A site that's offered more work than it can do, while its first jobs are under way.
-fn run_tight_site(seed: u64) -> Site {
+// A site that's offered more work than it can do, while its first jobs are under way. With
+// by_amending, each job first asks for as little as it can, and is then amended to its real terms.
+fn run_tight_site(seed: u64, by_amending: Bool = false) -> Site {
   shape = Shape {}
   var rng = random.new(seed)
   var site = Site.new(shape.capacity, shape.prices(edit rng, 5 + rng.below(4)))
   for number in 0..10 {
     if rng.below(6) == 0 { site.begin_slot() }
-    site.submit(tight_job(edit rng, "job {number}", site.planner.now))
+    job = tight_job(edit rng, "job {number}", site.planner.now)
+    if by_amending {
+      site.submit(Job { ..job, duration: job.min_run, deadline: Int.max_value() })
+      if rng.below(12) == 0 { site.begin_slot() }
+      site.amend(job.name, job.duration, job.deadline)
+    } else {
+      site.submit(job)
+    }
+
     site.check_plan()
   }
 
@@ -249,9 +281,66 @@ fn Site.name_of(self, pick: Int) -> Text {
   @machines.map(machine => machine.job.name).join("") + "?"
 }
 
-fn Site.change_a_job(edit self, edit rng: Rng) {
-  @cancel(@name_of(rng.below(256)))
+// Amends or cancels one of the jobs, or now and then one that may not be there.
+fn Site.change_a_job(edit self, shape: Shape, edit rng: Rng) {
+  job = @machines.get(rng.below(@machines.size + 1))?.job else shape.job(edit rng, @planner.now)
+  if rng.below(4) == 0 {
+    @cancel(job.name)
+  } else {
+    terms = shape.amended(edit rng, job)
+    @amend(terms.name, terms.duration, terms.deadline)
+  }
+
   @check_plan()
+}
+
+fn Site.amend(edit self, name: Str, duration: SlotCount, deadline: Int) {
+  before = @plan()
+  index = @machines.find_where(machine => machine.job.name == name) else {
+    expect @planner.amend(name, duration, deadline) fails :unknown_job
+    expect @plan() == before
+    @amend_refusals.push(:unknown_job)
+    return
+  }
+
+  machine = @machines[index]
+  job = Job { ..machine.job, duration, deadline }
+  fault = @fault_of_amending(index, job)
+  only_postpones = not machine.is_finished()
+    and duration == machine.job.duration
+    and deadline >= machine.job.deadline
+
+  @planner.amend(name, duration, deadline) catch refusal {
+    expect not only_postpones
+    expect refusal == (fault else :no_room) and @plan() == before
+    if fault is none and @is_small() { expect before.amended(index, job, @prices) is none }
+    @amend_refusals.push(refusal)
+    return
+  }
+
+  expect fault is none
+  if only_postpones { expect @plan().cost(@prices) <= before.cost(@prices) }
+  @amended.push(machine.stage())
+  @machines[index].job = job
+  if @is_small() {
+    expected = before.amended(index, job, @prices) else panic("the plain planner refused this")
+    @check_new_plan(expected)
+    @amend_methods.push(expected.1)
+  }
+}
+
+// Why a job can't have these terms, however much room there is.
+fn Site.fault_of_amending(self, index: Int, job: Job) -> AmendRefusal? {
+  (machine, plan) = (@machines[index], @plan())
+  left = job.duration - machine.history.count("#")
+  earliest_end = i128(@planner.now) + i128(left)
+  if machine.is_finished() { return :already_finished }
+  if job.min_run > job.duration { return :shorter_than_min_run }
+  if left < plan.short_of_minimum(plan.entries[index]) { return :too_late_to_shorten }
+  if machine.stage() == :paused and 0 < left < job.min_run { return :too_late_to_shorten }
+  if earliest_end > job.deadline { return :deadline_too_soon }
+  if earliest_end > @prices.size { return :forecast_too_short }
+  none
 }
 
 fn Site.cancel(edit self, name: Str) {
