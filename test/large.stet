@@ -1,6 +1,6 @@
 // Runs the built planner at sizes well beyond a household's, and prints how long each takes.
 
-import offpeak { Job, Load, Planner, Price }
+import offpeak { AmendRefusal, CancelRefusal, ForecastGap, Job, Load, Planner, Price, Refusal }
 import random
 
 fn main() {
@@ -9,10 +9,12 @@ fn main() {
   })
 
   timed("one job that needs half of a week of minutes", () => long_job())
+  timed("the same job, amended and canceled as it runs", () => long_job_changed())
+  timed("200 jobs over a week of quarter hours, each amended or canceled", () => changed_week())
   timed("a year of quarter hours, with 20 jobs and a forecast each day", () => year())
 }
 
-fn timed(title: Str, work: fn() fails offpeak.Refusal | offpeak.ForecastGap) {
+fn timed(title: Str, work: fn() fails Refusal | AmendRefusal | CancelRefusal | ForecastGap) {
   start = Clock.monotonic()
   work()
   Console.print("{title}: {(Clock.monotonic() - start).ms()} ms")
@@ -42,6 +44,39 @@ fn long_job() {
   var rng = random.new(2)
   var planner = Planner.new(1, forecast(edit rng, 10_080))
   planner.submit(Job { name: "long", duration: 5040, deadline: 10_080, min_run: 15 })
+  if planner.report().saving <= 0 { panic("waiting saved nothing") }
+}
+
+fn long_job_changed() {
+  var rng = random.new(2)
+  var planner = Planner.new(1, forecast(edit rng, 10_080))
+  planner.submit(Job { name: "long", duration: 15, deadline: 15, min_run: 15 })
+  _ = planner.begin_slot()
+  planner.amend("long", 5040, 10_080)
+  if planner.report().saving <= 0 { panic("waiting saved nothing") }
+  planner.cancel("long")
+  if planner.report().saving != 0 { panic("work that was dropped counted as a saving") }
+}
+
+fn changed_week() {
+  var rng = random.new(1)
+  var planner = Planner.new(60, forecast(edit rng, 672))
+  for number in 0..200 {
+    planner.submit(random_job(edit rng, number, 96 + rng.below(577)))
+  }
+
+  for number in 0..200 {
+    if number % 4 == 0 { _ = planner.begin_slot() }
+    job = random_job(edit rng, number, 96 + rng.below(577))
+    if number % 10 == 0 {
+      planner.cancel(job.name)
+    } else {
+      planner.amend(job.name, job.duration, job.deadline) catch refusal {
+        if refusal is not :already_finished | :too_late_to_shorten { fail refusal }
+      }
+    }
+  }
+
   if planner.report().saving <= 0 { panic("waiting saved nothing") }
 }
 

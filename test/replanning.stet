@@ -1,8 +1,8 @@
-// Checks that a new forecast takes about as long as one that changes nothing, which only has to
-// plan each job two or three times, and that refusing a hopeless job takes far less. Comparing two
-// times leaves out the speed of the machine.
+// Checks that a new forecast, an amendment or a cancellation takes about as long as a forecast that
+// changes nothing, which only has to plan each job two or three times, and that refusing a hopeless
+// job takes far less. Comparing two times leaves out the speed of the machine.
 
-import offpeak { ForecastGap, Job, Load, Planner, Price, Refusal }
+import offpeak { AmendRefusal, CancelRefusal, ForecastGap, Job, Load, Planner, Price, Refusal }
 import random { Rng }
 
 // The most times longer that it may take. It's usually under 5, so there's room for a busy machine.
@@ -23,6 +23,7 @@ fn tight_queue() {
   }
 
   check_slowdown("a tight queue, as prices turn to falling", planner, rising, rising.reversed())
+  check_changes("a tight queue", planner, rising, Job { name: "job 0", duration: 2, deadline: 2 })
 }
 
 // Heavy jobs that are in no hurry don't have to be planned to see that the first slots are full.
@@ -38,6 +39,15 @@ fn hopeless_jobs() {
   check_refusal(planner, prices, Job { name: "too heavy", duration: 1, deadline: 5, load: 2 })
   planner.submit(Job { name: "pump", duration: 3, deadline: 5 })
   check_refusal(planner, prices, Job { name: "too long", duration: 2, deadline: 4 })
+
+  micros = least_micros(planner, trial => {
+    trial.amend("job 0", 1, 5) catch :no_room { return }
+    panic("a hopeless amendment was accepted")
+  })
+
+  if micros > micros_to_replan(planner, prices) / 10 {
+    panic("an amendment was slow to be refused")
+  }
 }
 
 fn check_refusal(planner: Planner, prices: [Price], job: Job) {
@@ -53,7 +63,7 @@ fn check_refusal(planner: Planner, prices: [Price], job: Job) {
 fn random_site(seed: u64) {
   var rng = random.new(seed)
   capacity = 1 + rng.below(4)
-  jobs = crowded_jobs(edit rng, capacity)
+  var jobs = crowded_jobs(edit rng, capacity)
   slots = jobs.map(job => job.deadline).max() else panic("there are jobs")
   old_prices = curve(edit rng, slots)
 
@@ -64,6 +74,11 @@ fn random_site(seed: u64) {
 
   for _ in 0..4 {
     check_slowdown("site {seed}", planner, old_prices, curve(edit rng, slots))
+  }
+
+  jobs.retain(job => planner.runs(job.name) is not none)
+  for job in [jobs[0], jobs[jobs.size / 2], jobs[jobs.size - 1]] {
+    check_changes("site {seed}", planner, old_prices, Job { ..job, duration: job.duration + 1 })
   }
 }
 
@@ -105,12 +120,28 @@ fn check_slowdown(title: Str, planner: Planner, old_prices: [Price], new_prices:
   if slowdown > slowdown_limit { panic("{title}: replanning took {slowdown} times as long") }
 }
 
+// Times amending one of the jobs to these terms, and canceling it.
+fn check_changes(title: Str, planner: Planner, prices: [Price], terms: Job) {
+  to_cancel = least_micros(planner, trial => trial.cancel(terms.name))
+  to_amend = least_micros(planner, trial => {
+    trial.amend(terms.name, terms.duration, terms.deadline) catch :no_room {}
+  })
+
+  slowdown = max(to_cancel, to_amend) / max(micros_to_replan(planner, prices), 1)
+  if slowdown > slowdown_limit {
+    panic("{title}: changing a job took {slowdown} times as long")
+  }
+}
+
 fn micros_to_replan(planner: Planner, prices: [Price]) -> Int {
   least_micros(planner, trial => trial.update_forecast(0, prices))
 }
 
 // The best of three tries, since the machine may pause during any one of them.
-fn least_micros(planner: Planner, call: fn(edit Planner) fails Refusal | ForecastGap) -> Int {
+fn least_micros(
+  planner: Planner,
+  call: fn(edit Planner) fails Refusal | AmendRefusal | CancelRefusal | ForecastGap,
+) -> Int {
   var best = Int.max_value()
   for _ in 0..3 {
     var trial = copy planner
