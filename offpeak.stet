@@ -118,7 +118,7 @@ pub type Planner {
   // No call changes the price or the load of a slot that has begun.
   claim every pub method { @has_past_of(old self) }
   // No call changes a job's past, or changes or drops a job unless it's asked to.
-  claim every pub method except [forget_finished] { @has_past_runs_of(old self) }
+  claim every pub method except [forget_finished] { ran_alike(@bookings, old @bookings, old @now) }
   claim every pub method except [amend, cancel, forget_finished] { @has_jobs_of(old self) }
 
 // Makes a planner with no jobs. `prices` is the first forecast, which begins at slot 0.
@@ -190,6 +190,11 @@ fn Planner.draft_with(self, job: Job) -> Draft {
 // Gives a job a new duration and deadline, and plans again, which may move others. The duration is
 // the total, including the work that's done. A refusal changes nothing.
 pub fn Planner.amend(edit self, name: Str, duration: SlotCount, deadline: Int) fails AmendRefusal {
+  claim never panics except [jobs.cost_overflow]
+  claim terminates
+  claim if fails { identical(self, old self) }
+  claim identical(self, Planner { ..old self, bookings: @bookings })
+
   index = @index_of(name) else fail :unknown_job
   booking = @bookings[index]
   if booking.end() < @now { fail :already_finished }
@@ -207,7 +212,12 @@ pub fn Planner.amend(edit self, name: Str, duration: SlotCount, deadline: Int) f
 
 // The current plan, with new terms for one job, which may leave some of its work without slots.
 fn Planner.draft_amending(self, index: Size, duration: SlotCount, deadline: Int) -> Draft {
-  require index < @bookings.size
+  require index < @bookings.size and @bookings[index].end() >= @now
+  proved require @bookings[index].allows(duration, min(deadline, @prices.size), @now)
+  claim result.capacity == @capacity and result.now == @now and result.horizon() == @prices.size
+  claim result.bookings.get(index) is some(booking)
+    and result.bookings == @bookings.with_item_at(index, booking)
+    and booking.amends(@bookings[index], duration, deadline, @now)
 
   var amended = copy @bookings
   amended[index] = @bookings[index].amended(duration, deadline, @now)
@@ -218,26 +228,59 @@ fn Planner.draft_amending(self, index: Size, duration: SlotCount, deadline: Int)
 // stops as soon as its minimum run allows, and its duration becomes what it will have run.
 // Canceling a finished job changes nothing.
 pub fn Planner.cancel(edit self, name: Str) fails CancelRefusal {
+  claim never panics except [jobs.cost_overflow]
+  claim terminates
+  claim if fails { identical(self, old self) }
+  claim identical(self, Planner { ..old self, bookings: @bookings })
+
   index = @index_of(name) else fail :unknown_job
   if @bookings[index].end() < @now { return }
-  @bookings = planning.revised(@draft_canceling(index), @prices).bookings
+
+  remaining = @draft_canceling(index)
+  plan = planning.revised(remaining, @prices)
+  prove ran_alike(plan.bookings, remaining.bookings, @now)
+  @bookings = plan.bookings
 }
 
 // The current plan, less all that one job can give up.
 fn Planner.draft_canceling(self, index: Size) -> Draft {
   require index < @bookings.size and @bookings[index].end() >= @now
+  claim result.capacity == @capacity and result.now == @now and result.horizon() == @prices.size
+  claim ran_alike(result.bookings, @bookings, @now)
+  claim if @bookings[index].exact_work_done(@now) == 0 {
+    result.bookings == @bookings.without(index)
+  } else {
+    result.bookings.get(index) is some(booking)
+      and result.bookings == @bookings.with_item_at(index, booking)
+      and booking.cancels(@bookings[index], @now)
+  }
 
   var remaining = copy @bookings
   if @bookings[index].canceled(@now) is some(stopped) {
     remaining[index] = stopped
+    prove every i, booking in @bookings {
+      remaining[i].job.name == booking.job.name
+        and every slot in 0..@now { remaining[i].runs_in(slot) == booking.runs_in(slot) }
+    }
+
+    prove ran_alike(remaining, @bookings, @now)
   } else {
     _ = remaining.remove(index)
+    prove every slot in 0..@now { not @bookings[index].runs_in(slot) }
+    prove every i, booking in @bookings {
+      i == index or remaining[if i < index { i } else { i - 1 }] == booking
+    }
+
+    prove ran_alike(remaining, @bookings, @now)
   }
 
   Draft.new(remaining, @capacity, @now, @prices.size)
 }
 
 fn Planner.index_of(self, name: Str) -> Size? {
+  claim (result is none) == @bookings.all(booking => booking.job.name != name)
+  claim if result is some(index) { index < @bookings.size and @bookings[index].job.name == name }
+
   @bookings.find_where(booking => booking.job.name == name)
 }
 
@@ -386,8 +429,10 @@ pub fn Planner.forget_finished(edit self) -> Report {
   report
 }
 
-spec fn Planner.is_on(self, name: Str, slot: Int) -> Bool {
-  any booking in @bookings { booking.job.name == name and booking.runs_in(slot) }
+spec fn Planner.is_on(self, name: Str, slot: Int) -> Bool { has_job_in(@bookings, name, slot) }
+
+spec fn has_job_in(plan: [Booking], name: Str, slot: Int) -> Bool {
+  any booking in plan { booking.job.name == name and booking.runs_in(slot) }
 }
 
 // The booking does a whole job from now on, within the forecast and the capacity that's free.
@@ -423,10 +468,12 @@ spec fn Planner.has_past_of(self, earlier: Planner) -> Bool {
     and every slot in 0..earlier.now { @exact_load(slot) == earlier.exact_load(slot) }
 }
 
-// It agrees with the earlier planner on which jobs ran in each slot that had begun.
-spec fn Planner.has_past_runs_of(self, earlier: Planner) -> Bool {
+// The two plans agree on which jobs ran in each slot before `now`.
+spec fn ran_alike(plan: [Booking], earlier: [Booking], now: Int) -> Bool {
   every name: Text {
-    every slot in 0..earlier.now { @is_on(name, slot) == earlier.is_on(name, slot) }
+    every slot in 0..now {
+      has_job_in(plan, name, slot) == has_job_in(earlier, name, slot)
+    }
   }
 }
 

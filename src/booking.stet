@@ -48,6 +48,8 @@ pub fn Booking.work_left(self, now: Size) -> Int {
 }
 
 pub fn Booking.work_done(self, now: Size) -> Int {
+  claim result == @exact_work_done(now)
+
   @is_on.first_items(max(now - @accepted_at, 0)).count(on => on)
 }
 
@@ -115,8 +117,10 @@ pub fn Booking.immediate_cost(self, prices: [Price]) -> Cost {
 pub fn Booking.committed(self, now: Size) -> Booking {
   require @accepted_at <= now
   claim result.has_past_of(self, now)
-  claim result.end() >= min(now, @end()) and result.earliest_end() <= @earliest_end()
-  claim if @is_complete() { result.is_on.is_prefix_of(@is_on) }
+  claim result.end() >= min(now, @end())
+  claim result.earliest_end() <= @earliest_end()
+  claim result.is_on.is_prefix_of(@is_on)
+    or (not @is_complete() and @is_on.is_prefix_of(result.is_on))
 
   // Only a job that's running is committed to slots that haven't begun.
   claim every slot: Int {
@@ -146,6 +150,7 @@ pub fn Booking.committed(self, now: Size) -> Booking {
   // If what's left is too little for a run of its own, this run has to finish the job.
   left = @job.duration - is_on.count(on => on)
   if left < @job.min_run {
+    proof finishes_in_one_run(self, begun.size)
     is_on.grow_by(left, true)
     prove every other: Booking {
       if other.completes(self, now) { is_on.is_prefix_of(other.is_on) }
@@ -160,6 +165,7 @@ pub fn Booking.committed(self, now: Size) -> Booking {
 // The work that's done, and the rest of a minimum run that's under way.
 pub fn Booking.least_duration(self, now: Size) -> Int {
   require @accepted_at <= now <= @end()
+  claim result == @exact_least_duration(now)
 
   @until_free_to_stop(now).count(on => on)
 }
@@ -167,6 +173,7 @@ pub fn Booking.least_duration(self, now: Size) -> Int {
 // Whether that duration would undo work, or leave a run shorter than the minimum.
 pub fn Booking.is_too_late_for(self, duration: SlotCount, now: Size) -> Bool {
   require @accepted_at <= now <= @end()
+  claim result == not @can_last(duration, now)
 
   left = duration - @least_duration(now)
   left < 0 or (not @runs_in(now - 1) and 0 < left < @job.min_run)
@@ -175,45 +182,67 @@ pub fn Booking.is_too_late_for(self, duration: SlotCount, now: Size) -> Bool {
 // Takes new terms. It keeps its slots if they still suit, and otherwise only those that it has to.
 pub fn Booking.amended(self, duration: SlotCount, deadline: Int, now: Size) -> Booking {
   require @accepted_at <= now <= @end()
-  require @job.min_run <= duration and not @is_too_late_for(duration, now)
-  require now + duration - @work_done(now) <= deadline
+  proved require @is_complete() and @allows(duration, deadline, now)
+  claim result.amends(self, duration, deadline, now) and result.is_on.is_prefix_of(@is_on)
+  claim result.is_complete() or result.end() >= now
+  claim result.earliest_end() <= max(@end(), now + duration - @exact_work_done(now))
+  claim if duration == @job.duration and @end() <= deadline { result.is_on == @is_on }
 
-  terms = Job { ..@job, duration, deadline }
-  if duration == @job.duration and @end() <= deadline { return Booking { ..self, job: terms } }
-  @cut_back(terms, now)
+  if duration == @job.duration and @end() <= deadline {
+    return Booking { ..self, job: Job { ..@job, deadline } }
+  }
+
+  @cut_back(duration, deadline, now)
 }
 
 // Stops the job for good as soon as its minimum run allows, and makes its duration what it will
 // have run. Returns none if it has never started.
 pub fn Booking.canceled(self, now: Size) -> Booking? {
   require @accepted_at <= now <= @end()
+  proved require @is_complete()
+  claim (result is none) == (@exact_work_done(now) == 0)
+  claim if result is some(stopped) { stopped.cancels(self, now) }
 
   duration = try SlotCount.of(@least_duration(now))
-  @cut_back(Job { ..@job, duration }, now)
+  @cut_back(duration, @job.deadline, now)
 }
 
 // Takes new terms, and gives up the slots that were planned after the job is free to stop.
-fn Booking.cut_back(self, take job: Job, now: Size) -> Booking {
+fn Booking.cut_back(self, duration: SlotCount, deadline: Int, now: Size) -> Booking {
   require @accepted_at <= now <= @end()
+  proved require @allows(duration, deadline, now)
+  claim result.amends(self, duration, deadline, now) and result.is_on.is_prefix_of(@is_on)
+  claim result.is_on.count(on => on) == @exact_least_duration(now)
+  claim result.is_complete() or result.end() >= now
+  claim result.earliest_end() <= now + duration - @exact_work_done(now)
 
   var is_on = copy @until_free_to_stop(now)
 
   // A paused job with no work left has already had its last stop.
-  if job.duration == @least_duration(now) and is_on.find_last(true) is some(last) {
+  if duration == is_on.count(on => on) and is_on.find_last(true) is some(last) {
     is_on.truncate(last + 1)
   }
 
-  Booking { job, accepted_at: @accepted_at, is_on }
+  Booking { job: Job { ..@job, duration, deadline }, accepted_at: @accepted_at, is_on }
 }
 
 // The items of is_on for the slots that have begun, and the rest of a minimum run that's under way.
 fn Booking.until_free_to_stop(self, now: Size) -> [Bool] {
   require @accepted_at <= now <= @end()
+  claim result.is_prefix_of(@is_on) and has_no_short_run(result, @job.min_run)
+  claim @accepted_at + result.size == now + @short_of_minimum(now)
+  claim result.count(on => on) == @exact_least_duration(now)
+  claim (result.last() == true) == @runs_in(now - 1)
+  claim result.count(on => on) == 0 or result.count(on => on) >= @job.min_run by {
+    holds_a_whole_run(result, @job.min_run)
+  }
 
   elapsed = now - @accepted_at
   run_start = if @is_on[..elapsed].find_last(false) is some(rest) { rest + 1 } else { 0 }
   size = if run_start < elapsed { max(elapsed, run_start + @job.min_run) } else { elapsed }
   prove size <= @is_on.size
+  proof has_run_since(self, @accepted_at + run_start, now)
+  prove @is_on[elapsed..size].count(on => on) == size - elapsed
   @is_on[..size]
 }
 
@@ -226,6 +255,7 @@ pub fn Booking.rebooked(
   has_room: pure fn(Int) -> Bool,
 ) -> Booking? {
   require @accepted_at <= now <= @end() <= prices.size
+  proved require @earliest_end() <= prices.size
   claim if result is some(moved) {
     moved.completes(self, now) and now <= moved.end() <= prices.size and every slot: Int {
       if moved.runs_in(slot) and not @runs_in(slot) { now <= slot and has_room(slot) }
@@ -240,12 +270,18 @@ pub fn Booking.rebooked(
   }
 
   kept = @committed(now)
-  from = kept.end()
+
+  // As Sizes, these show that has_room is only asked about slots from now to the forecast's end.
+  owed = Size(kept.end() - now)
+  from = now + owed
+  offer_count = Size(min(@job.deadline, prices.size) - from)
   for slot in @end()..from {
+    invariant every earlier in @end()..slot { has_room(earlier) }
+
     if not has_room(slot) { return none }
   }
 
-  offers = List<Price?>.filled_by(min(@job.deadline, prices.size) - from, at => {
+  offers = List<Price?>.filled_by(offer_count, at => {
     if has_room(from + at) { some(prices[from + at]) } else { none }
   })
 
@@ -297,6 +333,59 @@ pub spec fn Booking.has_past_of(self, other: Booking, now: Int) -> Bool {
 // It has the other's past, and does the whole job.
 pub spec fn Booking.completes(self, other: Booking, now: Int) -> Bool {
   @has_past_of(other, now) and @is_complete()
+}
+
+// It has the other's past and its terms, apart from this duration and deadline.
+pub spec fn Booking.amends(self, other: Booking, duration: Int, deadline: Int, now: Size) -> Bool {
+  @job.duration == duration
+    and @job.deadline == deadline
+    and @job == Job { ..other.job, duration: @job.duration, deadline: @job.deadline }
+    and @accepted_at == other.accepted_at
+    and every slot in 0..now { @runs_in(slot) == other.runs_in(slot) }
+}
+
+// It's the other, up to the first point at which that can stop for good.
+pub spec fn Booking.cancels(self, other: Booking, now: Size) -> Bool {
+  @amends(other, other.exact_least_duration(now), other.job.deadline, now)
+    and @is_complete()
+    and @is_on.is_prefix_of(other.is_on)
+}
+
+// The job could have these terms, if it had all the capacity and an endless forecast.
+pub spec fn Booking.allows(self, duration: Int, deadline: Int, now: Size) -> Bool {
+  @job.min_run <= duration
+    and @can_last(duration, now)
+    and now + duration - @exact_work_done(now) <= deadline
+}
+
+// The duration covers a minimum run that's under way, and leaves a whole one if the job has to
+// start.
+pub spec fn Booking.can_last(self, duration: Int, now: Size) -> Bool {
+  left = duration - @exact_work_done(now)
+  if @runs_in(now - 1) { left >= @short_of_minimum(now) } else { left == 0 or left >= @job.min_run }
+}
+
+pub spec fn Booking.exact_least_duration(self, now: Size) -> Int {
+  @exact_work_done(now) + @short_of_minimum(now)
+}
+
+// How many more slots a run that's under way needs to reach its minimum.
+pub spec fn Booking.short_of_minimum(self, now: Size) -> Int {
+  if @runs_in(now - 1) { max(@job.min_run - @run_so_far(now), 0) } else { 0 }
+}
+
+spec fn Booking.run_so_far(self, now: Int) -> Int {
+  decreases now - @accepted_at
+
+  if now > @accepted_at and @is_on.get(now - 1 - @accepted_at) == true {
+    @run_so_far(now - 1) + 1
+  } else {
+    0
+  }
+}
+
+pub spec fn Booking.exact_work_done(self, now: Size) -> Int {
+  @job.duration - @exact_work_left(now)
 }
 
 // From now on, it runs only before the horizon and where there's room.

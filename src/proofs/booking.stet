@@ -57,6 +57,25 @@ pub proof fn has_a_run(booking: Booking) {
   if booking.job.duration < booking.job.min_run { finishes_in_one_run(booking, 0) }
 }
 
+// Slots with no short run hold either no work or a whole minimum run.
+proof fn holds_a_whole_run(is_on: [Bool], min_run: SlotCount) {
+  require has_no_short_run(is_on, min_run)
+  claim is_on.count(on => on) == 0 or is_on.count(on => on) >= min_run
+
+  if is_on.find(true) is some(start) {
+    prove is_on[start..start + min_run].count(on => on) == min_run
+  }
+}
+
+proof fn has_run_since(booking: Booking, start: Size, now: Size) {
+  require start <= now and not booking.runs_in(start - 1)
+  require every slot in start..now { booking.runs_in(slot) }
+  claim booking.run_so_far(now) == now - start
+  decreases now
+
+  if start < now { has_run_since(booking, start, now - 1) }
+}
+
 // What its first slots cost, with a penalty for each start, including the first.
 spec fn Booking.cost_of_first(self, prices: [Price], size: Int) -> Int {
   slots = range_list(0, size)
