@@ -233,6 +233,27 @@ pub fn Planner.cancel(edit self, name: Str) fails CancelRefusal {
   claim if fails { identical(self, old self) }
   claim identical(self, Planner { ..old self, bookings: @bookings })
 
+  // It's never refused for a job that the planner holds.
+  claim fails == (old @bookings).all(booking => booking.job.name != name)
+
+  spec found = (old self).index_of(name)
+  claim if found is some(at) and (old @bookings)[at].end() < @now { identical(self, old self) }
+
+  // Just the work that remains is planned, and for no more than it cost in the old plan.
+  claim if found is some(at) and (old @bookings)[at].end() >= @now {
+    old_plan = (old self).draft_canceling(at)
+    @bookings.size == old_plan.bookings.size
+      and (every i, booking in @bookings { booking.has_past_of(old_plan.bookings[i], @now) })
+      and total_cost(@bookings, @prices) <= total_cost(old_plan.bookings, @prices)
+      and @is_settled()
+      and planning.is_as_cheap_as_afresh(@bookings, old_plan, @prices)
+  }
+
+  // Every other job is still there, with the terms that it had.
+  claim every other in old @bookings {
+    other.job.name == name or any booking in @bookings { booking.has_past_of(other, @now) }
+  }
+
   index = @index_of(name) else fail :unknown_job
   if @bookings[index].end() < @now { return }
 
