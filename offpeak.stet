@@ -195,6 +195,42 @@ pub fn Planner.amend(edit self, name: Str, duration: SlotCount, deadline: Int) f
   claim if fails { identical(self, old self) }
   claim identical(self, Planner { ..old self, bookings: @bookings })
 
+  // The job gets the new terms, and every other keeps its own. None loses its place or its past.
+  claim if succeeds { @amends(old self, name, duration, deadline) }
+  claim if succeeds { @is_settled() }
+
+  // Cost and no_room are measured against planning afresh, as they are for a new job.
+  spec found = (old self).index_of(name)
+  claim if found is some(at) and (succeeds or fails :no_room) {
+    changed =
+      (old @bookings).with_item_at(at, (old @bookings)[at].amended(duration, deadline, @now))
+    old_plan = Draft.new(changed, @capacity, @now, @prices.size)
+    if succeeds {
+      planning.is_as_cheap_as_afresh(@bookings, old_plan, @prices)
+    } else {
+      not planning.fits_afresh(old_plan, @prices)
+    }
+  }
+
+  // A refusal's reason is true.
+  claim (fails :unknown_job) == (found is none)
+  claim (fails :already_finished) == (found is some(at) and (old @bookings)[at].end() < @now)
+  claim if fails :shorter_than_min_run {
+    found is some(at) and duration < @bookings[at].job.min_run
+  }
+
+  claim if fails :too_late_to_shorten {
+    found is some(at) and not @bookings[at].can_last(duration, @now)
+  }
+
+  claim if fails :deadline_too_soon {
+    found is some(at) and @now + duration - @bookings[at].exact_work_done(@now) > deadline
+  }
+
+  claim if fails :forecast_too_short {
+    found is some(at) and @now + duration - @bookings[at].exact_work_done(@now) > @prices.size
+  }
+
   index = @index_of(name) else fail :unknown_job
   booking = @bookings[index]
   if booking.end() < @now { fail :already_finished }
@@ -205,23 +241,11 @@ pub fn Planner.amend(edit self, name: Str, duration: SlotCount, deadline: Int) f
   if deadline < @now or deadline - @now < left { fail :deadline_too_soon }
   if @prices.size - @now < left { fail :forecast_too_short }
 
-  current = @draft_amending(index, duration, deadline)
+  var amended = copy @bookings
+  amended[index] = booking.amended(duration, deadline, @now)
+  current = Draft.new(amended, @capacity, @now, @prices.size)
   plan = planning.admitted(current, index, @prices) else fail :no_room
   @bookings = plan.bookings
-}
-
-// The current plan, with new terms for one job, which may leave some of its work without slots.
-fn Planner.draft_amending(self, index: Size, duration: SlotCount, deadline: Int) -> Draft {
-  require index < @bookings.size and @bookings[index].end() >= @now
-  proved require @bookings[index].allows(duration, min(deadline, @prices.size), @now)
-  claim result.capacity == @capacity and result.now == @now and result.horizon() == @prices.size
-  claim result.bookings.get(index) is some(booking)
-    and result.bookings == @bookings.with_item_at(index, booking)
-    and booking.amends(@bookings[index], duration, deadline, @now)
-
-  var amended = copy @bookings
-  amended[index] = @bookings[index].amended(duration, deadline, @now)
-  Draft.new(amended, @capacity, @now, @prices.size)
 }
 
 // Calls a job off, and plans the others again. A job that has never started is dropped. Any other
@@ -505,6 +529,17 @@ spec fn Planner.has_jobs_of(self, earlier: Planner) -> Bool {
       booking.has_past_of(before, earlier.now)
     } else {
       booking.accepted_at >= earlier.now
+    }
+  }
+}
+
+// It has just the earlier planner's jobs, in order and with their pasts, and one has new terms.
+spec fn Planner.amends(self, earlier: Planner, name: Str, duration: Int, deadline: Int) -> Bool {
+  @bookings.size == earlier.bookings.size and every i, before in earlier.bookings {
+    if before.job.name == name {
+      @bookings[i].amends(before, duration, deadline, @now)
+    } else {
+      @bookings[i].has_past_of(before, @now)
     }
   }
 }
