@@ -212,6 +212,25 @@ pub fn Planner.amend(edit self, name: Str, duration: SlotCount, deadline: Int) f
     }
   }
 
+  // An unfinished job gets its new terms if there's any way to fit them around the plan.
+  claim every moved: Booking {
+    if found is some(at) and (old self).can_amend_to(at, moved, duration, deadline) { succeeds }
+  } by {
+    if found is some(at) { bookings.is_in_time_for((old @bookings)[at], moved, @now) }
+  }
+
+  // Only giving an unfinished job a later deadline is never refused, and never costs more.
+  claim if found is some(at)
+      and (old @bookings)[at].end() >= @now
+      and duration == (old @bookings)[at].job.duration
+      and deadline >= (old @bookings)[at].job.deadline {
+    succeeds and total_cost(@bookings, @prices) <= total_cost(old @bookings, @prices)
+  } by {
+    if found is some(at) {
+      bookings.is_in_time_for((old @bookings)[at], (old @bookings)[at], @now)
+    }
+  }
+
   // A refusal's reason is true.
   claim (fails :unknown_job) == (found is none)
   claim (fails :already_finished) == (found is some(at) and (old @bookings)[at].end() < @now)
@@ -487,6 +506,24 @@ spec fn Planner.has_room_for(self, booking: Booking) -> Bool {
     and booking.end() <= @prices.size
     and every slot: Int {
       total_load(@bookings, slot) + booking.load_in(slot) <= @capacity
+    }
+}
+
+// `moved` does an unfinished job on new terms, within the forecast and what the others leave free.
+spec fn Planner.can_amend_to(
+  self,
+  index: Int,
+  moved: Booking,
+  duration: Int,
+  deadline: Int,
+) -> Bool {
+  @bookings.get(index) is some(booking)
+    and @now <= min(booking.end(), deadline)
+    and moved.amends(booking, duration, deadline, @now)
+    and moved.is_complete()
+    and moved.end() <= @prices.size
+    and every slot: Int {
+      total_load(@bookings, slot) - booking.load_in(slot) + moved.load_in(slot) <= @capacity
     }
 }
 

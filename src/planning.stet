@@ -21,6 +21,10 @@ pub fn admitted(current: Draft, index: Size, prices: [Price]) -> Draft? {
 
   claim if result is none { not fits_afresh(current, prices) }
   claim if result is some(plan) { is_as_cheap_as_afresh(plan.bookings, current, prices) }
+  claim if current.bookings[index].is_complete() {
+    result is some(plan)
+      and total_cost(plan.bookings, prices) <= total_cost(current.bookings, prices)
+  }
 
   // A job whose slots still suit it isn't moved for nothing.
   if current.bookings[index].work_left(prices.size) == 0 { return revised(current, prices) }

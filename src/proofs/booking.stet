@@ -76,6 +76,48 @@ proof fn has_run_since(booking: Booking, start: Size, now: Size) {
   if start < now { has_run_since(booking, start, now - 1) }
 }
 
+// Two bookings with the same past have done as much work, and have been running for as long.
+proof fn made_the_same_progress(booking: Booking, other: Booking, now: Size) {
+  require other.accepted_at == booking.accepted_at
+  require every slot in 0..now { other.runs_in(slot) == booking.runs_in(slot) }
+  claim other.exact_work_done(now) == booking.exact_work_done(now)
+  claim other.run_so_far(now) == booking.run_so_far(now)
+  decreases now
+
+  if now > 0 { made_the_same_progress(booking, other, now - 1) }
+}
+
+// Whenever it's looked at, a complete booking has a duration that it can still have.
+proof fn can_last_as_booked(booking: Booking, now: Size) {
+  require booking.is_complete() and booking.accepted_at <= now
+  claim booking.can_last(booking.job.duration, now)
+  claim booking.exact_work_left(now) <= max(booking.end() - now, 0)
+
+  elapsed = now - booking.accepted_at
+  if elapsed > booking.is_on.size { return }
+  if booking.runs_in(now - 1) {
+    run_start = if booking.is_on[..elapsed].find_last(false) is some(rest) { rest + 1 } else { 0 }
+    has_run_since(booking, booking.accepted_at + run_start, now)
+    size = max(elapsed, run_start + booking.job.min_run)
+    prove size <= booking.is_on.size
+    prove booking.is_on[elapsed..size].count(on => on) == size - elapsed
+  } else if elapsed > 0 {
+    a_run_follows_a_rest(booking, elapsed - 1)
+  }
+}
+
+// If there's a way to do a job on new terms, it isn't too late for them.
+pub proof fn is_in_time_for(booking: Booking, moved: Booking, now: Size) {
+  claim if booking.accepted_at <= now
+      and moved.is_complete()
+      and moved.amends(booking, moved.job.duration, moved.job.deadline, now) {
+    booking.allows(moved.job.duration, max(moved.end(), now), now)
+  } by {
+    made_the_same_progress(booking, moved, now)
+    can_last_as_booked(moved, now)
+  }
+}
+
 // What its first slots cost, with a penalty for each start, including the first.
 spec fn Booking.cost_of_first(self, prices: [Price], size: Int) -> Int {
   slots = range_list(0, size)
