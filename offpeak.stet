@@ -153,8 +153,6 @@ pub fn Planner.submit(edit self, job: Job) fails Refusal {
   spec is_new = (old @bookings).all(booking => booking.job.name != job.name)
   claim every booking: Booking {
     if is_new and booking.job == job and (old self).has_room_for(booking) { succeeds }
-  } by {
-    bookings.has_a_run(booking)
   }
 
   // A refusal's reason is true.
@@ -322,20 +320,8 @@ fn Planner.draft_canceling(self, index: Size) -> Draft {
   var remaining = copy @bookings
   if @bookings[index].canceled(@now) is some(stopped) {
     remaining[index] = stopped
-    prove every i, booking in @bookings {
-      remaining[i].job.name == booking.job.name
-        and every slot in 0..@now { remaining[i].runs_in(slot) == booking.runs_in(slot) }
-    }
-
-    prove ran_alike(remaining, @bookings, @now)
   } else {
     _ = remaining.remove(index)
-    prove every slot in 0..@now { not @bookings[index].runs_in(slot) }
-    prove every i, booking in @bookings {
-      i == index or remaining[if i < index { i } else { i - 1 }] == booking
-    }
-
-    prove ran_alike(remaining, @bookings, @now)
   }
 
   Draft.new(remaining, @capacity, @now, @prices.size)

@@ -240,9 +240,7 @@ fn Booking.until_free_to_stop(self, now: Size) -> [Bool] {
   elapsed = now - @accepted_at
   run_start = if @is_on[..elapsed].find_last(false) is some(rest) { rest + 1 } else { 0 }
   size = if run_start < elapsed { max(elapsed, run_start + @job.min_run) } else { elapsed }
-  prove size <= @is_on.size
   proof has_run_since(self, @accepted_at + run_start, now)
-  prove @is_on[elapsed..size].count(on => on) == size - elapsed
   @is_on[..size]
 }
 

@@ -48,25 +48,13 @@ pub proof fn is_final(booking: Booking, other: Booking, now: Size) {
   shares_the_past(booking, other, now, booking.is_on.size)
 }
 
-// A job that can be booked in full lasts for its minimum run, and draws its load at some time.
-pub proof fn has_a_run(booking: Booking) {
-  require booking.is_complete()
-  claim booking.job.min_run <= booking.job.duration
-  claim booking.load_in(booking.end() - 1) == booking.job.load
-
-  if booking.job.duration < booking.job.min_run { finishes_in_one_run(booking, 0) }
-}
-
 // Slots with no short run hold either no work or a whole minimum run.
 proof fn holds_a_whole_run(is_on: [Bool], min_run: SlotCount) {
   require has_no_short_run(is_on, min_run)
   claim is_on.count(on => on) == 0 or is_on.count(on => on) >= min_run
-
-  if is_on.find(true) is some(start) {
-    prove is_on[start..start + min_run].count(on => on) == min_run
-  }
 }
 
+// A run that began at `start`, and hasn't stopped, has lasted for all the slots since.
 proof fn has_run_since(booking: Booking, start: Size, now: Size) {
   require start <= now and not booking.runs_in(start - 1)
   require every slot in start..now { booking.runs_in(slot) }
@@ -94,16 +82,7 @@ proof fn can_last_as_booked(booking: Booking, now: Size) {
   claim booking.exact_work_left(now) <= max(booking.end() - now, 0)
 
   elapsed = now - booking.accepted_at
-  if elapsed > booking.is_on.size { return }
-  if booking.runs_in(now - 1) {
-    run_start = if booking.is_on[..elapsed].find_last(false) is some(rest) { rest + 1 } else { 0 }
-    has_run_since(booking, booking.accepted_at + run_start, now)
-    size = max(elapsed, run_start + booking.job.min_run)
-    prove size <= booking.is_on.size
-    prove booking.is_on[elapsed..size].count(on => on) == size - elapsed
-  } else if elapsed > 0 {
-    a_run_follows_a_rest(booking, elapsed - 1)
-  }
+  if booking.is_on.get(elapsed - 1) == false { a_run_follows_a_rest(booking, elapsed - 1) }
 }
 
 // If there's a way to do a job on new terms, it isn't too late for them.
