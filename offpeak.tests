@@ -81,6 +81,18 @@ test "a refusal says why" {
   expect planner.picture("first") == "##" and planner.picture("second") == "..##"
 }
 
+// Callers match on all of these, so one more would stop their programs from building.
+test "a new job has just six reasons to be refused" {
+  expect Refusal.all == [
+    :name_in_use,
+    :shorter_than_min_run,
+    :over_capacity,
+    :deadline_too_soon,
+    :forecast_too_short,
+    :no_room,
+  ]
+}
+
 test "each failure has a message of its own" {
   expect Set.of(Refusal.all.map(refusal => "{refusal}")).size == Refusal.all.size
   expect "{Refusal.over_capacity}" == "the job's load is more than the whole capacity"
