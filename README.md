@@ -52,6 +52,8 @@ A duration, a minimum run, a load and the capacity are each at least 1, and a pe
 |-|-|
 | `Planner.new(capacity, prices)` | Starts at slot 0, with a first forecast. |
 | `submit(job)` | Accepts and plans a job, or fails with a `Refusal` that says why not. |
+| `amend(name, duration, deadline)` | Gives a job a new total duration and a new deadline, and plans again, or fails with an `AmendRefusal`. |
+| `cancel(name)` | Calls a job off, and plans the others again. It only fails, with a `CancelRefusal`, if there's no such job. |
 | `update_forecast(first_slot, prices)` | Changes or extends the forecast, and plans again. It fails with `ForecastGap` if that would skip a slot. |
 | `begin_slot()` | Begins the slot `planner.now`, and returns its stops and then its starts. |
 | `runs(name)` | Shows a job's runs, past and future, until it's forgotten. |
@@ -59,10 +61,58 @@ A duration, a minimum run, a load and the capacity are each at least 1, and a pe
 | `report()`, `report_for(name)` | Give the planned cost, the cost of starting immediately and the saving, as `i128`s. |
 | `forget_finished()` | Drops finished jobs and returns their report. Call it now and then in a program that keeps running. |
 
-The planner assumes that its commands are carried out. An accepted job can't be canceled, and the package has no call that saves a planner across a restart.
+The planner assumes that its commands are carried out. The package has no call that saves a planner across a restart.
+
+## Changing a job
+```stet
+import home/offpeak { Job, Planner }
+
+fn main() {
+  var planner = Planner.new(8, [30, 20, 10, 5, 8])
+  planner.submit(Job { name: "car", duration: 3, deadline: 5, load: 7 })
+  planner.submit(Job { name: "van", duration: 2, deadline: 5, load: 7 })
+
+  // The van's trip is called off.
+  planner.cancel("van")
+  _ = planner.begin_slot()
+
+  // The car needs only one slot in all, by the same deadline.
+  planner.amend("car", 1, 5)
+
+  // A refusal changes nothing.
+  planner.amend("car", 4, 3) catch refusal { Console.print("{refusal}") }
+
+  report = planner.report()
+  Console.print("pays {report.planned_cost}, saves {report.saving}")
+}
+```
+```
+the work that's left would miss the deadline even if it started now
+pays 35, saves 175
+```
+An amendment's duration is the total, including slots that have begun. The job keeps its other terms, the slot in which it was accepted, and its place in ties. A paused job that's left with no work is finished at once. A refusal gives the first of these that applies:
+
+| `AmendRefusal` | Why |
+|-|-|
+| `unknown_job` | The planner holds no job with that name. |
+| `already_finished` | Its last stop has been issued. Until then it can be extended, even during its last slot. |
+| `shorter_than_min_run` | The duration is less than its minimum run. |
+| `too_late_to_shorten` | The duration is less than the work done plus the rest of a minimum run that's under way. Or the job is paused, and would have some work left, but less than a minimum run. |
+| `deadline_too_soon` | The work that's left would miss the deadline even if it started now, or the deadline has passed. |
+| `forecast_too_short` | The work that's left would outlast the forecast even if it started now. |
+| `no_room` | No room was found for it beside the other jobs. Even less work can get this, if it needs a longer unbroken run. |
+
+| Canceling a job that | Does this |
+|-|-|
+| has never started | Drops it. It's in no report, and its name is free. |
+| is running | Stops it as soon as its present run has reached the minimum. The stop comes from `begin_slot`, as usual. |
+| is paused | Finishes it at once. |
+| has finished | Nothing. |
+
+A running or paused job is then an ordinary one, whose duration is what it will have run. Work that's dropped is no saving, since a report compares each job with one run of its latest duration, from the slot in which it was first accepted.
 
 ## How it plans
-To plan *afresh*, it takes the unfinished jobs in some order, and gives each its cheapest slots in the capacity that remains. That leaves alone the slots that have begun, and the rest of a minimum run that's under way. There are three orders:
+To plan *afresh*, it takes the unfinished jobs in some order, and gives each its cheapest slots in the capacity that remains. That leaves alone the slots that have begun, and the rest of a minimum run that's under way. If a running job would then have too little left for a separate run, it has to go straight on, so those slots are set aside too. There are three orders:
 
 | Order | Who chooses first |
 |-|-|
@@ -79,11 +129,13 @@ Of those that fit every job, it keeps the cheapest, and a tie goes to the first.
 
 For a job that doesn't fit around the current plan, it chooses between the last two in the same way. If urgency leaves a job without room, it tries that order again at flat prices, which packs the jobs early, and then improves the result. If there's still no plan, its last resort is the least time to spare, at the real prices and then at flat ones. Only if that fails too does the job get `no_room`.
 
+A cancellation is planned as a new forecast is. So is an amendment if the job's slots still suit it, which they do if its duration is the same and they end by the new deadline. Otherwise the work that it has left is fitted in all the ways that a new job is.
+
 So no job could do better by moving alone, but there are two limits, which test/quality.stet measures:
 - **The plan may not be the cheapest of all.** Over 200 nights with four appliances that can't be interrupted, it cost 1.2% more than the best one on average, and 11% more at worst. Other jobs and prices can do worse.
 - **A job may be refused though some rearrangement would fit it.** On 3,000 small sites with tight deadlines, where every job could fit, 10 of 22,395 jobs were refused when the sites were filled to at least 80%. When they were completely full, it was 987 of 44,337, or 1 in 45, and 3 sites in 10 refused a job.
 
-Planning one job takes time and memory in proportion to its duration times the slots that it could sit out, and each `submit` or `update_forecast` plans every unfinished job a few times. With 200 jobs over a week of quarter hours, a call takes a few hundredths of a second. One job that needs half of 10,080 slots takes 0.7 seconds and 50 MB, and one that needs four hours of a day of seconds takes about 25 seconds and 2 GB. A refusal plans each job up to five times, unless a quick test shows that no plan could fit them all.
+Planning one job takes time and memory in proportion to its duration times the slots that it could sit out, and each `submit`, `amend`, `cancel` or `update_forecast` plans every unfinished job a few times. With 200 jobs over a week of quarter hours, a call takes a few hundredths of a second. One job that needs half of 10,080 slots takes 0.7 seconds and 50 MB, and one that needs four hours of a day of seconds takes about 25 seconds and 2 GB. A refusal plans each job up to five times, unless a quick test shows that no plan could fit them all.
 
 A long minimum run adds time in proportion to its length times the slots before the deadline. A planner also keeps the price and the load of every slot that has begun, which is 8 bytes a slot.
 
@@ -91,29 +143,31 @@ A long minimum run adds time in proportion to its length times the slots before 
 These hold after any sequence of calls:
 - The planned load never exceeds the capacity.
 - No run is shorter than its job's minimum.
-- Every accepted job is planned for exactly its duration before its deadline, whatever forecasts and jobs come later.
+- Every job that the planner holds is planned for exactly its latest duration before its latest deadline. No call changes a job's terms or drops it, except `amend` and `cancel` for the job that they name, and `forget_finished`.
+- An amendment changes just the job's duration and deadline. Canceling drops a job that has never started, changes nothing for one that has finished, and cuts any other's duration to the work done plus the rest of a minimum run that's under way.
+- Canceling a job that the planner holds, or only giving an unfinished one a later deadline, is never refused. The work that remains then costs no more in total than it did in the old plan.
 - At the new prices, a new forecast's plan costs no more than keeping the old one, with penalties counted.
-- After a job or a forecast is accepted, no job could do better by moving alone. Each has its cheapest slots in the capacity that the others leave.
-- After a job or a forecast is accepted, the plan costs no more than planning afresh by urgency, or by greatest load, wherever that fits every job at the real prices.
-- A job with a new name is accepted if it fits around the current plan, within the forecast.
-- A job never gets `no_room` if planning afresh fits every job: in any of the three orders at the real prices, or by urgency or least time to spare at flat ones.
+- After a job, an amendment or a forecast is accepted, or an unfinished job is canceled, no job could do better by moving alone. Each has its cheapest slots in the capacity that the others leave.
+- After any of those, the plan costs no more than planning afresh by urgency, or by greatest load, wherever that fits every job at the real prices.
+- A job with a new name is accepted if it fits around the current plan, within the forecast. So is an amendment to an unfinished job, unless the new deadline has passed.
+- A job or an amendment never gets `no_room` if planning afresh fits every job: in any of the three orders at the real prices, or by urgency or least time to spare at flat ones.
 - Prices are never guessed: a job is only planned in slots that a forecast has covered.
 - Once a slot has begun, its price and its load never change, and nor does whether a job ran in it. `forget_finished` drops only jobs that have had their last stop, alters no others, and leaves each past slot's load as it was.
 - A job is told to start or stop exactly when its plan says so, once, with the stops first. `runs` shows that same plan.
 - A report's costs and saving are exact.
-- A refused job or forecast changes nothing, and the reason for refusing a job is true. Of `no_room`, that says only that the job fits neither around the current plan nor afresh.
+- A refusal changes nothing, and the reason for refusing a job, an amendment or a cancellation is true. Of `no_room`, that says only that the job fits neither around the current plan nor afresh.
 - Every call ends, and none panics, with the one exception below.
 
 The proofs stop here:
 - "Planning afresh" means the package's own code for it. It's proved to sort the jobs in each of the three orders, with their tie rules, and that any plan it gives keeps the rules above. That it follows the order, and only gives up when a job has no room, is only tested.
-- `submit`, `update_forecast`, the reports and `forget_finished` are allowed to panic if a total cost or saving overflows 128 bits. By our own arithmetic, which isn't proved, that would take exabytes of jobs. `new`, `begin_slot`, `runs` and `load_in` have no such exception.
+- `submit`, `amend`, `cancel`, `update_forecast`, the reports and `forget_finished` are allowed to panic if a total cost or saving overflows 128 bits. By our own arithmetic, which isn't proved, that would take exabytes of jobs. `new`, `begin_slot`, `runs` and `load_in` have no such exception.
 - They don't limit a call's time or memory. A job of tens of thousands of slots can exhaust either, so limit the sizes of jobs and forecasts that come from someone you don't trust.
 - They take Stet's standard library as given.
 
 ## What's only tested
 - That the whole plan is the one that "How it plans" describes: who chooses first, which way of making room is used when several would do, and which of equally cheap plans is kept.
 - That a call plans each job only a few times. test/replanning.stet times it on crowded sites, but no limit on the sweeps is proved.
-- That a new forecast moves nothing unless the plan gets cheaper.
+- That a new forecast, a cancellation, or an amendment that the job's slots still suit, moves nothing unless the plan gets cheaper.
 - Which reason a refusal gives when several are true, and the slot that a `ForecastGap` names.
 
-Random sites compare each plan, slot for slot, with that of a plain planner that tries every possibility (tests/plain.tests). They have any capacity, numbers up to the ends of their types, and jobs that are forgotten and names that are used again. That comparison looks up to 12 slots ahead. Sites that look 200 ahead check only rules 1 to 7 in NOTES.md and the reasons for refusals.
+Random sites compare each plan, slot for slot, with that of a plain planner that tries every possibility (tests/plain.tests). They have any capacity, numbers up to the ends of their types, jobs that are amended, canceled and forgotten, and names that are used again. That comparison looks up to 12 slots ahead. Sites that look 200 ahead check only rules 1 to 7, 10 and 11 in NOTES.md and the reasons for refusals.
