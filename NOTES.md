@@ -1,28 +1,31 @@
 # Notes
 
 ## Open questions about the spec
-- **May an amendment that leaves no work give a deadline that has passed?** No. As for a new job, a deadline before `now` gives `deadline_too_soon`, even if a paused job had done all of its new duration by then. Keeping the old deadline, or canceling, finishes such a job.
-- **May shortening a job be refused with `no_room`, or cost more?** Yes, since only canceling and a later deadline are promised. A job with a minimum run of 2 may have two runs of 2, while a duration of 3 needs one unbroken run.
+- **What if the jobs don't fit in a lower capacity?** The ticket doesn't say. The call fails with `no_room`, and the old capacity and plan stay, since going ahead would break rule 1, 2 or 3. So a caller whose supply really has dropped has to amend or cancel jobs, or wait for a minimum run to end, and try again.
+- **What does an amendment get if the job is heavier than the capacity?** That can happen if the capacity is lowered during the job's last slot, and it's then extended. It gets `no_room`, since adding `over_capacity` to `AmendRefusal` would stop programs that list its cases from building.
 
 ## Rules that must always hold
-1. My jobs together never draw more than the capacity, in any slot.
+1. My jobs together never draw more than the capacity, in any slot. Once the capacity has changed, no slot from then on is planned to draw more than the new one. A slot that has begun goes by the capacity that it began with.
 2. Once a job starts, it runs for at least its minimum.
-3. An accepted job gets exactly its latest duration before its latest deadline, whatever forecasts, jobs, amendments and cancellations come later, unless I cancel it before it starts.
+3. An accepted job gets exactly its latest duration before its latest deadline, whatever forecasts, jobs, amendments, cancellations and capacities come later, unless I cancel it before it starts.
 4. A new forecast never leaves me paying more than if I had kept the old plan.
 5. A slot that has begun never changes: neither what ran in it nor what it cost. If I have a finished job forgotten, I get its final report and can no longer ask about it by name, but its slots still show the load that it drew.
 6. The starts and stops that I'm given carry out the plan exactly, with each slot's stops first.
 7. The saving that I'm told is what starting immediately would cost, less what the plan costs with its penalties. Work that's dropped is no saving.
-8. I never get `no_room` for a job or an amendment that fits around the current plan, or when the jobs are planned afresh in any of the ways in README.md's "How it plans".
-9. After a job, an amendment or a forecast is accepted, or an unfinished job is canceled, my plan costs no more than planning afresh by urgency, or by greatest load, wherever that fits every job.
+8. I never get `no_room` for a job or an amendment that fits around the current plan, for a capacity that the current plan is within, or when the jobs are planned afresh in any of the ways in README.md's "How it plans".
+9. After a job, an amendment, a forecast or a capacity is accepted, or an unfinished job is canceled, my plan costs no more than planning afresh by urgency, or by greatest load, wherever that fits every job.
 10. Canceling a job that the planner holds, or only giving an unfinished one a later deadline, is never refused. The work that remains then costs no more in total than it did in the old plan.
 11. A refusal changes nothing.
+12. Raising the capacity is never refused, and never makes my plan dearer.
 
 ## Other rules
-- Of equally cheap slots, a job takes the earliest. A new forecast, a cancellation, or an amendment that the job's slots still suit, moves nothing unless the plan gets cheaper. Slots still suit if the duration is the same and they end by the new deadline.
-- Accepting a job or an amendment may move other jobs to dearer slots.
+- Of equally cheap slots, a job takes the earliest. A new forecast, a cancellation, a capacity that the plan is within, or an amendment that the job's slots still suit, moves nothing unless the plan gets cheaper. Slots still suit if the duration is the same and they end by the new deadline.
+- Accepting a job, an amendment or a lower capacity may move jobs to dearer slots.
+- A new capacity holds from the first slot that hasn't begun, until another is set, and later calls go by it. Only those slots decide whether the plan is within it. If the plan isn't, the jobs are planned afresh in the ways that make room for a new job. Setting it gives no commands.
 - A job whose duration is less than its minimum run is refused, and a running job with less than a minimum run left isn't interrupted.
 - If there are several reasons to refuse a job, the refusal gives the first that `Refusal` lists. For an amendment, it's the first that `AmendRefusal` lists.
 - An amended job keeps its other terms, the slot in which it was accepted, and its place in ties. It can be amended until its last stop has been issued.
+- An amendment whose deadline has passed gets `deadline_too_soon`, even if it leaves no work. Shortening a job may get `no_room`, or cost more, if it then needs a longer unbroken run.
 - A canceled job that never started is dropped. Any other stops as soon as its minimum run allows, and is then an ordinary job whose duration is what it will have run. Canceling a finished job changes nothing.
 - A job's first start has no penalty, and nor has a stop that's never followed by a start.
 - "Starting immediately" is one unbroken run of the job's latest duration, from the slot in which it was first accepted, as if it were alone. So the saving can be negative when jobs compete, as it can when prices rise after a job has waited.
@@ -31,4 +34,4 @@
 - A forecast's prices for slots that have begun are ignored, and a slot that it leaves out keeps its price.
 - Slots can still begin after the forecast has run out. New jobs are refused until there are enough prices again.
 - A finished job keeps its name, and counts in the report, until `forget_finished` is called after its last stop.
-- A site's calls together may take half as long again as planning by urgency alone, and its refusals three times as long. That's no limit on a single call. Amending or canceling takes about as long as submitting.
+- A site's calls together may take half as long again as planning by urgency alone, and its refusals three times as long. That's no limit on a single call. Amending, canceling or setting the capacity takes about as long as submitting.
