@@ -11,7 +11,7 @@ pub module
 must only panic explicitly
 
 import ./src/booking as bookings { Booking }
-import ./src/draft { Draft, can_replace, total_cost, total_load }
+import ./src/draft { Draft, can_replace, is_within, total_cost, total_load }
 import ./src/job as jobs
 import ./src/planning
 import ./src/report as reports
@@ -93,6 +93,7 @@ ForecastGap is Shown {
 }
 
 pub type Planner {
+  // What the jobs may draw in each slot from now on.
   pub readonly capacity: Load,
   // The first slot that hasn't begun. It and all later ones can still be planned.
   pub readonly now: Size,
@@ -105,8 +106,7 @@ pub type Planner {
 }
   claim @past_loads.size == @now <= @prices.size
   // The planned load never exceeds the capacity.
-  claim every slot: Int { total_load(@bookings, slot) <= @capacity }
-  claim every load in @past_loads { load <= @capacity }
+  claim is_within(@bookings, @capacity, @now)
   // Every job gets its whole duration, in slots that have a price. Booking's own claims add that
   // those are before the deadline, and that no run is short.
   claim every booking in @bookings {
@@ -376,6 +376,9 @@ pub fn Planner.begin_slot(edit self) -> List<Command> {
   claim @now == slot + 1 and @bookings == old @bookings
   claim every at: Int { @exact_load(at) == (old self).exact_load(at) }
 
+  // The slot draws no more than the capacity that it begins with, and its load is then fixed.
+  claim @exact_load(slot) <= @capacity
+
   // It makes up no price for a slot that can still be planned.
   claim (old @prices).is_prefix_of(@prices) and @prices.size == max(old @prices.size, @now)
 
@@ -422,7 +425,8 @@ pub fn Planner.runs(self, name: Str) -> List<Run>? {
 pub fn Planner.load_in(self, slot: Int) -> Int {
   claim never panics
   claim terminates
-  claim result == @exact_load(slot) and 0 <= result <= @capacity
+  claim result == @exact_load(slot) and result >= 0
+  claim if slot >= @now { result <= @capacity }
 
   if @past_loads.get(slot) is some(load) { return load }
   var total = 0
@@ -491,7 +495,9 @@ spec fn Planner.has_room_for(self, booking: Booking) -> Bool {
     and booking.is_complete()
     and booking.end() <= @prices.size
     and every slot: Int {
-      total_load(@bookings, slot) + booking.load_in(slot) <= @capacity
+      if slot >= @now {
+        total_load(@bookings, slot) + booking.load_in(slot) <= @capacity
+      }
     }
 }
 
@@ -509,7 +515,9 @@ spec fn Planner.can_amend_to(
     and moved.is_complete()
     and moved.end() <= @prices.size
     and every slot: Int {
-      total_load(@bookings, slot) - booking.load_in(slot) + moved.load_in(slot) <= @capacity
+      if slot >= @now {
+        total_load(@bookings, slot) - booking.load_in(slot) + moved.load_in(slot) <= @capacity
+      }
     }
 }
 

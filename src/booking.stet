@@ -122,9 +122,9 @@ pub fn Booking.committed(self, now: Size) -> Booking {
   claim result.is_on.is_prefix_of(@is_on)
     or (not @is_complete() and @is_on.is_prefix_of(result.is_on))
 
-  // Only a job that's running is committed to slots that haven't begun.
+  // Only a job that's running is committed to slots that haven't begun, and with no break.
   claim every slot: Int {
-    if slot >= now and result.runs_in(slot) { @runs_in(now - 1) }
+    if slot >= now and result.runs_in(slot) { @runs_in(now - 1) and result.runs_in(now) }
   }
 
   // It holds nothing that could have been moved.

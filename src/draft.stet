@@ -1,4 +1,5 @@
 // A plan whose jobs can be moved one at a time, and that's within the capacity after every move.
+// The capacity only limits the slots from now on, since earlier ones may have had another.
 
 import ./booking { Booking }
 import ./job { Cost, Load, Price, add_costs }
@@ -36,16 +37,13 @@ pub fn Draft.cost(self, prices: [Price]) -> Cost {
   add_costs(@bookings.map(booking => booking.cost(prices)))
 }
 
-// The part of the plan that can no longer be moved.
-pub fn Draft.committed(self) -> Draft {
+// The part of the plan that can no longer be moved, or none if that's more than this capacity.
+pub fn Draft.committed(self, capacity: Load) -> Draft? {
   committed = @bookings.map(booking => booking.committed(@now))
 
-  // The jobs that have to go on are all running now, so they fit side by side.
-  prove every slot: Int {
-    total_load(committed, slot) <= total_load(@bookings, min(slot, @now - 1))
-  }
-
-  Draft.new(committed, @capacity, @now, @horizon())
+  // The jobs that have to go on all do so without a break, so the next slot is the fullest.
+  if committed.sum(booking => i128(booking.load_in(@now))) > capacity { return none }
+  Draft.new(committed, capacity, @now, @horizon())
 }
 
 // Returns the cheapest booking for one job in the capacity that the others leave.
@@ -104,7 +102,9 @@ pub spec fn can_replace(
     and moved.completes(booking, now)
     and moved.end() <= horizon
     and every slot: Int {
-      total_load(bookings, slot) - booking.load_in(slot) + moved.load_in(slot) <= capacity
+      if slot >= now {
+        total_load(bookings, slot) - booking.load_in(slot) + moved.load_in(slot) <= capacity
+      }
     }
 }
 
@@ -133,10 +133,17 @@ pub spec fn completes(plan: Draft, earlier: Draft) -> Bool {
 
 // The bookings are within the capacity and the forecast, and any that's incomplete can be extended.
 pub spec fn is_workable(bookings: [Booking], capacity: Int, now: Int, horizon: Int) -> Bool {
-  (every slot: Int { total_load(bookings, slot) <= capacity }) and every booking in bookings {
+  is_within(bookings, capacity, now) and every booking in bookings {
     booking.accepted_at <= now
       and booking.earliest_end() <= horizon
       and (booking.is_complete() or booking.end() >= now)
+  }
+}
+
+// No slot from now on draws more than the capacity.
+pub spec fn is_within(bookings: [Booking], capacity: Int, now: Int) -> Bool {
+  every slot: Int {
+    if slot >= now { total_load(bookings, slot) <= capacity }
   }
 }
 

@@ -28,3 +28,23 @@ test "a job isn't crowded out by its own load" {
   expect draft.place(0) == ".##"
   expect draft.loads == [0, 5, 5, 0]
 }
+
+test "runs that have to go on are committed only in a capacity that holds them" {
+  jobs = [3, 2].map(load => Job {
+    name: "job",
+    duration: 2,
+    deadline: 4,
+    load: Load(u32(load)),
+    min_run: 2,
+  })
+
+  var draft = Draft.new(jobs.map(each_job => Booking.new(each_job, 0)), 5, 0, prices.size)
+  expect draft.place(0) == ".##" and draft.place(1) == ".##"
+
+  under_way = Draft.new(draft.bookings, 5, 2, prices.size)
+  expect under_way.committed(5)?.loads == [5, 0]
+  expect under_way.committed(4) is none
+
+  // What was drawn in the past doesn't count.
+  expect Draft.new(draft.bookings, 5, 3, prices.size).committed(1)?.loads == [0]
+}

@@ -14,7 +14,7 @@ pub fn is_hopeless(current: Draft, index: Size, prices: [Price]) -> Bool {
     if completes(plan, current) { not result }
   }
 
-  fixed = current.committed()
+  fixed = current.committed(current.capacity) else return true
   prove every plan: Draft {
     if completes(plan, current) { extends(plan, fixed) }
   }

@@ -145,7 +145,7 @@ fn afresh(current: Draft, priority: Priority, prices: [Price]) -> Draft? {
   require prices.size == current.horizon()
   claim if result is some(plan) { completes(plan, current) and is_settled(plan, prices) }
 
-  var plan = current.committed()
+  var plan = try current.committed(current.capacity)
   spec start = plan.bookings
   order = by_priority(current, priority)
   for done, index in order {
