@@ -83,6 +83,15 @@ CancelRefusal is Shown {
   fn text(self) -> Text { "the planner holds no job with that name" }
 }
 
+// Why the capacity wasn't changed.
+pub type CapacityRefusal = | no_room
+
+CapacityRefusal is Shown {
+  fn text(self) -> Text {
+    "no room was found within that capacity for the jobs that were accepted"
+  }
+}
+
 // A forecast began too late, and would have left slots without a price.
 pub data ForecastGap { first_unpriced_slot: Int }
 
@@ -117,6 +126,7 @@ pub type Planner {
   }
   // No call changes the price or the load of a slot that has begun.
   claim every pub method { @has_past_of(old self) }
+  claim every pub method except [set_capacity] { @capacity == old @capacity }
   // No call changes a job's past, or changes or drops a job unless it's asked to.
   claim every pub method except [forget_finished] { ran_alike(@bookings, old @bookings, old @now) }
   claim every pub method except [amend, cancel, forget_finished] { @has_jobs_of(old self) }
@@ -367,8 +377,17 @@ pub fn Planner.update_forecast(edit self, first_slot: Int, prices: [Price]) fail
   @bookings = planning.revised(current, @prices).bookings
 }
 
+// Sets the capacity from the slot `now` on, and plans again. A lower one is refused if no way is
+// found to keep every job's deadline and minimum run within it. A refusal changes nothing.
+pub fn Planner.set_capacity(edit self, capacity: Load) fails CapacityRefusal {
+  current = Draft.new(@bookings, @capacity, @now, @prices.size)
+  plan = planning.within(current, capacity, @prices) else fail :no_room
+  @capacity = capacity
+  @bookings = plan.bookings
+}
+
 // Begins the slot `now`, which fixes what runs in it, and returns the commands to carry out. The
-// stops come first, so the load is within the capacity between commands too.
+// stops come first, so no start takes the load over the capacity, even between commands.
 pub fn Planner.begin_slot(edit self) -> List<Command> {
   claim never panics
   claim terminates
@@ -538,8 +557,7 @@ spec fn Planner.exact_load(self, slot: Int) -> Int {
 
 // It agrees with the earlier planner on the price and the load of each slot that had begun.
 spec fn Planner.has_past_of(self, earlier: Planner) -> Bool {
-  @capacity == earlier.capacity
-    and @now >= earlier.now
+  @now >= earlier.now
     and @prices[..earlier.now] == earlier.prices[..earlier.now]
     and every slot in 0..earlier.now { @exact_load(slot) == earlier.exact_load(slot) }
 }

@@ -98,6 +98,7 @@ test "each failure has a message of its own" {
   expect "{Refusal.over_capacity}" == "the job's load is more than the whole capacity"
   expect Set.of(AmendRefusal.all.map(refusal => "{refusal}")).size == AmendRefusal.all.size
   expect "{CancelRefusal.unknown_job}" == "the planner holds no job with that name"
+  expect "{CapacityRefusal.no_room}".starts_with("no room was found within that capacity")
 
   gap = ForecastGap { first_unpriced_slot: 3 }
   expect "{gap}" == "the forecast has to begin no later than slot 3"
@@ -541,4 +542,159 @@ test "less work may find no room, if it needs a longer run" {
   planner.submit(Job { name: "urgent", duration: 1, deadline: 3 })
   expect planner.amend("car", 3, 5) fails :no_room
   expect planner.picture("car") == "##.##"
+}
+
+test "a higher capacity lets jobs share the cheapest slot" {
+  var planner = Planner.new(1, [1, 5, 9])
+  for name in ["a", "b"] { planner.submit(Job { name, duration: 1, deadline: 3 }) }
+  expect planner.picture("a") == "#" and planner.picture("b") == ".#"
+  expect planner.report() == costs(6, 2, -4)
+
+  planner.set_capacity(2)
+  expect planner.capacity == 2
+  expect planner.picture("a") == "#" and planner.picture("b") == "#"
+  expect planner.report() == costs(2, 2, 0)
+  expect planner.begin_slot() == [:start("a"), :start("b")]
+}
+
+test "a lower capacity moves the less urgent job, and a higher one lets it move back" {
+  var planner = Planner.new(2, [4, 1, 2])
+  planner.submit(Job { name: "a", duration: 1, deadline: 3 })
+  planner.submit(Job { name: "b", duration: 1, deadline: 2 })
+  expect planner.picture("a") == ".#" and planner.picture("b") == ".#"
+
+  planner.set_capacity(1)
+  expect planner.picture("a") == "..#" and planner.picture("b") == ".#"
+  expect planner.report() == costs(3, 8, 5)
+
+  planner.set_capacity(2)
+  expect planner.picture("a") == ".#" and planner.picture("b") == ".#"
+  expect planner.report() == costs(2, 8, 6)
+}
+
+test "a capacity that the plan is within moves no job to slots that are only as cheap" {
+  var planner = Planner.new(3, [5, 1])
+  planner.submit(Job { name: "a", duration: 1, deadline: 2 })
+  planner.update_forecast(0, [1, 1])
+  expect planner.picture("a") == ".#"
+  for capacity in [Load(1), 1, 5] {
+    planner.set_capacity(capacity)
+    expect planner.capacity == capacity and planner.picture("a") == ".#"
+  }
+}
+
+test "over_capacity goes by the latest capacity" {
+  var planner = Planner.new(8, [3, 2, 1])
+  heater = Job { name: "heater", duration: 1, deadline: 3, load: 11 }
+  expect planner.submit(heater) fails :over_capacity
+
+  planner.set_capacity(11)
+  planner.submit(heater)
+  expect planner.picture("heater") == "..#" and planner.report().planned_cost == 11
+
+  planner.cancel("heater")
+  planner.set_capacity(6)
+  expect planner.submit(Job { name: "car", duration: 1, deadline: 3, load: 7 }) fails :over_capacity
+}
+
+test "a lower capacity interrupts a running job, and leaves the past as it was" {
+  var planner = Planner.new(2, [1, 2, 3, 9])
+  planner.submit(Job { name: "a", duration: 2, deadline: 3, interruption_penalty: 4 })
+  planner.submit(Job { name: "b", duration: 2, deadline: 4, interruption_penalty: 4 })
+  expect planner.picture("a") == "##" and planner.picture("b") == "##"
+  planner.pass(1)
+
+  planner.set_capacity(1)
+  expect planner.picture("a") == "##" and planner.picture("b") == "#.#"
+  expect planner.report() == costs(11, 6, -5)
+  expect [0, 1, 2, 3].map(slot => planner.load_in(slot)) == [2, 1, 1, 0]
+  expect planner.begin_slot() == [:stop("b")]
+  expect planner.begin_slot() == [:stop("a"), :start("b")]
+}
+
+test "a heavy job keeps the cheap slot in a lower capacity, if that costs less" {
+  var planner = Planner.new(5, [1, 5, 9])
+  for job in [light, Job { ..heavy, load: 4, deadline: 3 }] { planner.submit(job) }
+  expect planner.picture("light") == "#" and planner.picture("heavy") == "#"
+
+  planner.set_capacity(4)
+  expect planner.picture("light") == ".#" and planner.picture("heavy") == "#"
+  expect planner.report() == costs(9, 5, -4)
+}
+
+test "jobs give up the cheapest slots to fit in a lower capacity" {
+  var planner = Planner.new(2, [9, 1, 1, 9])
+  for name in ["a", "b"] {
+    planner.submit(Job { name, duration: 2, deadline: 4, min_run: 2 })
+  }
+
+  expect planner.picture("a") == ".##" and planner.picture("b") == ".##"
+
+  planner.set_capacity(1)
+  expect planner.picture("a") == "##" and planner.picture("b") == "..##"
+  expect planner.report() == costs(20, 20, 0)
+}
+
+test "a capacity that would make a job miss its deadline is refused, and changes nothing" {
+  var planner = Planner.new(2, [1, 1, 1])
+  for name in ["a", "b"] { planner.submit(Job { name, duration: 1, deadline: 1 }) }
+  before = copy planner
+  expect planner.set_capacity(1) fails :no_room
+  expect planner == before
+
+  planner.amend("b", 1, 2)
+  planner.set_capacity(1)
+  expect planner.picture("a") == "#" and planner.picture("b") == ".#"
+}
+
+test "a capacity is refused until the minimum runs that are under way fit in it" {
+  var planner = Planner.new(2, [1, 1, 1, 1, 1, 1])
+  for name in ["a", "b"] {
+    planner.submit(Job { name, duration: 4, deadline: 6, min_run: 2 })
+  }
+
+  planner.pass(1)
+  before = copy planner
+  expect planner.set_capacity(1) fails :no_room
+  expect planner == before
+
+  planner.pass(1)
+  planner.set_capacity(1)
+  expect planner.picture("a") == "####" and planner.picture("b") == "##..##"
+}
+
+test "a capacity below a job's load is refused only while that job has work left" {
+  var planner = Planner.new(8, [1, 1, 1])
+  planner.submit(heavy)
+  expect planner.set_capacity(7) fails :no_room
+
+  expect planner.begin_slot() == [:start("heavy")]
+  planner.set_capacity(7)
+  expect planner.amend("heavy", 2, 3) fails :no_room
+  planner.amend("heavy", 1, 3)
+  planner.submit(light)
+  expect planner.begin_slot() == [:stop("heavy"), :start("light")]
+  expect planner.load_in(0) == 8
+}
+
+test "jobs that ran side by side can't both go straight on once the capacity is lower" {
+  var planner = Planner.new(2, [1, 1, 1, 1, 1, 1])
+  planner.submit(Job { name: "a", duration: 3, deadline: 6, min_run: 3 })
+  planner.submit(Job { name: "b", duration: 2, deadline: 6, min_run: 2 })
+  planner.pass(2)
+  planner.set_capacity(1)
+  expect planner.amend("b", 3, 6) fails :no_room
+
+  planner.amend("b", 4, 6)
+  expect planner.picture("a") == "###" and planner.picture("b") == "##.##"
+}
+
+test "the capacity can be set before there's a forecast, and after it has run out" {
+  var planner = Planner.new(1, [])
+  planner.set_capacity(u32.max_value())
+  planner.pass(2)
+  planner.set_capacity(2)
+  planner.update_forecast(2, [1, 5])
+  for name in ["a", "b", "c"] { planner.submit(Job { name, duration: 1, deadline: 4 }) }
+  expect planner.load_in(2) == 2 and planner.load_in(3) == 1
 }

@@ -37,6 +37,12 @@ pub fn Draft.cost(self, prices: [Price]) -> Cost {
   add_costs(@bookings.map(booking => booking.cost(prices)))
 }
 
+// The same plan under another capacity, or none if it isn't within that.
+pub fn Draft.with_capacity(self, capacity: Load) -> Draft? {
+  if @loads.any(load => load > capacity) { return none }
+  Draft { ..self, capacity }
+}
+
 // The part of the plan that can no longer be moved, or none if that's more than this capacity.
 pub fn Draft.committed(self, capacity: Load) -> Draft? {
   committed = @bookings.map(booking => booking.committed(@now))

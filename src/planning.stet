@@ -5,7 +5,7 @@ part proofs/planning
 import ./booking as bookings { Booking }
 import ./draft { Draft, completes, follows, total_cost }
 import ./hopeless { is_hopeless }
-import ./job { Cost, Price, cost_overflow }
+import ./job { Cost, Load, Price, cost_overflow }
 
 // Which job chooses first, when they're all planned afresh. Ties go by urgency.
 type Priority = most_urgent | greatest_load | least_time_to_spare
@@ -37,6 +37,28 @@ pub fn admitted(current: Draft, index: Size, prices: [Price]) -> Draft? {
 
   // Going by load could plan nearly every job before it found that a light, urgent one has no room.
   if is_hopeless(current, index, prices) { return none }
+  rearranged(current, prices)
+}
+
+// Plans the jobs within another capacity. Returns none if no way to fit them all is found.
+pub fn within(current: Draft, capacity: Load, prices: [Price]) -> Draft? {
+  require prices.size == current.horizon()
+  proved require every booking in current.bookings { booking.is_complete() }
+
+  if current.with_capacity(capacity) is some(kept) { return revised(kept, prices) }
+  fixed = try current.committed(capacity)
+
+  // Going by urgency could plan nearly every job before it found that a heavy one has no room.
+  heaviest = by_priority(fixed, :greatest_load)
+    .first_where(index => { fixed.bookings[index].work_left(prices.size) > 0 })
+
+  if heaviest is some(index) and is_hopeless(fixed, index, prices) { return none }
+  rearranged(fixed, prices)
+}
+
+// Makes room by planning every job afresh. Returns none if no order fits them all.
+fn rearranged(current: Draft, prices: [Price]) -> Draft? {
+  require prices.size == current.horizon()
 
   if fitted(current, :most_urgent, prices) is some(plan) {
     return cheaper(plan, afresh(current, :greatest_load, prices), prices)
