@@ -41,7 +41,29 @@ pub fn Plan.amended(self, index: Int, job: Job, prices: [Price]) -> (Plan, Metho
 
 // Finds slots for one entry, which has none but those that have begun.
 fn Plan.fit(self, index: Int, prices: [Price]) -> (Plan, Method)? {
-  if @fit_by_urgency(index, prices) is some(usual) { return @or_heaviest_first(usual, prices) }
+  var plan = copy self
+  plan.entries[index].picture = @cheapest(index, prices) else return @making_room(prices)
+  plan.at_prices(prices)
+}
+
+// "If the current plan is within the new capacity, plan again as for a forecast. Otherwise plan the
+// jobs afresh within it, in the ways that make room for a new job."
+pub fn Plan.at_capacity(self, capacity: Int, prices: [Price]) -> (Plan, Method)? {
+  plan = Plan { ..self, capacity }
+  if @is_within(capacity) { plan.at_prices(prices) } else { plan.making_room(prices) }
+}
+
+// Only the slots that haven't begun count.
+pub fn Plan.is_within(self, capacity: Int) -> Bool {
+  for slot in @now..(@entries.map(entry => entry.picture.size).max() else 0) {
+    if @load_in(slot) > capacity { return false }
+  }
+
+  true
+}
+
+fn Plan.making_room(self, prices: [Price]) -> (Plan, Method)? {
+  if @room_by_urgency(prices) is some(usual) { return @or_heaviest_first(usual, prices) }
   if @heaviest_first(prices) is some(fresh) { return (fresh, :heaviest_for_room) }
 
   order = @least_first(entry => @time_to_spare(entry, prices.size))
@@ -68,13 +90,7 @@ pub fn Plan.canceling(self, index: Int) -> Plan {
   plan
 }
 
-fn Plan.fit_by_urgency(self, index: Int, prices: [Price]) -> (Plan, Method)? {
-  if @cheapest(index, prices) is some(picture) {
-    var plan = copy self
-    plan.entries[index].picture = picture
-    return plan.kept_or_by_urgency(prices)
-  }
-
+fn Plan.room_by_urgency(self, prices: [Price]) -> (Plan, Method)? {
   if @by_the_spec(prices) is some(fresh) { return (fresh, :afresh_for_room) }
   packed = try @by_the_spec(prices.map(_ => Price(0)))
   (packed.settled(prices), :packed_for_room)

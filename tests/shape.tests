@@ -1,4 +1,4 @@
-// Draws the jobs and prices for a random site.
+// Draws the jobs, prices and capacities for a random site.
 
 import offpeak { Job, Load, Price }
 import random { Rng }
@@ -11,6 +11,8 @@ pub data Shape {
   is_extreme: Bool = false,
   // Whether jobs are changed after they're accepted.
   has_changes: Bool = false,
+  // Whether the capacity is changed while the planner runs.
+  has_new_capacities: Bool = false,
 }
 
 pub fn Shape.prices(self, edit rng: Rng, count: Int) -> List<Price> {
@@ -31,6 +33,12 @@ pub fn Shape.job(self, edit rng: Rng, now: Int) -> Job {
     min_run: 1 + rng.below(min(duration, @lookahead / 4)),
     interruption_penalty: @or_extreme(edit rng, rng.below(3) * 2, 0, Int.max_value()),
   }
+}
+
+// Up to twice the first capacity.
+pub fn Shape.new_capacity(self, edit rng: Rng) -> Load {
+  usual = 1 + rng.below(min(2 * Int(@capacity), u32.max_value()))
+  u32(@or_extreme(edit rng, usual, 1, u32.max_value()))
 }
 
 // The job with a duration and a deadline that are usually near its own, and often the same.

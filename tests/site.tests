@@ -30,6 +30,8 @@ data Site {
   // How each amendment was planned, or why it was refused.
   amend_methods: List<Method> = [],
   amend_refusals: List<AmendRefusal> = [],
+  // How each new capacity was planned, or none if it was refused.
+  capacity_methods: List<Method?> = [],
 }
 
 test "the rules hold through any mix of jobs, forecasts and passing time" (seed: u64) {
@@ -120,12 +122,46 @@ test "the rules hold at many tight sites, whose amendments need every way of pla
   for method in Method.all { expect methods.count(used => used == method) >= 30 }
 }
 
+test "the rules hold when the capacity is changed" (capacity: Load, is_extreme: Bool, seed: u64) {
+  _ = run_site(Shape { capacity, is_extreme, has_changes: true, has_new_capacities: true }, seed)
+}
+
+test "the rules hold when the capacity is changed under long jobs" {
+  set_time_limit(120s)
+  shape = Shape {
+    capacity: each(1, 60),
+    lookahead: 200,
+    has_changes: true,
+    has_new_capacities: true,
+  }
+
+  expect run_site(shape, 1).forgotten.any(machine => machine.job.duration > 50)
+}
+
+test "the rules hold at many sites that change their jobs and their capacity" {
+  set_time_limit(120s)
+  shape = Shape { has_changes: true, has_new_capacities: true }
+  var methods = List<Method?>()
+  for seed in 0..800 { methods += run_site(shape, u64(seed)).capacity_methods }
+  for method in [none, some(Method.kept), some(:afresh_for_less), some(:afresh_for_room)] {
+    expect methods.count(used => used == method) >= 30
+  }
+}
+
+test "the rules hold at many tight sites, whose capacities need every way of planning" {
+  set_time_limit(120s)
+  var methods = List<Method?>()
+  for seed in 0..2000 { methods += run_squeezed_site(u64(seed)).capacity_methods }
+  for method in Method.all { expect methods.count(used => used == method) >= 30 }
+}
+
 // A u8 picks one of the site's jobs, since a generated name would seldom be in use.
 type Call =
   | submit(Job)
   | amend(u8, SlotCount, Int)
   | cancel(u8)
   | update_forecast(Int, List<Price>)
+  | set_capacity(Load)
   | begin_slot
   | forget_finished
 
@@ -137,6 +173,7 @@ test "the rules hold whatever is passed" (capacity: Load, prices: List<Price>, c
       :amend(pick, duration, deadline) => site.amend(site.name_of(pick), duration, deadline)
       :cancel(pick) => site.cancel(site.name_of(pick))
       :update_forecast(first_slot, new_prices) => site.update_forecast(first_slot, new_prices)
+      :set_capacity(new_capacity) => site.set_capacity(new_capacity)
       :begin_slot => site.begin_slot()
       :forget_finished => site.forget_finished()
     }
@@ -167,6 +204,10 @@ fn run_site(shape: Shape, seed: u64) -> Site {
 
     site.check_plan()
     if shape.has_changes and rng.below(shape.lookahead) < 6 { site.change_a_job(shape, edit rng) }
+    if shape.has_new_capacities and rng.below(shape.lookahead) < 4 {
+      site.set_capacity(shape.new_capacity(edit rng))
+      site.check_plan()
+    }
   }
 
   site.finish()
@@ -190,6 +231,25 @@ fn run_tight_site(seed: u64, by_amending: Bool = false) -> Site {
       site.submit(job)
     }
 
+    site.check_plan()
+  }
+
+  site.finish()
+  site
+}
+
+// A site that takes on work at a high capacity, which is then lowered a step at a time for as long
+// as it can be, and raised again.
+fn run_squeezed_site(seed: u64) -> Site {
+  var rng = random.new(seed)
+  var site = Site.new(7, Shape {}.prices(edit rng, 5 + rng.below(4)))
+  for number in 0..6 {
+    if rng.below(6) == 0 { site.begin_slot() }
+    site.submit(tight_job(edit rng, "job {number}", site.planner.now))
+  }
+
+  for capacity in [Load(6), 5, 4, 3, 2, 3, 4, 5] {
+    site.set_capacity(capacity)
     site.check_plan()
   }
 
@@ -223,9 +283,12 @@ fn Site.begin_slot(edit self) {
     edit machine = @machines.first_where(m => m.job.name == name) else panic("an unknown job")
     expect machine.is_on != turn_on
     machine.is_on = turn_on
-    expect @load() <= @capacity
+
+    // After the capacity is lowered, it may take several stops to come within it.
+    if turn_on { expect @load() <= @capacity }
   }
 
+  expect @load() <= @capacity
   for edit machine in @machines {
     machine.history.add(if machine.is_on { "#" } else { "." })
   }
@@ -401,6 +464,28 @@ fn Site.update_forecast(edit self, first_slot: Int, prices: [Price]) {
   if @is_small() { @check_new_plan(before.at_prices(@prices)) }
 }
 
+fn Site.set_capacity(edit self, capacity: Load) {
+  (planner_before, before) = (copy @planner, @plan())
+  @planner.set_capacity(capacity) catch :no_room {
+    expect capacity < @capacity and not before.is_within(capacity)
+    expect @planner == planner_before
+    if @is_small() { expect before.at_capacity(capacity, @prices) is none }
+    @capacity_methods.push(none)
+    return
+  }
+
+  if capacity >= @capacity or before.is_within(capacity) {
+    expect @plan().cost(@prices) < before.cost(@prices) or @plan().entries == before.entries
+  }
+
+  @capacity = capacity
+  if @is_small() {
+    expected = before.at_capacity(capacity, @prices) else panic("the plain planner refused this")
+    @check_new_plan(expected)
+    @capacity_methods.push(expected.1)
+  }
+}
+
 // The plan is the plain planner's, slot for slot, and no job could do better by moving alone.
 fn Site.check_new_plan(edit self, expected: (Plan, Method)) {
   (plan, method) = expected
@@ -422,9 +507,11 @@ fn Site.check_plan(self) {
     expect @planner.report_for(job.name) == @report_on([machine])
   }
 
+  // begin_slot held each of the meter's readings against the capacity of its time.
   plan = @plan()
+  expect @planner.capacity == @capacity and plan.is_within(@capacity)
   for slot in -1..=@prices.size {
-    expect @planner.load_in(slot) == (@meter.get(slot) else plan.load_in(slot)) <= @capacity
+    expect @planner.load_in(slot) == (@meter.get(slot) else plan.load_in(slot))
   }
 
   expect @planner.report() == @report_on(@machines)
