@@ -1,6 +1,8 @@
 // Runs the built planner at sizes well beyond a household's, and prints how long each takes.
 
-import offpeak { AmendRefusal, CancelRefusal, ForecastGap, Job, Load, Planner, Price, Refusal }
+import offpeak {
+  AmendRefusal, CancelRefusal, CapacityRefusal, ForecastGap, Job, Load, Planner, Price, Refusal,
+}
 import random
 
 fn main() {
@@ -11,10 +13,14 @@ fn main() {
   timed("one job that needs half of a week of minutes", () => long_job())
   timed("the same job, amended and canceled as it runs", () => long_job_changed())
   timed("200 jobs over a week of quarter hours, each amended or canceled", () => changed_week())
+  timed("200 jobs over a week of quarter hours, under 50 capacities", () => throttled_week())
   timed("a year of quarter hours, with 20 jobs and a forecast each day", () => year())
 }
 
-fn timed(title: Str, work: fn() fails Refusal | AmendRefusal | CancelRefusal | ForecastGap) {
+fn timed(
+  title: Str,
+  work: fn() fails Refusal | AmendRefusal | CancelRefusal | CapacityRefusal | ForecastGap,
+) {
   start = Clock.monotonic()
   work()
   Console.print("{title}: {(Clock.monotonic() - start).ms()} ms")
@@ -78,6 +84,24 @@ fn changed_week() {
   }
 
   if planner.report().saving <= 0 { panic("waiting saved nothing") }
+}
+
+fn throttled_week() {
+  var rng = random.new(1)
+  var planner = Planner.new(60, forecast(edit rng, 672))
+  for number in 0..200 {
+    planner.submit(random_job(edit rng, number, 96 + rng.below(577)))
+  }
+
+  for _ in 0..50 {
+    capacity = Load(u32(45 + rng.below(40)))
+    planner.set_capacity(capacity)
+    for slot in planner.now..672 {
+      if planner.load_in(slot) > capacity { panic("slot {slot} is over the new capacity") }
+    }
+
+    _ = planner.begin_slot()
+  }
 }
 
 fn year() {

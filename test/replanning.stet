@@ -1,8 +1,10 @@
-// Checks that a new forecast, an amendment or a cancellation takes about as long as a forecast that
-// changes nothing, which only has to plan each job two or three times, and that refusing a hopeless
-// job takes far less. Comparing two times leaves out the speed of the machine.
+// Checks that a new forecast or capacity, an amendment or a cancellation takes about as long as a
+// forecast that changes nothing, which only has to plan each job two or three times, and that a
+// hopeless call is refused in far less. Comparing two times leaves out the speed of the machine.
 
-import offpeak { AmendRefusal, CancelRefusal, ForecastGap, Job, Load, Planner, Price, Refusal }
+import offpeak {
+  AmendRefusal, CancelRefusal, CapacityRefusal, ForecastGap, Job, Load, Planner, Price, Refusal,
+}
 import random { Rng }
 
 // The most times longer that it may take. It's usually under 5, so there's room for a busy machine.
@@ -12,6 +14,7 @@ fn main() {
   for seed in 0..24 { random_site(u64(seed)) }
   tight_queue()
   hopeless_jobs()
+  hopeless_capacities()
 }
 
 // Each job is due a slot after its place in the queue, so it can only move once the next one has.
@@ -24,6 +27,7 @@ fn tight_queue() {
 
   check_slowdown("a tight queue, as prices turn to falling", planner, rising, rising.reversed())
   check_changes("a tight queue", planner, rising, Job { name: "job 0", duration: 2, deadline: 2 })
+  check_capacities("a tight queue", planner, rising)
 }
 
 // Heavy jobs that are in no hurry don't have to be planned to see that the first slots are full.
@@ -47,6 +51,30 @@ fn hopeless_jobs() {
 
   if micros > micros_to_replan(planner, prices) / 10 {
     panic("an amendment was slow to be refused")
+  }
+}
+
+// No job has to be planned to see that one is too heavy, or that together they're too much work.
+fn hopeless_capacities() {
+  prices = List.filled_by(672, slot => Price(-slot))
+  var planner = Planner.new(60, prices)
+  for number in 0..100 {
+    planner.submit(Job { name: "job {number}", duration: 30, deadline: 600, load: 3 })
+  }
+
+  check_capacity_refusal(planner, prices, 14)
+  planner.submit(Job { name: "kiln", duration: 1, deadline: 672, load: 50 })
+  check_capacity_refusal(planner, prices, 49)
+}
+
+fn check_capacity_refusal(planner: Planner, prices: [Price], capacity: Load) {
+  micros = least_micros(planner, trial => {
+    trial.set_capacity(capacity) catch :no_room { return }
+    panic("a capacity of {capacity} was accepted")
+  })
+
+  if micros > micros_to_replan(planner, prices) / 10 {
+    panic("a capacity of {capacity} was slow to be refused")
   }
 }
 
@@ -75,6 +103,8 @@ fn random_site(seed: u64) {
   for _ in 0..4 {
     check_slowdown("site {seed}", planner, old_prices, curve(edit rng, slots))
   }
+
+  check_capacities("site {seed}", planner, old_prices)
 
   jobs.retain(job => planner.runs(job.name) is not none)
   for job in [jobs[0], jobs[jobs.size / 2], jobs[jobs.size - 1]] {
@@ -133,6 +163,21 @@ fn check_changes(title: Str, planner: Planner, prices: [Price], terms: Job) {
   }
 }
 
+// Times raising the capacity, and then lowering it again, which may be refused.
+fn check_capacities(title: Str, planner: Planner, prices: [Price]) {
+  var raised = copy planner
+  raised.set_capacity(planner.capacity + 1)
+  to_raise = least_micros(planner, trial => trial.set_capacity(raised.capacity))
+  to_lower = least_micros(raised, trial => {
+    trial.set_capacity(planner.capacity) catch :no_room {}
+  })
+
+  slowdown = max(to_raise, to_lower) / max(micros_to_replan(planner, prices), 1)
+  if slowdown > slowdown_limit {
+    panic("{title}: changing the capacity took {slowdown} times as long")
+  }
+}
+
 fn micros_to_replan(planner: Planner, prices: [Price]) -> Int {
   least_micros(planner, trial => trial.update_forecast(0, prices))
 }
@@ -140,7 +185,9 @@ fn micros_to_replan(planner: Planner, prices: [Price]) -> Int {
 // The best of three tries, since the machine may pause during any one of them.
 fn least_micros(
   planner: Planner,
-  call: fn(edit Planner) fails Refusal | AmendRefusal | CancelRefusal | ForecastGap,
+  call: fn(
+    edit Planner,
+  ) fails Refusal | AmendRefusal | CancelRefusal | CapacityRefusal | ForecastGap,
 ) -> Int {
   var best = Int.max_value()
   for _ in 0..3 {
