@@ -380,6 +380,33 @@ pub fn Planner.update_forecast(edit self, first_slot: Int, prices: [Price]) fail
 // Sets the capacity from the slot `now` on, and plans again. A lower one is refused if no way is
 // found to keep every job's deadline and minimum run within it. A refusal changes nothing.
 pub fn Planner.set_capacity(edit self, capacity: Load) fails CapacityRefusal {
+  claim never panics except [jobs.cost_overflow]
+  claim terminates
+  claim if fails { identical(self, old self) }
+  claim identical(self, Planner { ..old self, capacity: @capacity, bookings: @bookings })
+  claim @bookings.size == old @bookings.size
+  claim if succeeds { @capacity == capacity and @is_settled() }
+
+  // Once the capacity has changed, no slot from then on is planned to draw more than the new one.
+  claim every slot: Int {
+    if succeeds and slot >= @now { @exact_load(slot) <= capacity }
+  }
+
+  // A higher capacity, or any that the plan is within, is never refused and never costs more.
+  claim if capacity >= old @capacity or is_within(old @bookings, capacity, @now) {
+    succeeds and total_cost(@bookings, @prices) <= total_cost(old @bookings, @prices)
+  }
+
+  // Cost and no_room are measured against planning afresh, as they are for a new job. There's
+  // nothing to start from only if the work that can't be moved is itself over the capacity.
+  spec old_plan = Draft.new(old @bookings, old @capacity, old @now, old @prices.size)
+  spec start = old_plan.with_capacity(capacity) else old_plan.committed(capacity)
+  claim if succeeds {
+    start is some(from) and planning.is_as_cheap_as_afresh(@bookings, from, @prices)
+  }
+
+  claim if fails and start is some(from) { not planning.fits_afresh(from, @prices) }
+
   current = Draft.new(@bookings, @capacity, @now, @prices.size)
   plan = planning.within(current, capacity, @prices) else fail :no_room
   @capacity = capacity

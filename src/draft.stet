@@ -39,13 +39,39 @@ pub fn Draft.cost(self, prices: [Price]) -> Cost {
 
 // The same plan under another capacity, or none if it isn't within that.
 pub fn Draft.with_capacity(self, capacity: Load) -> Draft? {
+  claim (result is not none) == is_within(@bookings, capacity, @now)
+  claim if result is some(plan) {
+    plan.capacity == capacity
+      and plan.bookings == @bookings
+      and plan.now == @now
+      and plan.loads == @loads
+  }
+
   if @loads.any(load => load > capacity) { return none }
   Draft { ..self, capacity }
 }
 
 // The part of the plan that can no longer be moved, or none if that's more than this capacity.
 pub fn Draft.committed(self, capacity: Load) -> Draft? {
+  claim if result is some(fixed) {
+    fixed.capacity == capacity
+      and has_jobs_of(fixed, self)
+      and every i, booking in fixed.bookings { booking == @bookings[i].committed(@now) }
+  }
+
+  // It only gives up if there's no way at all to finish the jobs in that capacity.
+  claim every plan: Draft {
+    if plan.capacity == capacity and has_jobs_of(plan, self) and plan.is_complete() {
+      result is not none
+    }
+  }
+
   committed = @bookings.map(booking => booking.committed(@now))
+  prove every plan: Draft {
+    if has_jobs_of(plan, self) and plan.is_complete() {
+      total_load(committed, @now) <= total_load(plan.bookings, @now)
+    }
+  }
 
   // The jobs that have to go on all do so without a break, so the next slot is the fullest.
   if committed.sum(booking => i128(booking.load_in(@now))) > capacity { return none }
@@ -123,10 +149,14 @@ pub spec fn Draft.is_settled(self, index: Int, prices: [Price]) -> Bool {
   }
 }
 
-// It has the same jobs and the same past.
+// It has the same capacity, the same jobs and the same past.
 pub spec fn follows(plan: Draft, earlier: Draft) -> Bool {
-  plan.capacity == earlier.capacity
-    and plan.now == earlier.now
+  plan.capacity == earlier.capacity and has_jobs_of(plan, earlier)
+}
+
+// It has the same jobs and the same past, whatever its capacity.
+pub spec fn has_jobs_of(plan: Draft, earlier: Draft) -> Bool {
+  plan.now == earlier.now
     and plan.loads.size == earlier.loads.size
     and plan.bookings.size == earlier.bookings.size
     and every i, booking in plan.bookings { booking.has_past_of(earlier.bookings[i], plan.now) }
@@ -134,7 +164,11 @@ pub spec fn follows(plan: Draft, earlier: Draft) -> Bool {
 
 // It follows the earlier plan, and gives every job its whole duration.
 pub spec fn completes(plan: Draft, earlier: Draft) -> Bool {
-  follows(plan, earlier) and every booking in plan.bookings { booking.is_complete() }
+  follows(plan, earlier) and plan.is_complete()
+}
+
+pub spec fn Draft.is_complete(self) -> Bool {
+  every booking in @bookings { booking.is_complete() }
 }
 
 // The bookings are within the capacity and the forecast, and any that's incomplete can be extended.

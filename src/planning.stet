@@ -3,7 +3,7 @@
 part proofs/planning
 
 import ./booking as bookings { Booking }
-import ./draft { Draft, completes, follows, total_cost }
+import ./draft { Draft, completes, follows, has_jobs_of, is_within, total_cost }
 import ./hopeless { is_hopeless }
 import ./job { Cost, Load, Price, cost_overflow }
 
@@ -44,6 +44,24 @@ pub fn admitted(current: Draft, index: Size, prices: [Price]) -> Draft? {
 pub fn within(current: Draft, capacity: Load, prices: [Price]) -> Draft? {
   require prices.size == current.horizon()
   proved require every booking in current.bookings { booking.is_complete() }
+  claim if result is some(plan) {
+    plan.capacity == capacity
+      and has_jobs_of(plan, current)
+      and is_settled(plan, prices)
+      and plan.is_complete()
+  }
+
+  claim if is_within(current.bookings, capacity, current.now) {
+    result is some(plan)
+      and total_cost(plan.bookings, prices) <= total_cost(current.bookings, prices)
+  }
+
+  spec start = current.with_capacity(capacity) else current.committed(capacity)
+  claim if result is some(plan) {
+    start is some(from) and is_as_cheap_as_afresh(plan.bookings, from, prices)
+  }
+
+  claim if result is none and start is some(from) { not fits_afresh(from, prices) }
 
   if current.with_capacity(capacity) is some(kept) { return revised(kept, prices) }
   fixed = try current.committed(capacity)
@@ -59,6 +77,9 @@ pub fn within(current: Draft, capacity: Load, prices: [Price]) -> Draft? {
 // Makes room by planning every job afresh. Returns none if no order fits them all.
 fn rearranged(current: Draft, prices: [Price]) -> Draft? {
   require prices.size == current.horizon()
+  claim if result is some(plan) { completes(plan, current) and is_settled(plan, prices) }
+  claim if result is none { not fits_afresh(current, prices) }
+  claim if result is some(plan) { is_as_cheap_as_afresh(plan.bookings, current, prices) }
 
   if fitted(current, :most_urgent, prices) is some(plan) {
     return cheaper(plan, afresh(current, :greatest_load, prices), prices)
