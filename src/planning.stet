@@ -149,6 +149,8 @@ fn improved(current: Draft, prices: [Price]) -> Draft {
   loop {
     // The running total is the plan's real cost, and only falls.
     invariant cost == total_cost(plan.bookings, prices) <= total_cost(current.bookings, prices)
+
+    // Each round leaves a whole plan, with the same jobs, past and capacity.
     invariant completes(plan, current)
     invariant every i, booking in plan.bookings { order.has(i) == (booking.end() >= plan.now) }
     decreases cost - Cost.min_value()
