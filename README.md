@@ -55,9 +55,10 @@ A duration, a minimum run, a load and the capacity are each at least 1, and a pe
 | `amend(name, duration, deadline)` | Gives a job a new total duration and a new deadline, and plans again, or fails with an `AmendRefusal`. |
 | `cancel(name)` | Calls a job off, and plans the others again. It only fails, with a `CancelRefusal`, if there's no such job. |
 | `update_forecast(first_slot, prices)` | Changes or extends the forecast, and plans again. It fails with `ForecastGap` if that would skip a slot. |
+| `set_capacity(capacity)` | Sets `planner.capacity` from the slot `planner.now` on, and plans again. It fails with a `CapacityRefusal` if no room is found for the jobs in a lower one. |
 | `begin_slot()` | Begins the slot `planner.now`, and returns its stops and then its starts. |
 | `runs(name)` | Shows a job's runs, past and future, until it's forgotten. |
-| `load_in(slot)` | Shows what a slot drew, or is planned to draw. Forgetting a job doesn't change it. |
+| `load_in(slot)` | Shows what a slot drew, or is planned to draw. Forgetting a job doesn't change it, and a past slot may show more than the present capacity. |
 | `report()`, `report_for(name)` | Give the planned cost, the cost of starting immediately and the saving, as `i128`s. |
 | `forget_finished()` | Drops finished jobs and returns their report. Call it now and then in a program that keeps running. |
 
@@ -100,7 +101,7 @@ An amendment's duration is the total, including slots that have begun. The job k
 | `too_late_to_shorten` | The duration is less than the work done plus the rest of a minimum run that's under way. Or the job is paused, and would have some work left, but less than a minimum run. |
 | `deadline_too_soon` | The work that's left would miss the deadline even if it started now, or the deadline has passed. |
 | `forecast_too_short` | The work that's left would outlast the forecast even if it started now. |
-| `no_room` | No room was found for it beside the other jobs. Even less work can get this, if it needs a longer unbroken run. |
+| `no_room` | No room was found for it beside the other jobs. Even less work can get this, if it needs a longer unbroken run. So does more work for a job that's heavier than a capacity that was set during its last slot. |
 
 | Canceling a job that | Does this |
 |-|-|
@@ -110,6 +111,34 @@ An amendment's duration is the total, including slots that have begun. The job k
 | has finished | Nothing. |
 
 A running or paused job is then an ordinary one, whose duration is what it will have run. Work that's dropped is no saving, since a report compares each job with one run of its latest duration, from the slot in which it was first accepted.
+
+## Changing the capacity
+```stet
+import home/offpeak { Job, Planner }
+
+fn main() {
+  var planner = Planner.new(14, [30, 10, 20])
+  planner.submit(Job { name: "car", duration: 1, deadline: 3, load: 7 })
+  planner.submit(Job { name: "van", duration: 1, deadline: 2, load: 7 })
+
+  // The grid asks for less, so the car leaves slot 1 to the van, and takes slot 2.
+  planner.set_capacity(8)
+
+  // Neither could charge at all in this one. A refusal changes nothing.
+  planner.set_capacity(6) catch refusal { Console.print("{refusal}") }
+
+  Console.print("capacity {planner.capacity}, pays {planner.report().planned_cost}")
+}
+```
+```
+no room was found within that capacity for the jobs that were accepted
+capacity 8, pays 210
+```
+The new capacity holds from the first slot that hasn't begun, until you set another, and all later calls go by it. The call gives no commands. If a running job has to stop, `begin_slot` says so as usual.
+
+A higher capacity, or any that the plan is already within, is never refused, and moves nothing unless the plan gets cheaper. Any other may move jobs to dearer slots, or interrupt them.
+
+**A lower capacity can be refused,** with `no_room`, since the planner never drops a job, misses a deadline or cuts a minimum run short. The old capacity and plan then stay in force. If your supply really has dropped, amend or cancel some jobs, or wait for a minimum run to end, and set it again.
 
 ## How it plans
 To plan *afresh*, it takes the unfinished jobs in some order, and gives each its cheapest slots in the capacity that remains. That leaves alone the slots that have begun, and the rest of a minimum run that's under way. If a running job would then have too little left for a separate run, it has to go straight on, so those slots are set aside too. There are three orders:
@@ -131,43 +160,47 @@ For a job that doesn't fit around the current plan, it chooses between the last 
 
 A cancellation is planned as a new forecast is. So is an amendment if the job's slots still suit it, which they do if its duration is the same and they end by the new deadline. Otherwise the work that it has left is fitted in all the ways that a new job is.
 
+A new capacity is planned as a new forecast is, if the slots that haven't begun are within it. Otherwise the jobs are planned afresh within it, in the ways that make room for a job that doesn't fit around the current plan.
+
 So no job could do better by moving alone, but there are two limits, which test/quality.stet measures:
 - **The plan may not be the cheapest of all.** Over 200 nights with four appliances that can't be interrupted, it cost 1.2% more than the best one on average, and 11% more at worst. Other jobs and prices can do worse.
-- **A job may be refused though some rearrangement would fit it.** On 3,000 small sites with tight deadlines, where every job could fit, 10 of 22,395 jobs were refused when the sites were filled to at least 80%. When they were completely full, it was 987 of 44,337, or 1 in 45, and 3 sites in 10 refused a job.
+- **A job may be refused though some rearrangement would fit it.** On 3,000 small sites with tight deadlines, where every job could fit, 10 of 22,395 jobs were refused when the sites were filled to at least 80%. When they were completely full, it was 987 of 44,337, or 1 in 45, and 3 sites in 10 refused a job. A lower capacity can be refused in the same way, though that isn't measured.
 
-Planning one job takes time and memory in proportion to its duration times the slots that it could sit out, and each `submit`, `amend`, `cancel` or `update_forecast` plans every unfinished job a few times. With 200 jobs over a week of quarter hours, a call takes a few hundredths of a second. One job that needs half of 10,080 slots takes 0.7 seconds and 50 MB, and one that needs four hours of a day of seconds takes about 25 seconds and 2 GB. A refusal plans each job up to five times, unless a quick test shows that no plan could fit them all.
+Planning one job takes time and memory in proportion to its duration times the slots that it could sit out, and each `submit`, `amend`, `cancel`, `update_forecast` or `set_capacity` plans every unfinished job a few times. With 200 jobs over a week of quarter hours, a call takes a few hundredths of a second. One job that needs half of 10,080 slots takes 0.7 seconds and 50 MB, and one that needs four hours of a day of seconds takes about 25 seconds and 2 GB. A refusal plans each job up to five times, unless a quick test shows that no plan could fit them all.
 
 A long minimum run adds time in proportion to its length times the slots before the deadline. A planner also keeps the price and the load of every slot that has begun, which is 8 bytes a slot.
 
 ## What's proved
 These hold after any sequence of calls:
-- The planned load never exceeds the capacity.
+- No slot that hasn't begun is planned to draw more than the capacity, so each slot draws no more than the capacity that it began with.
+- Only `set_capacity` changes the capacity. Once it has, no slot from then on is planned to draw more than the new one.
+- Raising the capacity, or setting any that the plan is within, is never refused, and never makes the plan dearer.
 - No run is shorter than its job's minimum.
 - Every job that the planner holds is planned for exactly its latest duration before its latest deadline. No call changes a job's terms or drops it, except `amend` and `cancel` for the job that they name, and `forget_finished`.
 - An amendment changes just the job's duration and deadline. Canceling drops a job that has never started, changes nothing for one that has finished, and cuts any other's duration to the work done plus the rest of a minimum run that's under way.
 - Canceling a job that the planner holds, or only giving an unfinished one a later deadline, is never refused. The work that remains then costs no more in total than it did in the old plan.
 - At the new prices, a new forecast's plan costs no more than keeping the old one, with penalties counted.
-- After a job, an amendment or a forecast is accepted, or an unfinished job is canceled, no job could do better by moving alone. Each has its cheapest slots in the capacity that the others leave.
+- After a job, an amendment, a forecast or a capacity is accepted, or an unfinished job is canceled, no job could do better by moving alone. Each has its cheapest slots in the capacity that the others leave.
 - After any of those, the plan costs no more than planning afresh by urgency, or by greatest load, wherever that fits every job at the real prices.
 - A job with a new name is accepted if it fits around the current plan, within the forecast. So is an amendment to an unfinished job, unless the new deadline has passed.
-- A job or an amendment never gets `no_room` if planning afresh fits every job: in any of the three orders at the real prices, or by urgency or least time to spare at flat ones.
+- A job, an amendment or a capacity never gets `no_room` if planning afresh fits every job: in any of the three orders at the real prices, or by urgency or least time to spare at flat ones.
 - Prices are never guessed: a job is only planned in slots that a forecast has covered.
 - Once a slot has begun, its price and its load never change, and nor does whether a job ran in it. `forget_finished` drops only jobs that have had their last stop, alters no others, and leaves each past slot's load as it was.
 - A job is told to start or stop exactly when its plan says so, once, with the stops first. `runs` shows that same plan.
 - A report's costs and saving are exact.
-- A refusal changes nothing, and the reason for refusing a job, an amendment or a cancellation is true. Of `no_room`, that says only that the job fits neither around the current plan nor afresh.
+- A refusal changes nothing, and the reason for refusing a job, an amendment, a cancellation or a capacity is true. Of `no_room`, that says only that the job fits neither around the current plan nor afresh, or that the capacity holds neither the current plan nor a fresh one.
 - Every call ends, and none panics, with the one exception below.
 
 The proofs stop here:
 - "Planning afresh" means the package's own code for it. It's proved to sort the jobs in each of the three orders, with their tie rules, and that any plan it gives keeps the rules above. That it follows the order, and only gives up when a job has no room, is only tested.
-- `submit`, `amend`, `cancel`, `update_forecast`, the reports and `forget_finished` are allowed to panic if a total cost or saving overflows 128 bits. By our own arithmetic, which isn't proved, that would take exabytes of jobs. `new`, `begin_slot`, `runs` and `load_in` have no such exception.
+- `submit`, `amend`, `cancel`, `update_forecast`, `set_capacity`, the reports and `forget_finished` are allowed to panic if a total cost or saving overflows 128 bits. By our own arithmetic, which isn't proved, that would take exabytes of jobs. `new`, `begin_slot`, `runs` and `load_in` have no such exception.
 - They don't limit a call's time or memory. A job of tens of thousands of slots can exhaust either, so limit the sizes of jobs and forecasts that come from someone you don't trust.
 - They take Stet's standard library as given.
 
 ## What's only tested
 - That the whole plan is the one that "How it plans" describes: who chooses first, which way of making room is used when several would do, and which of equally cheap plans is kept.
 - That a call plans each job only a few times. test/replanning.stet times it on crowded sites, but no limit on the sweeps is proved.
-- That a new forecast, a cancellation, or an amendment that the job's slots still suit, moves nothing unless the plan gets cheaper.
+- That a new forecast, a cancellation, a capacity that the plan is within, or an amendment that the job's slots still suit, moves nothing unless the plan gets cheaper.
 - Which reason a refusal gives when several are true, and the slot that a `ForecastGap` names.
 
-Random sites compare each plan, slot for slot, with that of a plain planner that tries every possibility (tests/plain.tests). They have any capacity, numbers up to the ends of their types, jobs that are amended, canceled and forgotten, and names that are used again. That comparison looks up to 12 slots ahead. Sites that look 200 ahead check only rules 1 to 7, 10 and 11 in NOTES.md and the reasons for refusals.
+Random sites compare each plan, slot for slot, with that of a plain planner that tries every possibility (tests/plain.tests). They have any capacity, which may change as they run, numbers up to the ends of their types, jobs that are amended, canceled and forgotten, and names that are used again. That comparison looks up to 12 slots ahead. Sites that look 200 ahead check only rules 1 to 7 and 10 to 12 in NOTES.md and the reasons for refusals.
