@@ -171,35 +171,45 @@ Planning one job takes time and memory in proportion to its duration times the s
 A long minimum run adds time in proportion to its length times the slots before the deadline. A planner also keeps the price and the load of every slot that has begun, which is 8 bytes a slot.
 
 ## What's proved
-These hold after any sequence of calls:
-- No slot that hasn't begun is planned to draw more than the capacity, so each slot draws no more than the capacity that it began with.
-- Only `set_capacity` changes the capacity. Once it has, no slot from then on is planned to draw more than the new one.
-- Raising the capacity, or setting any that the plan is within, is never refused, and never makes the plan dearer.
+These hold after any sequence of calls. A job is *unfinished* until its last stop has been issued.
+
+**Capacity and jobs**
+- No slot that hasn't begun is planned to draw more than the capacity. So each slot draws no more than the capacity that it began with.
+- The capacity only changes when `set_capacity` succeeds, and is then the one that you gave.
 - No run is shorter than its job's minimum.
-- Every job that the planner holds is planned for exactly its latest duration before its latest deadline. No call changes a job's terms or drops it, except `amend` and `cancel` for the job that they name, and `forget_finished`.
+- Every job that the planner holds is planned for exactly its latest duration before its latest deadline.
+- No call changes a job's terms or drops it, except `amend` and `cancel` for the job that they name, and `forget_finished`.
 - An amendment changes just the job's duration and deadline. Canceling drops a job that has never started, changes nothing for one that has finished, and cuts any other's duration to the work done plus the rest of a minimum run that's under way.
-- Canceling a job that the planner holds, or only giving an unfinished one a later deadline, is never refused. The work that remains then costs no more in total than it did in the old plan.
+- Prices are never guessed: a job is only planned in slots that a forecast has covered.
+
+**Cost**
 - At the new prices, a new forecast's plan costs no more than keeping the old one, with penalties counted.
-- After a job, an amendment, a forecast or a capacity is accepted, or an unfinished job is canceled, no job could do better by moving alone. Each has its cheapest slots in the capacity that the others leave.
-- After any of those, the plan costs no more than planning afresh by urgency, or by greatest load, wherever that fits every job at the real prices.
+- Raising the capacity, or setting any that the plan is within, is never refused, and never makes the plan dearer.
+- Canceling a job that the planner holds, or only giving an unfinished one a later deadline, is never refused. The work that remains then costs no more in total than it did in the old plan.
+- After a job, an amendment, a forecast or a capacity is accepted, or an unfinished job is canceled, no job could do better by moving alone. Nor does the plan cost more than planning afresh by urgency, or by greatest load, wherever that fits every job at the real prices.
+- A report's costs and saving are exact.
+
+**Refusals**
 - A job with a new name is accepted if it fits around the current plan, within the forecast. So is an amendment to an unfinished job, unless the new deadline has passed.
 - A job, an amendment or a capacity never gets `no_room` if planning afresh fits every job: in any of the three orders at the real prices, or by urgency or least time to spare at flat ones.
-- Prices are never guessed: a job is only planned in slots that a forecast has covered.
-- Once a slot has begun, its price and its load never change, and nor does whether a job ran in it. `forget_finished` drops only jobs that have had their last stop, alters no others, and leaves each past slot's load as it was.
+- Every other reason for refusing a job, an amendment or a cancellation is true.
+- A refusal changes nothing.
+
+**Running**
 - A job is told to start or stop exactly when its plan says so, once, with the stops first. `runs` shows that same plan.
-- A report's costs and saving are exact.
-- A refusal changes nothing, and the reason for refusing a job, an amendment, a cancellation or a capacity is true. Of `no_room`, that says only that the job fits neither around the current plan nor afresh, or that the capacity holds neither the current plan nor a fresh one.
-- Every call ends, and none panics, with the one exception below.
+- Once a slot has begun, its price and its load never change, and nor does whether a job ran in it. `forget_finished` drops only finished jobs, alters no others, and leaves each past slot's load as it was.
+- Every call ends, and none panics, apart from the overflow below.
 
 The proofs stop here:
+- `no_room` doesn't mean that no plan exists. Even a capacity that the same jobs were planned within a moment ago can be refused.
 - "Planning afresh" means the package's own code for it. It's proved to sort the jobs in each of the three orders, with their tie rules, and that any plan it gives keeps the rules above. That it follows the order, and only gives up when a job has no room, is only tested.
 - `submit`, `amend`, `cancel`, `update_forecast`, `set_capacity`, the reports and `forget_finished` are allowed to panic if a total cost or saving overflows 128 bits. By our own arithmetic, which isn't proved, that would take exabytes of jobs. `new`, `begin_slot`, `runs` and `load_in` have no such exception.
-- They don't limit a call's time or memory. A job of tens of thousands of slots can exhaust either, so limit the sizes of jobs and forecasts that come from someone you don't trust.
+- They don't limit a call's time or memory. A job of tens of thousands of slots can exhaust either, so limit the sizes of jobs and forecasts that come from someone you don't trust. Smaller jobs can be slow too: on a nearly full site, one forecast took over three minutes with two jobs (REVIEWS.md).
 - They take Stet's standard library as given.
 
 ## What's only tested
 - That the whole plan is the one that "How it plans" describes: who chooses first, which way of making room is used when several would do, and which of equally cheap plans is kept.
-- That a call plans each job only a few times. test/replanning.stet times it on crowded sites, but no limit on the sweeps is proved.
+- That a call plans each job only a few times. test/replanning.stet times it on crowded sites, but no limit on the sweeps is proved, and that three-minute forecast shows that it doesn't always hold.
 - That a new forecast, a cancellation, a capacity that the plan is within, or an amendment that the job's slots still suit, moves nothing unless the plan gets cheaper.
 - Which reason a refusal gives when several are true, and the slot that a `ForecastGap` names.
 
