@@ -13,6 +13,7 @@ const slowdown_limit = 25
 fn main() {
   for seed in 0..24 { random_site(u64(seed)) }
   tight_queue()
+  creeping_jobs()
   hopeless_jobs()
   hopeless_capacities()
 }
@@ -28,6 +29,36 @@ fn tight_queue() {
   check_slowdown("a tight queue, as prices turn to falling", planner, rising, rising.reversed())
   check_changes("a tight queue", planner, rising, Job { name: "job 0", duration: 2, deadline: 2 })
   check_capacities("a tight queue", planner, rising)
+}
+
+// The batch fills all but a minute of the week around the kiln. So each can only move by a minute,
+// which lets the other move by one more.
+fn creeping_jobs() {
+  first = List.filled_by(10_080, slot => Price(if 1500 <= slot < 2940 { 1000 } else { 2000 }))
+  daily = List.filled_by(10_080, slot => {
+    (day, minute) = (slot / 1440, slot % 1440)
+    Price(1000 + 2 * min(minute, 1440 - minute) - day)
+  })
+
+  var planner = Planner.new(14, first)
+  planner.submit(Job { name: "kiln", duration: 1440, deadline: 10_080, load: 11, min_run: 1440 })
+  planner.submit(Job {
+    name: "batch",
+    duration: 8639,
+    deadline: 10_080,
+    load: 7,
+    interruption_penalty: 20_000,
+  })
+
+  micros = least_micros(planner, trial => {
+    trial.update_forecast(0, daily)
+    if trial.report().planned_cost > 131_017_160 { panic("the kiln and the batch cost too much") }
+  })
+
+  slowdown = micros.ceil_div(max(micros_to_replan(planner, first), 1))
+  if slowdown > 10 {
+    panic("the kiln and the batch: replanning took {slowdown} times as long")
+  }
 }
 
 // Heavy jobs that are in no hurry don't have to be planned to see that the first slots are full.
