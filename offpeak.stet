@@ -130,6 +130,8 @@ pub type Planner {
   // No call changes a job's past, or changes or drops a job unless it's asked to.
   claim every pub method except [forget_finished] { ran_alike(@bookings, old @bookings, old @now) }
   claim every pub method except [amend, cancel, forget_finished] { @has_jobs_of(old self) }
+  // Whatever the prices, no call plans any job more often than README.md says.
+  claim every pub method { planning.plans_each_job_at_most(27) }
 
 // Makes a planner with no jobs. `prices` is the first forecast, which begins at slot 0.
 pub fn Planner.new(capacity: Load, prices: [Price]) -> Planner {

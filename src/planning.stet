@@ -327,3 +327,8 @@ pub spec fn is_as_cheap_as_afresh(plan: [Booking], current: Draft, prices: [Pric
     }
   }
 }
+
+// The call searches for each job's cheapest slots no more than this many times.
+pub spec fn plans_each_job_at_most(times: Int) -> Bool {
+  every index: Size { Draft.cheapest(_, index).calls.size <= times }
+}
