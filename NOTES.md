@@ -17,6 +17,7 @@
 10. Canceling a job that the planner holds, or only giving an unfinished one a later deadline, is never refused. The work that remains then costs no more in total than it did in the old plan.
 11. A refusal changes nothing.
 12. Raising the capacity is never refused, and never makes my plan dearer.
+13. No call plans a job more than the number of times that README.md gives, whatever the prices. A job is only left able to do better by moving alone if the call used all its rounds of improving.
 
 ## Other rules
 - Of equally cheap slots, a job takes the earliest. A new forecast, a cancellation, a capacity that the plan is within, or an amendment that the job's slots still suit, moves nothing unless the plan gets cheaper. Slots still suit if the duration is the same and they end by the new deadline.

@@ -150,7 +150,7 @@ To plan *afresh*, it takes the unfinished jobs in some order, and gives each its
 | Least time to spare | The job with the fewest slots from `now` to its deadline, or to the forecast's end if that's sooner, less its work left. Ties go by urgency. |
 
 For a new forecast, or a job that fits around the current plan, it makes three plans:
-1. The current plan, improved a job at a time: first by urgency, and then sweeping backward and forward by when the jobs finish, until none moves.
+1. The current plan, improved a job at a time: first by urgency, and then sweeping backward and forward by when the jobs finish, until none moves or the call has used its 20 rounds.
 2. Afresh by urgency.
 3. Afresh by greatest load.
 
@@ -162,7 +162,9 @@ A cancellation is planned as a new forecast is. So is an amendment if the job's 
 
 A new capacity is planned as a new forecast is, if the slots that haven't begun are within it. Otherwise the jobs are planned afresh within it, in the ways that make room for a job that doesn't fit around the current plan.
 
-So no job could do better by moving alone, but there are two limits, which test/quality.stet measures:
+**No call plans a job more than 27 times,** whatever the prices: once in each of up to 20 rounds of improving, five times afresh, and twice to see whether it can fit at all. If a call uses all 20 rounds, a job may be left that could do better by moving alone, and later calls carry on from there. That has only been seen with long jobs that hem each other in. Of 32,000 plans on drawn sites, none needed more than 8 rounds.
+
+Otherwise no job could do better by moving alone, but there are two limits, which test/quality.stet measures:
 - **The plan may not be the cheapest of all.** Over 200 nights with four appliances that can't be interrupted, it cost 1.2% more than the best one on average, and 11% more at worst. Other jobs and prices can do worse.
 - **A job may be refused though some rearrangement would fit it.** On 3,000 small sites with tight deadlines, where every job could fit, 10 of 22,395 jobs were refused when the sites were filled to at least 80%. When they were completely full, it was 987 of 44,337, or 1 in 45, and 3 sites in 10 refused a job. A lower capacity can be refused in the same way, though that isn't measured.
 
@@ -186,7 +188,7 @@ These hold after any sequence of calls. A job is *unfinished* until its last sto
 - At the new prices, a new forecast's plan costs no more than keeping the old one, with penalties counted.
 - Raising the capacity, or setting any that the plan is within, is never refused, and never makes the plan dearer.
 - Canceling a job that the planner holds, or only giving an unfinished one a later deadline, is never refused. The work that remains then costs no more in total than it did in the old plan.
-- After a job, an amendment, a forecast or a capacity is accepted, or an unfinished job is canceled, no job could do better by moving alone. Nor does the plan cost more than planning afresh by urgency, or by greatest load, wherever that fits every job at the real prices.
+- After a job, an amendment, a forecast or a capacity is accepted, or an unfinished job is canceled, no job could do better by moving alone, unless the call used all 20 rounds. Either way, the plan costs no more than planning afresh by urgency, or by greatest load, wherever that fits every job at the real prices.
 - A report's costs and saving are exact.
 
 **Refusals**
@@ -199,17 +201,18 @@ These hold after any sequence of calls. A job is *unfinished* until its last sto
 - A job is told to start or stop exactly when its plan says so, once, with the stops first. `runs` shows that same plan.
 - Once a slot has begun, its price and its load never change, and nor does whether a job ran in it. `forget_finished` drops only finished jobs, alters no others, and leaves each past slot's load as it was.
 - Every call ends, and none panics, apart from the overflow below.
+- No call plans a job more than 27 times.
 
 The proofs stop here:
 - `no_room` doesn't mean that no plan exists. Even a capacity that the same jobs were planned within a moment ago can be refused.
 - "Planning afresh" means the package's own code for it. It's proved to sort the jobs in each of the three orders, with their tie rules, and that any plan it gives keeps the rules above. That it follows the order, and only gives up when a job has no room, is only tested.
 - `submit`, `amend`, `cancel`, `update_forecast`, `set_capacity`, the reports and `forget_finished` are allowed to panic if a total cost or saving overflows 128 bits. By our own arithmetic, which isn't proved, that would take exabytes of jobs. `new`, `begin_slot`, `runs` and `load_in` have no such exception.
-- They don't limit a call's time or memory. A job of tens of thousands of slots can exhaust either, so limit the sizes of jobs and forecasts that come from someone you don't trust. Smaller jobs can be slow too: on a nearly full site, one forecast took over three minutes with two jobs (REVIEWS.md).
+- They don't limit the time or memory that it takes to plan a job once. A job of tens of thousands of slots can exhaust either, so limit the sizes of jobs and forecasts that come from someone you don't trust.
 - They take Stet's standard library as given.
 
 ## What's only tested
 - That the whole plan is the one that "How it plans" describes: who chooses first, which way of making room is used when several would do, and which of equally cheap plans is kept.
-- That a call plans each job only a few times. test/replanning.stet times it on crowded sites, but no limit on the sweeps is proved, and that three-minute forecast shows that it doesn't always hold.
+- That ordinary sites don't run out of rounds, and how long calls take. test/replanning.stet checks both on crowded sites.
 - That a new forecast, a cancellation, a capacity that the plan is within, or an amendment that the job's slots still suit, moves nothing unless the plan gets cheaper.
 - Which reason a refusal gives when several are true, and the slot that a `ForecastGap` names.
 

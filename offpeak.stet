@@ -156,7 +156,7 @@ pub fn Planner.submit(edit self, job: Job) fails Refusal {
   }
 
   claim @now == old @now and @prices == old @prices
-  claim if succeeds { @is_settled() }
+  claim if succeeds { @is_settled() or planning.uses_every_round() }
   claim if succeeds {
     planning.is_as_cheap_as_afresh(@bookings, (old self).draft_with(job), @prices)
   }
@@ -207,7 +207,7 @@ pub fn Planner.amend(edit self, name: Str, duration: SlotCount, deadline: Int) f
 
   // The job gets the new terms, and every other keeps its own. None loses its place or its past.
   claim if succeeds { @amends(old self, name, duration, deadline) }
-  claim if succeeds { @is_settled() }
+  claim if succeeds { @is_settled() or planning.uses_every_round() }
 
   // Cost and no_room are measured against planning afresh, as they are for a new job.
   spec found = (old self).index_of(name)
@@ -298,7 +298,7 @@ pub fn Planner.cancel(edit self, name: Str) fails CancelRefusal {
     @bookings.size == old_plan.bookings.size
       and (every i, booking in @bookings { booking.has_past_of(old_plan.bookings[i], @now) })
       and total_cost(@bookings, @prices) <= total_cost(old_plan.bookings, @prices)
-      and @is_settled()
+      and (@is_settled() or planning.uses_every_round())
       and planning.is_as_cheap_as_afresh(@bookings, old_plan, @prices)
   }
 
@@ -363,7 +363,7 @@ pub fn Planner.update_forecast(edit self, first_slot: Int, prices: [Price]) fail
 
   // At the new prices, the new plan costs no more than the old one.
   claim total_cost(@bookings, @prices) <= total_cost(old @bookings, @prices)
-  claim if succeeds { @is_settled() }
+  claim if succeeds { @is_settled() or planning.uses_every_round() }
   claim if succeeds {
     old_plan = Draft.new(old @bookings, @capacity, @now, @prices.size)
     planning.is_as_cheap_as_afresh(@bookings, old_plan, @prices)
@@ -387,7 +387,9 @@ pub fn Planner.set_capacity(edit self, capacity: Load) fails CapacityRefusal {
   claim if fails { identical(self, old self) }
   claim identical(self, Planner { ..old self, capacity: @capacity, bookings: @bookings })
   claim @bookings.size == old @bookings.size
-  claim if succeeds { @capacity == capacity and @is_settled() }
+  claim if succeeds {
+    @capacity == capacity and (@is_settled() or planning.uses_every_round())
+  }
 
   // Once the capacity has changed, no slot from then on is planned to draw more than the new one.
   claim every slot: Int {

@@ -698,3 +698,35 @@ test "the capacity can be set before there's a forecast, and after it has run ou
   for name in ["a", "b", "c"] { planner.submit(Job { name, duration: 1, deadline: 4 }) }
   expect planner.load_in(2) == 2 and planner.load_in(3) == 1
 }
+
+// The batch fills all but one slot of a week around the kiln, so the two can only creep toward its
+// end, by a slot in two rounds. Before it are two jobs that strand each other if they choose again.
+fn with_creeping_jobs() -> Planner {
+  first = List.filled_by(420, slot => Price(if 65 <= slot < 125 { 1000 } else { 2000 }))
+  var planner = Planner.new(14, [5, 1, 5, 5] + first)
+  planner.submit(Job { name: "a", duration: 1, deadline: 3, load: 14 })
+  planner.submit(Job { name: "b", duration: 3, deadline: 4, load: 14, min_run: 3 })
+  planner.submit(Job { name: "kiln", duration: 60, deadline: 424, load: 11, min_run: 60 })
+  planner.submit(Job {
+    name: "batch",
+    duration: 359,
+    deadline: 425,
+    load: 7,
+    interruption_penalty: 500,
+  })
+
+  planner
+}
+
+test "a call that runs out of rounds keeps what it gained, and the next one carries on" {
+  var planner = with_creeping_jobs()
+  expect planner.runs("kiln") == [Run { start: 69, end: 129 }]
+
+  daily = List.filled_by(420, slot => Price(1000 + 2 * min(slot % 60, 60 - slot % 60) - slot / 60))
+  planner.update_forecast(4, daily)
+  expect planner.runs("kiln") == [Run { start: 79, end: 139 }]
+
+  cost = planner.report().planned_cost
+  planner.update_forecast(4, daily)
+  expect planner.report().planned_cost < cost
+}

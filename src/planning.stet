@@ -5,7 +5,11 @@ part proofs/planning
 import ./booking as bookings { Booking }
 import ./draft { Draft, completes, follows, has_jobs_of, is_within, total_cost }
 import ./hopeless { is_hopeless }
-import ./job { Cost, Load, Price, cost_overflow }
+import ./job { Load, Price }
+
+// The most rounds of improving in one call. Two jobs that are in each other's way can creep along
+// a slot at a time, for thousands of rounds. Ordinary sites need fewer than half of these.
+const max_rounds = 20
 
 // Which job chooses first, when they're all planned afresh. Ties go by urgency.
 type Priority = most_urgent | greatest_load | least_time_to_spare
@@ -14,7 +18,10 @@ type Priority = most_urgent | greatest_load | least_time_to_spare
 pub fn admitted(current: Draft, index: Size, prices: [Price]) -> Draft? {
   require index < current.bookings.size and prices.size == current.horizon()
   proved require every i, booking in current.bookings { i == index or booking.is_complete() }
-  claim if result is some(plan) { completes(plan, current) and is_settled(plan, prices) }
+  claim if result is some(plan) {
+    completes(plan, current) and (is_settled(plan, prices) or uses_every_round())
+  }
+
   claim every booking: Booking {
     if current.can_take(index, booking) { result is not none }
   }
@@ -47,7 +54,7 @@ pub fn within(current: Draft, capacity: Load, prices: [Price]) -> Draft? {
   claim if result is some(plan) {
     plan.capacity == capacity
       and has_jobs_of(plan, current)
-      and is_settled(plan, prices)
+      and (is_settled(plan, prices) or uses_every_round())
       and plan.is_complete()
   }
 
@@ -77,7 +84,10 @@ pub fn within(current: Draft, capacity: Load, prices: [Price]) -> Draft? {
 // Makes room by planning every job afresh. Returns none if no order fits them all.
 fn rearranged(current: Draft, prices: [Price]) -> Draft? {
   require prices.size == current.horizon()
-  claim if result is some(plan) { completes(plan, current) and is_settled(plan, prices) }
+  claim if result is some(plan) {
+    completes(plan, current) and (is_settled(plan, prices) or uses_every_round())
+  }
+
   claim if result is none { not fits_afresh(current, prices) }
   claim if result is some(plan) { is_as_cheap_as_afresh(plan.bookings, current, prices) }
 
@@ -91,7 +101,9 @@ fn rearranged(current: Draft, prices: [Price]) -> Draft? {
 // Plans every job afresh, and gives up low prices if that's what it takes to fit them all.
 fn fitted(current: Draft, priority: Priority, prices: [Price]) -> Draft? {
   require prices.size == current.horizon()
-  claim if result is some(plan) { completes(plan, current) and is_settled(plan, prices) }
+  claim if result is some(plan) {
+    completes(plan, current) and (is_settled(plan, prices) or uses_every_round())
+  }
 
   if afresh(current, priority, prices) is some(plan) { return plan }
 
@@ -107,7 +119,7 @@ fn flat(prices: [Price]) -> List<Price> { List.filled(prices.size, Price(0)) }
 pub fn revised(current: Draft, prices: [Price]) -> Draft {
   require prices.size == current.horizon()
   proved require every booking in current.bookings { booking.is_complete() }
-  claim completes(result, current) and is_settled(result, prices)
+  claim completes(result, current) and (is_settled(result, prices) or uses_every_round())
   claim total_cost(result.bookings, prices) <= total_cost(current.bookings, prices)
   claim is_as_cheap_as_afresh(result.bookings, current, prices)
 
@@ -132,7 +144,8 @@ fn cheaper(take first: Draft, take second: Draft?, prices: [Price]) -> Draft {
   if other.cost(prices) < first.cost(prices) { other } else { first }
 }
 
-// Moves one job at a time, until none can do better in the capacity that the others leave.
+// Moves one job at a time, until none can do better in the capacity that the others leave, or the
+// rounds run out.
 //
 // The first round goes by urgency. A job that moves often frees room for its neighbor in time, so
 // later rounds sweep the plan backward and forward in turn. That shifts a whole queue in one round,
@@ -140,48 +153,55 @@ fn cheaper(take first: Draft, take second: Draft?, prices: [Price]) -> Draft {
 fn improved(current: Draft, prices: [Price]) -> Draft {
   require prices.size == current.horizon()
   proved require every booking in current.bookings { booking.is_complete() }
-  claim completes(result, current) and is_settled(result, prices)
+  claim completes(result, current) and (is_settled(result, prices) or uses_every_round())
   claim total_cost(result.bookings, prices) <= total_cost(current.bookings, prices)
+  claim plans_each_job_at_most(max_rounds)
 
   urgent_first = by_urgency(current)
-  var order = copy urgent_first, is_backward = true
-  var plan = copy current, cost = current.cost(prices)
-  loop {
-    // The running total is the plan's real cost, and only falls.
-    invariant cost == total_cost(plan.bookings, prices) <= total_cost(current.bookings, prices)
-
+  var order = copy urgent_first, plan = copy current
+  for round in 0..max_rounds {
     // Each round leaves a whole plan, with the same jobs, past and capacity.
     invariant completes(plan, current)
-    invariant every i, booking in plan.bookings { order.has(i) == (booking.end() >= plan.now) }
-    decreases cost - Cost.min_value()
+    invariant total_cost(plan.bookings, prices) <= total_cost(current.bookings, prices)
+    invariant lists_unfinished(order, plan) and lists_unfinished(urgent_first, plan)
+    invariant improve_once.calls.size == round and plans_each_job_at_most(round)
 
-    cost_before = cost
-    for done, index in order {
-      invariant cost == total_cost(plan.bookings, prices) <= cost_before
-      invariant completes(plan, current)
-      invariant every i, booking in plan.bookings { order.has(i) == (booking.end() >= plan.now) }
-      invariant if cost == cost_before {
-        every at in 0..done { plan.is_settled(order[at], prices) }
-      }
-
-      prove order.has(index)
-
-      // The search finds a booking if there is one, so this rules out the panic.
-      prove plan.can_take(index, plan.bookings[index])
-      moved = plan.cheapest(index, prices) else panic("a job fits where it already is")
-      gain = plan.bookings[index].cost(prices) - moved.cost(prices)
-      if gain > 0 {
-        plan.move(index, moved)
-        cost = cost.checked_sub(gain) else cost_overflow()
-      }
-    }
-
-    proof finished_jobs_are_settled(plan, prices)
-    if cost == cost_before { return plan }
-
-    order = by_end(plan, urgent_first, is_backward)
-    is_backward = not is_backward
+    if not improve_once(edit plan, order, prices) { break }
+    order = by_end(plan, urgent_first, is_backward: round % 2 == 0)
   }
+
+  plan
+}
+
+// One round, in which each job moves to its cheapest slots if it gains. Returns whether any did.
+fn improve_once(edit plan: Draft, order: [Int], prices: [Price]) -> Bool {
+  require prices.size == plan.horizon()
+  proved require plan.is_complete() and lists_unfinished(order, plan)
+  claim completes(plan, old plan) and lists_unfinished(order, plan)
+  claim total_cost(plan.bookings, prices) <= total_cost((old plan).bookings, prices)
+  claim result or is_settled(plan, prices)
+  claim plans_each_job_at_most(1)
+
+  var has_moved = false
+  for done, index in order {
+    invariant completes(plan, old plan) and lists_unfinished(order, plan)
+    invariant total_cost(plan.bookings, prices) <= total_cost((old plan).bookings, prices)
+    invariant has_moved or every at in 0..done { plan.is_settled(order[at], prices) }
+    invariant plans_just(order[..done])
+
+    prove order.has(index)
+
+    // The search finds a booking if there is one, so this rules out the panic.
+    prove plan.can_take(index, plan.bookings[index])
+    moved = plan.cheapest(index, prices) else panic("a job fits where it already is")
+    if moved.cost(prices) < plan.bookings[index].cost(prices) {
+      plan.move(index, moved)
+      has_moved = true
+    }
+  }
+
+  proof finished_jobs_are_settled(plan, prices)
+  has_moved
 }
 
 // Plans every job again, from only what's committed. Each in turn, by priority, takes its cheapest
@@ -189,6 +209,7 @@ fn improved(current: Draft, prices: [Price]) -> Draft {
 fn afresh(current: Draft, priority: Priority, prices: [Price]) -> Draft? {
   require prices.size == current.horizon()
   claim if result is some(plan) { completes(plan, current) and is_settled(plan, prices) }
+  claim plans_each_job_at_most(1)
 
   var plan = try current.committed(current.capacity)
   spec start = plan.bookings
@@ -198,6 +219,7 @@ fn afresh(current: Draft, priority: Priority, prices: [Price]) -> Draft? {
     invariant follows(plan, current)
     invariant every i, booking in plan.bookings { order[..done].has(i) or booking == start[i] }
     invariant every at in 0..done { plan.is_settled(order[at], prices) }
+    invariant plans_just(order[..done])
 
     moved = try plan.cheapest(index, prices)
 
@@ -218,10 +240,7 @@ fn afresh(current: Draft, priority: Priority, prices: [Price]) -> Draft? {
 
 // The indexes of the jobs that aren't over, in the order in which they choose.
 fn by_priority(plan: Draft, priority: Priority) -> List<Int> {
-  claim every index: Int {
-    result.has(index) == (plan.bookings.get(index) is some(booking) and booking.end() >= plan.now)
-  }
-
+  claim lists_unfinished(result, plan)
   claim every j in 0..result.size {
     every i in 0..j { goes_before(plan, priority, result[i], result[j]) }
   }
@@ -240,10 +259,7 @@ fn by_priority(plan: Draft, priority: Priority) -> List<Int> {
 
 // The indexes of the jobs that aren't over. The sort is stable, so the first accepted wins a tie.
 fn by_urgency(plan: Draft) -> List<Int> {
-  claim every index: Int {
-    result.has(index) == (plan.bookings.get(index) is some(booking) and booking.end() >= plan.now)
-  }
-
+  claim lists_unfinished(result, plan)
   claim every j in 0..result.size {
     every i in 0..j { is_more_urgent(plan, result[i], result[j]) }
   }
@@ -269,6 +285,7 @@ fn by_urgency(plan: Draft) -> List<Int> {
 fn by_end(plan: Draft, indexes: [Int], is_backward: Bool) -> List<Int> {
   proved require every index in indexes { 0 <= index < plan.bookings.size }
   claim every index: Int { result.has(index) == indexes.has(index) }
+  claim if are_distinct(indexes) { are_distinct(result) }
 
   indexes.sorted_by(index => {
     end = plan.bookings[index].end()
@@ -331,4 +348,27 @@ pub spec fn is_as_cheap_as_afresh(plan: [Booking], current: Draft, prices: [Pric
 // The call searches for each job's cheapest slots no more than this many times.
 pub spec fn plans_each_job_at_most(times: Int) -> Bool {
   every index: Size { Draft.cheapest(_, index).calls.size <= times }
+}
+
+// The call has searched at most once for each of these jobs, and not for any other.
+spec fn plans_just(indexes: [Int]) -> Bool {
+  every index: Size {
+    Draft.cheapest(_, index).calls.size <= if indexes.has(index) { 1 } else { 0 }
+  }
+}
+
+// The call reaches its limit on rounds of improving.
+pub spec fn uses_every_round() -> Bool { improve_once.calls.size == max_rounds }
+
+// It has the index of each job that isn't over, once.
+spec fn lists_unfinished(indexes: [Int], plan: Draft) -> Bool {
+  are_distinct(indexes) and every index: Int {
+    indexes.has(index) == (plan.bookings.get(index) is some(booking) and booking.end() >= plan.now)
+  }
+}
+
+spec fn are_distinct(indexes: [Int]) -> Bool {
+  every j in 0..indexes.size {
+    every i in 0..j { indexes[i] != indexes[j] }
+  }
 }

@@ -179,6 +179,13 @@ fn curve(edit rng: Rng, slots: Int) -> List<Price> {
 fn check_slowdown(title: Str, planner: Planner, old_prices: [Price], new_prices: [Price]) {
   slowdown = micros_to_replan(planner, new_prices) / max(micros_to_replan(planner, old_prices), 1)
   if slowdown > slowdown_limit { panic("{title}: replanning took {slowdown} times as long") }
+
+  // A call that ran out of rounds would leave moves for the next one to make.
+  var once = copy planner
+  once.update_forecast(0, new_prices)
+  var twice = copy once
+  twice.update_forecast(0, new_prices)
+  if twice.report() != once.report() { panic("{title}: one forecast didn't settle the plan") }
 }
 
 // Times amending one of the jobs to these terms, and canceling it.

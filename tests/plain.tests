@@ -155,7 +155,8 @@ fn Plan.in_order(self, order: [Int], prices: [Price]) -> Plan? {
   plan
 }
 
-// Offers each job its cheapest slots, round after round, until none gains by moving.
+// Offers each job its cheapest slots, round after round, until none gains by moving. It has no
+// limit on rounds, since no site that's this small should reach the planner's.
 fn Plan.settled(self, prices: [Price], round: Int = 1) -> Plan {
   var plan = copy self
   for index in @order_in(round) {
