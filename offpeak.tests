@@ -730,3 +730,47 @@ test "a call that runs out of rounds keeps what it gained, and the next one carr
   planner.update_forecast(4, daily)
   expect planner.report().planned_cost < cost
 }
+
+fn Planner.pictures(self) -> List<Text> { @bookings.map(booking => @picture(booking.job.name)) }
+
+test "a capacity is raised and set straight back, if the jobs then fit by taking turns" {
+  var planner = Planner.new(2, [5, 6, 7, 2])
+  planner.submit(Job { name: "a", duration: 3, deadline: 4, min_run: 3 })
+  for name in ["b", "c"] { planner.submit(Job { name, duration: 2, deadline: 3 }) }
+  planner.set_capacity(3)
+  planner.set_capacity(2)
+  expect planner.pictures() == [".###", "##", "#.#"] and planner.report().planned_cost == 38
+}
+
+test "a new or amended job is accepted if the jobs fit by taking turns" {
+  var planner = Planner.new(2, [5, 6, 9])
+  for name in ["a", "b"] { planner.submit(Job { name, duration: 2, deadline: 3 }) }
+  duration = each(1, 2)
+  planner.submit(Job { name: "c", duration, deadline: 3 })
+  if duration == 1 { planner.amend("c", 2, 3) }
+  expect planner.pictures() == ["##", "#.#", ".##"] and planner.report().planned_cost == 40
+
+  before = copy planner
+  expect planner.submit(Job { name: "d", duration: 1, deadline: 3 }) fails :no_room
+  expect planner == before
+}
+
+test "jobs that take turns don't cut a minimum run short" {
+  var planner = Planner.new(2, [5, 6, 9])
+  for (name, min_run) in [("a", 1), ("b", 2), ("c", 1)] {
+    planner.submit(Job { name, duration: 2, deadline: 3, min_run })
+  }
+
+  expect planner.pictures() == ["#.#", "##", ".##"] and planner.report().planned_cost == 40
+}
+
+test "running jobs take turns to fit in a lower capacity" {
+  var planner = Planner.new(3, [2, 7, 2, 6])
+  for name in ["a", "b", "c"] { planner.submit(Job { name, duration: 3, deadline: 4 }) }
+  expect planner.begin_slot() == [:start("a"), :start("b"), :start("c")]
+
+  planner.set_capacity(2)
+  expect planner.pictures() == ["###", "##.#", "#.##"] and planner.report().planned_cost == 36
+  expect planner.begin_slot() == [:stop("c")]
+  expect planner.begin_slot() == [:stop("b"), :start("c")]
+}
