@@ -5,8 +5,11 @@ import offpeak { Job, Load, Planner, Price }
 import random { Rng }
 
 fn main() {
-  check_refusals(percent_full: 80, at_most_one_in: 1000)
-  check_refusals(percent_full: 100, at_most_one_in: 30)
+  check_depot_cuts()
+  check_refusals(percent_full: 80, at_most_one_in: 3000)
+  check_refusals(percent_full: 100, at_most_one_in: 60)
+  check_capacity_refusals(percent_full: 80, at_most_one_in: 500)
+  check_capacity_refusals(percent_full: 100, at_most_one_in: 5)
   check_costs()
 }
 
@@ -27,6 +30,60 @@ fn check_refusals(percent_full: Int, at_most_one_in: Int) {
 
   Console.print("{percent_full}% full: {sites_that_refused} sites refused {refused} of {submitted}")
   if refused > submitted / at_most_one_in { panic("too many jobs that fit were refused") }
+}
+
+// The same sites take their jobs at a capacity that's no limit, and are then given their own.
+fn check_capacity_refusals(percent_full: Int, at_most_one_in: Int) {
+  var refused = 0
+  for seed in 0..3000 {
+    var rng = random.new(u64(seed))
+    (capacity, slots) = (1 + rng.below(8), 6 + rng.below(19))
+    var planner = Planner.new(u32.max_value(), List.filled_by(slots, _ => Price(rng.below(30))))
+    for job in jobs_that_fit(edit rng, capacity, slots, percent_full) { planner.submit(job) }
+    planner.set_capacity(Load(u32(capacity))) catch :no_room { refused += 1 }
+  }
+
+  Console.print("{percent_full}% full: {refused} sites refused their capacity")
+  if refused > 3000 / at_most_one_in { panic("too many capacities that fit were refused") }
+}
+
+// Nights of 48 slots at a depot of 40 vans, whose supply is cut by 10%, from 20 chargers to 18.
+fn check_depot_cuts() {
+  var possible = 0, refused = 0
+  for seed in 0..100 {
+    var rng = random.new(u64(seed))
+    prices = List.filled_by(48, slot => Price(5 + (slot - 28).abs() + rng.below(8)))
+    vans = List.filled_by(40, number => {
+      Job {
+        name: "van {number}",
+        duration: 8 + rng.below(23),
+        deadline: 40 + rng.below(9),
+        load: 7,
+      }
+    })
+
+    if not can_share(vans, chargers: 18) { continue }
+    possible += 1
+    var planner = Planner.new(20 * 7, prices)
+    for van in vans {
+      planner.submit(van) catch :no_room {}
+    }
+
+    planner.set_capacity(18 * 7) catch :no_room { refused += 1 }
+  }
+
+  Console.print("a depot refused {refused} of {possible} cuts that it could meet")
+  if refused > 2 { panic("too many of the depot's cuts were refused") }
+}
+
+// Equal jobs that can stop at any time fit, unless more work is due by some slot than can be done.
+fn can_share(vans: [Job], chargers: Int) -> Bool {
+  for slot in 0..=48 {
+    due = vans.sum(van => max(van.duration - max(van.deadline - slot, 0), 0))
+    if due > chargers * slot { return false }
+  }
+
+  true
 }
 
 // Fills a site with runs, and makes each a job that's due within two slots of the run's end.

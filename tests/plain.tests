@@ -20,6 +20,7 @@ pub type Method =
   | heaviest_for_room
   | tightest_first
   | packed_tightest_first
+  | taking_turns
 
 pub fn Plan.with_job(self, job: Job, prices: [Price]) -> (Plan, Method)? {
   plan = Plan { ..self, entries: @entries + [Entry { job, picture: "" }] }
@@ -68,8 +69,40 @@ fn Plan.making_room(self, prices: [Price]) -> (Plan, Method)? {
 
   order = @least_first(entry => @time_to_spare(entry, prices.size))
   if @in_order(order, prices) is some(fresh) { return (fresh, :tightest_first) }
-  packed = try @in_order(order, prices.map(_ => Price(0)))
-  (packed.settled(prices), :packed_tightest_first)
+  if @in_order(order, prices.map(_ => Price(0))) is some(packed) {
+    return (packed.settled(prices), :packed_tightest_first)
+  }
+
+  filled = try @slot_by_slot(prices.size)
+  (filled.settled(prices), :taking_turns)
+}
+
+// "Fill the slots one at a time from `now`. Runs that must go on come first. Then each other job
+// with work left gets the slot if its load still fits. They go by least time to spare, and then
+// urgency, both as they stand at that slot."
+fn Plan.slot_by_slot(self, forecast_end: Int) -> Plan? {
+  var plan = copy self
+  for edit entry in plan.entries { entry.picture = model.trimmed(@past_of(entry)) }
+
+  for slot in @now..forecast_end {
+    so_far = Plan { ..plan, now: slot }
+    order = so_far.least_first(entry => so_far.time_to_spare(entry, forecast_end))
+    must_go_on = order.filter(index => so_far.owed_by(so_far.entries[index]) > 0)
+    for index in must_go_on + order.filter(other => not must_go_on.has(other)) {
+      entry = so_far.entries[index]
+      if so_far.work_left(entry) > 0 and plan.load_in(slot) + entry.job.load <= @capacity {
+        plan.entries[index].picture = so_far.past_of(entry) + "#"
+      }
+    }
+  }
+
+  if plan.entries.all(entry => entry.meets_its_terms()) { plan } else { none }
+}
+
+fn Entry.meets_its_terms(self) -> Bool {
+  @picture.count("#") == @job.duration
+    and @picture.size <= @job.deadline
+    and model.run_lengths(@picture).all(length => length >= @job.min_run)
 }
 
 pub fn Plan.at_prices(self, prices: [Price]) -> (Plan, Method) {

@@ -71,6 +71,18 @@ pub fn tight_job(edit rng: Rng, name: Str, now: Int) -> Job {
   }
 }
 
+// A job that can usually be interrupted, and is due at about slot 7.
+pub fn depot_job(edit rng: Rng, name: Str) -> Job {
+  Job {
+    name,
+    duration: 2 + rng.below(4),
+    deadline: 6 + rng.below(3),
+    load: Load(u32(1 + rng.below(2))),
+    min_run: 1 + rng.below(2),
+    interruption_penalty: rng.below(3) * 20,
+  }
+}
+
 fn Shape.or_extreme(self, edit rng: Rng, usual: Int, lowest: Int, highest: Int) -> Int {
   if not @is_extreme { return usual }
   match rng.below(6) {

@@ -5,10 +5,13 @@ import offpeak { AmendRefusal, Cost, Job, Load, Planner, Price, Refusal, Report,
 import random { Rng }
 import ../src/model
 import ./plain { Entry, Method, Plan }
-import ./shape { Shape, tight_job }
+import ./shape { Shape, depot_job, tight_job }
 
 // The plain planner tries every way to run a job, so it's only asked about this many slots.
 const plain_limit = 12
+
+// The ways of planning that tight sites often need. Depots need the others.
+const tight_methods: List<Method> = Method.all.filter(method => method != :taking_turns)
 
 data Machine { job: Job, accepted_at: Int, is_on: Bool = false, history: Text }
 
@@ -63,7 +66,7 @@ test "the rules hold at many tight sites, which need every way of planning" {
   set_time_limit(120s)
   var methods = List<Method>()
   for seed in 0..2000 { methods += run_tight_site(u64(seed)).methods }
-  for method in Method.all { expect methods.count(used => used == method) >= 30 }
+  for method in tight_methods { expect methods.count(used => used == method) >= 30 }
 }
 
 test "the rules hold with prices, loads and penalties at the ends of their types" {
@@ -119,7 +122,7 @@ test "the rules hold at many tight sites, whose amendments need every way of pla
     methods += run_tight_site(u64(seed), by_amending: true).amend_methods
   }
 
-  for method in Method.all { expect methods.count(used => used == method) >= 30 }
+  for method in tight_methods { expect methods.count(used => used == method) >= 30 }
 }
 
 test "the rules hold when the capacity is changed" (capacity: Load, is_extreme: Bool, seed: u64) {
@@ -152,7 +155,22 @@ test "the rules hold at many tight sites, whose capacities need every way of pla
   set_time_limit(120s)
   var methods = List<Method?>()
   for seed in 0..2000 { methods += run_squeezed_site(u64(seed)).capacity_methods }
-  for method in Method.all { expect methods.count(used => used == method) >= 30 }
+  for method in tight_methods { expect methods.count(used => used == method) >= 30 }
+}
+
+test "the rules hold at many depots, whose jobs often have to take turns" {
+  set_time_limit(120s)
+  var methods = List<Method>(), amended = List<Method>(), lowered = List<Method?>()
+  for seed in 0..500 {
+    site = run_depot(u64(seed))
+    methods += site.methods
+    amended += site.amend_methods
+    lowered += site.capacity_methods
+  }
+
+  expect methods.count(used => used == :taking_turns) >= 200
+  expect amended.count(used => used == :taking_turns) >= 30
+  expect lowered.count(used => used == some(:taking_turns)) >= 30
 }
 
 // A u8 picks one of the site's jobs, since a generated name would seldom be in use.
@@ -250,6 +268,24 @@ fn run_squeezed_site(seed: u64) -> Site {
 
   for capacity in [Load(6), 5, 4, 3, 2, 3, 4, 5] {
     site.set_capacity(capacity)
+    site.check_plan()
+  }
+
+  site.finish()
+  site
+}
+
+// A site whose jobs all want most of the same few slots. As they run, they ask for more, and the
+// capacity is lowered whenever it can be.
+fn run_depot(seed: u64) -> Site {
+  var rng = random.new(seed)
+  var site = Site.new(6, Shape {}.prices(edit rng, 7))
+  for number in 0..7 {
+    if rng.below(6) == 0 { site.begin_slot() }
+    job = depot_job(edit rng, "job {number}")
+    site.submit(job)
+    if rng.below(2) == 0 { site.amend(job.name, job.duration + 1, job.deadline) }
+    if number >= 3 and site.capacity > 2 { site.set_capacity(site.capacity - 1) }
     site.check_plan()
   }
 
