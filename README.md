@@ -156,19 +156,26 @@ For a new forecast, or a job that fits around the current plan, it makes three p
 
 Of those that fit every job, it keeps the cheapest, and a tie goes to the first.
 
-For a job that doesn't fit around the current plan, it chooses between the last two in the same way. If urgency leaves a job without room, it tries that order again at flat prices, which packs the jobs early, and then improves the result. If there's still no plan, its last resort is the least time to spare, at the real prices and then at flat ones. Only if that fails too does the job get `no_room`.
+For a job that doesn't fit around the current plan, it chooses between the last two in the same way. If urgency leaves a job without room, it tries that order again at flat prices, which packs the jobs early, and then improves the result. If there's still no plan, it goes by the least time to spare, at the real prices and then at flat ones.
+
+Its last resort is to let the jobs *take turns*, by filling the slots one at a time from `now`. Runs that must go on come first. Then each other job with work left gets the slot if its load still fits, by least time to spare and then urgency, as they stand at that slot. If that fits every job, it's improved a job at a time. Only if it doesn't does the job get `no_room`.
 
 A cancellation is planned as a new forecast is. So is an amendment if the job's slots still suit it, which they do if its duration is the same and they end by the new deadline. Otherwise the work that it has left is fitted in all the ways that a new job is.
 
 A new capacity is planned as a new forecast is, if the slots that haven't begun are within it. Otherwise the jobs are planned afresh within it, in the ways that make room for a job that doesn't fit around the current plan.
 
-**No call plans a job more than 27 times,** whatever the prices: once in each of up to 20 rounds of improving, five times afresh, and twice to see whether it can fit at all. If a call uses all 20 rounds, a job may be left that could do better by moving alone, and later calls carry on from there. That has only been seen with long jobs that hem each other in. Of 32,000 plans on drawn sites, none needed more than 8 rounds.
+**No call plans a job more than 28 times,** whatever the prices: once in each of up to 20 rounds of improving, five times afresh, once in turns, and twice to see whether it can fit at all. If a call uses all 20 rounds, a job may be left that could do better by moving alone, and later calls carry on from there. That has only been seen with long jobs that hem each other in. Of 32,000 plans on drawn sites, none needed more than 8 rounds.
 
 Otherwise no job could do better by moving alone, but there are two limits, which test/quality.stet measures:
 - **The plan may not be the cheapest of all.** Over 200 nights with four appliances that can't be interrupted, it cost 1.2% more than the best one on average, and 11% more at worst. Other jobs and prices can do worse.
-- **A job may be refused though some rearrangement would fit it.** On 3,000 small sites with tight deadlines, where every job could fit, 10 of 22,395 jobs were refused when the sites were filled to at least 80%. When they were completely full, it was 987 of 44,337, or 1 in 45, and 3 sites in 10 refused a job. A lower capacity can be refused in the same way, though that isn't measured.
+- **A job may be refused though some rearrangement would fit it.** So may a lower capacity. The table is for 3,000 small sites with tight deadlines, where everything could fit. For its last column, a site takes all its jobs at a far higher capacity, and is then set to its own. A depot of 40 vans refused none of 97 cuts of 10% that it could meet.
 
-Planning one job takes time and memory in proportion to its duration times the slots that it could sit out, and each `submit`, `amend`, `cancel`, `update_forecast` or `set_capacity` plans every unfinished job a few times. With 200 jobs over a week of quarter hours, a call takes a few hundredths of a second. One job that needs half of 10,080 slots takes 0.7 seconds and 50 MB, and one that needs four hours of a day of seconds takes about 25 seconds and 2 GB. A refusal plans each job up to five times, unless a quick test shows that no plan could fit them all.
+| How full the sites are | Jobs refused | Sites that refused a job | Capacities refused |
+|-|-|-|-|
+| At least 80% | 3 of 22,395 | 3 | 3 |
+| Completely | 531 of 44,337, or 1 in 83 | 504, or 1 in 6 | 512, or 1 in 6 |
+
+Planning one job takes time and memory in proportion to its duration times the slots that it could sit out, and each `submit`, `amend`, `cancel`, `update_forecast` or `set_capacity` plans every unfinished job a few times. With 200 jobs over a week of quarter hours, a call takes a few hundredths of a second. One job that needs half of 10,080 slots takes 0.7 seconds and 50 MB, and one that needs four hours of a day of seconds takes about 25 seconds and 2 GB. A refusal tries up to six plans, unless a quick test shows that no plan could fit them all.
 
 A long minimum run adds time in proportion to its length times the slots before the deadline. A planner also keeps the price and the load of every slot that has begun, which is 8 bytes a slot.
 
@@ -193,7 +200,7 @@ These hold after any sequence of calls. A job is *unfinished* until its last sto
 
 **Refusals**
 - A job with a new name is accepted if it fits around the current plan, within the forecast. So is an amendment to an unfinished job, unless the new deadline has passed.
-- A job, an amendment or a capacity never gets `no_room` if planning afresh fits every job: in any of the three orders at the real prices, or by urgency or least time to spare at flat ones.
+- A job, an amendment or a capacity never gets `no_room` if planning afresh fits every job: in any of the three orders at the real prices, or by urgency or least time to spare at flat ones. Nor does it if they fit by taking turns.
 - Every other reason for refusing a job, an amendment or a cancellation is true.
 - A refusal changes nothing.
 
@@ -201,11 +208,12 @@ These hold after any sequence of calls. A job is *unfinished* until its last sto
 - A job is told to start or stop exactly when its plan says so, once, with the stops first. `runs` shows that same plan.
 - Once a slot has begun, its price and its load never change, and nor does whether a job ran in it. `forget_finished` drops only finished jobs, alters no others, and leaves each past slot's load as it was.
 - Every call ends, and none panics, apart from the overflow below.
-- No call plans a job more than 27 times.
+- No call plans a job more than 28 times.
 
 The proofs stop here:
 - `no_room` doesn't mean that no plan exists. Even a capacity that the same jobs were planned within a moment ago can be refused.
 - "Planning afresh" means the package's own code for it. It's proved to sort the jobs in each of the three orders, with their tie rules, and that any plan it gives keeps the rules above. That it follows the order, and only gives up when a job has no room, is only tested.
+- So does "taking turns". Any plan that it gives is proved to keep the rules above. Who gets each slot, and that it only gives up when a job runs out of time, is only tested.
 - `submit`, `amend`, `cancel`, `update_forecast`, `set_capacity`, the reports and `forget_finished` are allowed to panic if a total cost or saving overflows 128 bits. By our own arithmetic, which isn't proved, that would take exabytes of jobs. `new`, `begin_slot`, `runs` and `load_in` have no such exception.
 - They don't limit the time or memory that it takes to plan a job once. A job of tens of thousands of slots can exhaust either, so limit the sizes of jobs and forecasts that come from someone you don't trust.
 - They take Stet's standard library as given.

@@ -244,6 +244,19 @@ fn Booking.until_free_to_stop(self, now: Size) -> [Bool] {
   @is_on[..size]
 }
 
+// Runs the job for some more slots from `start`, after all those that it has.
+pub fn Booking.add_run(edit self, start: Size, slots: SlotCount) {
+  proved require @can_add_run(start, slots, Size.largest())
+  claim @job == old @job and @accepted_at == old @accepted_at and @end() == start + slots
+  claim @is_on.count(on => on) == (old @is_on).count(on => on) + slots
+  claim every slot: Int {
+    @runs_in(slot) == ((old self).runs_in(slot) or start <= slot < start + slots)
+  }
+
+  @is_on.grow_to(start - @accepted_at, false)
+  @is_on.grow_by(slots, true)
+}
+
 // Keeps what's committed, and puts the rest of the job in the cheapest slots that have room.
 // Returns none if it doesn't fit before its deadline and within `prices`.
 pub fn Booking.rebooked(
@@ -307,6 +320,15 @@ pub spec fn Booking.is_complete(self) -> Bool { @is_on.count(on => on) == @job.d
 // When it would end, if the work that has no slots yet came straight after the rest.
 pub spec fn Booking.earliest_end(self) -> Int {
   @accepted_at + @is_on.size + @job.duration - @is_on.count(on => on)
+}
+
+// The job has that much work without slots, the run wouldn't be short, and there's time to finish.
+pub spec fn Booking.can_add_run(self, start: Int, slots: Int, horizon: Int) -> Bool {
+  left = @earliest_end() - @end()
+  @end() <= start
+    and slots <= left
+    and start + left <= min(@job.deadline, horizon)
+    and (slots >= @job.min_run or @runs_in(start - 1))
 }
 
 // The runs are in order, and cover just the slots that it runs in. None is short or late.

@@ -2,7 +2,7 @@
 // The capacity only limits the slots from now on, since earlier ones may have had another.
 
 import ./booking { Booking }
-import ./job { Cost, Load, Price, add_costs }
+import ./job { Cost, Load, Price, SlotCount, add_costs }
 
 pub type Draft {
   pub readonly capacity: Load,
@@ -104,6 +104,23 @@ pub fn Draft.move(edit self, index: Size, take moved: Booking) {
   add_load(edit @loads, @now, @bookings[index], -1)
   add_load(edit @loads, @now, moved, 1)
   @bookings[index] = moved
+}
+
+// Runs a job for some more slots from `start`, if there's room. Returns whether there was.
+pub fn Draft.add_run(edit self, index: Size, start: Size, slots: SlotCount) -> Bool {
+  require index < @bookings.size and start >= @now
+  proved require @bookings[index].can_add_run(start, slots, @horizon())
+  claim follows(self, old self)
+  claim @bookings == (old @bookings).with_item_at(index, @bookings[index])
+  claim @bookings[index].is_on.count(on => on)
+    == (old @bookings)[index].is_on.count(on => on) + if result { slots } else { 0 }
+
+  (from, load) = (start - @now, @bookings[index].job.load)
+  if @loads[from..from + slots].any(taken => taken + load > @capacity) { return false }
+
+  for at in from..from + slots { @loads[at] += load }
+  @bookings[index].add_run(start, slots)
+  true
 }
 
 // Adds a booking's load to the slots from now on, or with a sign of -1 takes it away.

@@ -26,6 +26,13 @@ pub data Job {
   interruption_penalty: Penalty = 0,
 }
 
+// The fewest slots that the job can now run for, if neither this run nor a later one is to be
+// short. A job that was on has already run for its minimum.
+pub fn shortest_stint(job: Job, left: SlotCount, was_on: Bool) -> SlotCount {
+  slots = if was_on { 1 } else { job.min_run }
+  if left - slots < job.min_run { left } else { slots }
+}
+
 // Adds up the costs of several jobs.
 pub fn add_costs(costs: [Cost]) -> Cost {
   claim result == costs.sum()

@@ -6,6 +6,7 @@ import ./booking as bookings { Booking }
 import ./draft { Draft, completes, follows, has_jobs_of, is_within, total_cost }
 import ./hopeless { is_hopeless }
 import ./job { Load, Price }
+import ./turns { in_turns }
 
 // The most rounds of improving in one call. Two jobs that are in each other's way can creep along
 // a slot at a time, for thousands of rounds. Ordinary sites need fewer than half of these.
@@ -81,7 +82,8 @@ pub fn within(current: Draft, capacity: Load, prices: [Price]) -> Draft? {
   rearranged(fixed, prices)
 }
 
-// Makes room by planning every job afresh. Returns none if no order fits them all.
+// Makes room by planning every job afresh, or as a last resort in turns. Returns none if no way
+// fits them all.
 fn rearranged(current: Draft, prices: [Price]) -> Draft? {
   require prices.size == current.horizon()
   claim if result is some(plan) {
@@ -95,7 +97,9 @@ fn rearranged(current: Draft, prices: [Price]) -> Draft? {
     return cheaper(plan, afresh(current, :greatest_load, prices), prices)
   }
 
-  afresh(current, :greatest_load, prices) else fitted(current, :least_time_to_spare, prices)
+  afresh(current, :greatest_load, prices)
+    else fitted(current, :least_time_to_spare, prices)
+    else improved(try in_turns(current), prices)
 }
 
 // Plans every job afresh, and gives up low prices if that's what it takes to fit them all.
@@ -323,15 +327,16 @@ pub spec fn is_settled(plan: Draft, prices: [Price]) -> Bool {
   every index in 0..plan.bookings.size { plan.is_settled(index, prices) }
 }
 
-// One of the ways of planning afresh fits every job.
+// One of the ways of planning afresh, or filling a slot at a time, fits every job.
 pub spec fn fits_afresh(current: Draft, prices: [Price]) -> Bool {
-  require prices.size == current.horizon()
+  require prices.size == current.horizon() <= Size.max_items()
 
   afresh(current, :most_urgent, prices) is not none
     or afresh(current, :most_urgent, flat(prices)) is not none
     or afresh(current, :greatest_load, prices) is not none
     or afresh(current, :least_time_to_spare, prices) is not none
     or afresh(current, :least_time_to_spare, flat(prices)) is not none
+    or in_turns(current) is not none
 }
 
 // The plan costs no more than planning afresh by urgency, or by load, wherever that fits every job.
@@ -345,9 +350,11 @@ pub spec fn is_as_cheap_as_afresh(plan: [Booking], current: Draft, prices: [Pric
   }
 }
 
-// The call searches for each job's cheapest slots no more than this many times.
+// The call plans each job no more than this many times, by a search for its slots or in turns.
 pub spec fn plans_each_job_at_most(times: Int) -> Bool {
-  every index: Size { Draft.cheapest(_, index).calls.size <= times }
+  every index: Size {
+    Draft.cheapest(_, index).calls.size + in_turns.calls.size <= times
+  }
 }
 
 // The call has searched at most once for each of these jobs, and not for any other.
