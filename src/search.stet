@@ -6,7 +6,7 @@
 
 part proofs/search
 
-import ./job { Cost, Job, Price, has_no_short_run }
+import ./job { Cost, Job, Price, has_no_short_run, shortest_stint }
 
 // What's known of a position, for a job that was off in the slot before it and for one that was on.
 // A job that was on has already run for its minimum, since a start takes that many slots at once.
@@ -36,6 +36,10 @@ pub fn cheapest_slots(job: Job, take is_on: List<Bool>, offers: [Price?]) -> Lis
   var left = job.duration - is_on.count(on => on)
   var spare = offers.size - left
   if left < 0 or spare < 0 { return none }
+
+  // Every call plans at flat prices, which would double the time of some if it took a full search.
+  is_flat = offers.all(offer => offer is none or offer == 0)
+  if is_flat and packed_slots(job, is_on, offers) is some(all) { return all }
 
   moves = best_moves(job, offers, left)
   while left > 0 {
@@ -68,6 +72,56 @@ pub fn cheapest_slots(job: Job, take is_on: List<Bool>, offers: [Price?]) -> Lis
         spare -= 1
       }
       :stuck => return none
+    }
+  }
+
+  is_on
+}
+
+// A shortcut to the same answer, for when slots cost nothing. The job runs whenever it can, but if
+// it has a penalty, it only starts where it can finish. If this gives none, it may still fit.
+fn packed_slots(job: Job, before: [Bool], offers: [Price?]) -> List<Bool>? {
+  spec work = job.duration - before.count(on => on)
+  proved require has_no_short_run(before, job.min_run) and are_free(offers) and work >= 0
+  claim if result is some(all) { is_way_to_finish(job, before, offers, all) }
+  claim if result is some(all) { all == before or all.last() == true }
+  claim if result is some(all) and outlook(job, before.size, offers, before) is some(best) {
+    added_cost(job, before.size, offers, all) <= best
+  } by {
+    owes_a_penalty(job, offers, 0, work, before.last() == true)
+  }
+
+  spec owed = least_penalty(job, offers, 0, work, before.last() == true)
+  var is_on = copy before, left = job.duration - before.count(on => on)
+  while left > 0 {
+    invariant before.is_prefix_of(is_on) and is_on.size <= before.size + offers.size
+    invariant is_on.count(on => on) + left == job.duration and 0 <= left <= work
+    invariant left > 0 or is_on == before or is_on.last() == true
+    invariant has_no_short_run(is_on, job.min_run)
+    invariant every at in before.size..is_on.size {
+      if is_on[at] { offers[at - before.size] is not none }
+    }
+
+    // It goes straight on if it can, and otherwise pays for just its last start.
+    invariant if before.last() == true and has_room(offers, 0, work) {
+      is_on.last() == true and is_on.size + left == before.size + work
+    }
+
+    invariant added_cost(job, before.size, offers, is_on) <= if left > 0 { 0 } else { owed }
+    decreases before.size + offers.size - is_on.size
+
+    (at, was_on) = (is_on.size - before.size, is_on.last() == true)
+    if offers.size - at < left or (not was_on and left < job.min_run) { return none }
+
+    is_free = was_on or job.interruption_penalty == 0
+    slots = if is_free { shortest_stint(job, left, was_on) } else { left }
+    if offers[at..at + slots].any(offer => offer is none) {
+      is_on.push(false)
+    } else {
+      is_on.grow_by(slots, true)
+      proof run_adds_its_cost(job, before.size, offers, is_on, is_on.size - slots)
+      proof only_starts_cost(job, offers, at, slots, was_on)
+      left -= slots
     }
   }
 

@@ -32,6 +32,19 @@ test "a job doesn't fit in gaps that are shorter than its minimum" {
   expect search(basic, "", [1, 1, 1]) is none
 }
 
+test "at flat prices, a job with a penalty waits for a gap that holds it, and is split if none does" {
+  costly = Job { ..basic, interruption_penalty: 1 }
+  expect search(basic, "", [0, none, 0, 0, 0, 0]) == "#.###"
+  expect search(costly, "", [0, none, 0, 0, 0, 0]) == "..####"
+  expect search(costly, "#", [0, none, 0, none, 0, 0, 0]) == "##...##"
+  expect search(costly, "", [0, none, 0, 0, none, 0, 0]) == "..##.##"
+}
+
+test "at flat prices, a job stops early if that's the only way to fit its later runs" {
+  long = Job { ..basic, duration: 6, min_run: 2 }
+  expect search(long, "", [0, 0, 0, none, 0, 0, none, 0, 0]) == "##..##.##"
+}
+
 test "the largest prices, load and penalty don't overflow" {
   huge = Job { ..basic, load: u32.max_value(), interruption_penalty: Int.max_value() }
   (low, high) = (i32.min_value(), i32.max_value())
@@ -39,6 +52,7 @@ test "the largest prices, load and penalty don't overflow" {
 }
 
 test "it finds the earliest of the cheapest of all the ways to finish" {
+  is_flat = each(false, true)
   var rng = random.new(1), fitted = 0
   for _ in 0..3000 {
     min_run = 1 + rng.below(3)
@@ -51,7 +65,10 @@ test "it finds the earliest of the cheapest of all the ways to finish" {
       interruption_penalty: rng.below(8),
     }
 
-    prices = List.filled_by(past.size + rng.below(10), _ => Price(rng.below(9) - 2))
+    prices = List.filled_by(
+      past.size + rng.below(10),
+      _ => Price(if is_flat { 0 } else { rng.below(9) - 2 }),
+    )
     offers: List<Price?> =
       prices[past.size..].map(price => if rng.below(6) > 0 { some(price) } else { none })
 

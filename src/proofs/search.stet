@@ -107,3 +107,37 @@ proof fn outlook_is_least(job: Job, before: [Bool], offers: [Price?], way: [Bool
     run_adds_its_cost(job, before.size, offers, way[..next], done)
   }
 }
+
+spec fn are_free(offers: [Price?]) -> Bool {
+  every offer in offers { offer is none or offer == 0 }
+}
+
+// A job with work left has to start again, unless it can go straight on.
+spec fn least_penalty(job: Job, offers: [Price?], at: Int, left: Int, was_on: Bool) -> Int {
+  if left == 0 or (was_on and has_room(offers, at, left)) { 0 } else { job.interruption_penalty }
+}
+
+proof fn only_starts_cost(job: Job, offers: [Price?], at: Int, slots: Int, was_on: Bool) {
+  require are_free(offers)
+  claim run_cost(job, offers, at, slots, was_on)
+    == if was_on { 0 } else { job.interruption_penalty }
+  decreases max(slots, 0)
+
+  if slots > 0 { only_starts_cost(job, offers, at, slots - 1, was_on) }
+}
+
+// Where slots cost nothing, no way to finish costs less than its least_penalty.
+proof fn owes_a_penalty(job: Job, offers: [Price?], at: Int, left: Int, was_on: Bool) {
+  require are_free(offers)
+  claim if least(job, offers, at, left, was_on) is some(cost) {
+    cost >= least_penalty(job, offers, at, left, was_on)
+  }
+
+  decreases max(offers.size - at, 0)
+
+  if left <= 0 or at < 0 or at + left > offers.size { return }
+  slots = if was_on { 1 } else { job.min_run }
+  only_starts_cost(job, offers, at, slots, was_on)
+  owes_a_penalty(job, offers, at + slots, left - slots, true)
+  owes_a_penalty(job, offers, at + 1, left, false)
+}
