@@ -774,3 +774,29 @@ test "running jobs take turns to fit in a lower capacity" {
   expect planner.begin_slot() == [:stop("c")]
   expect planner.begin_slot() == [:stop("b"), :start("c")]
 }
+
+fn with_batch_and_car(interruption_penalty: Penalty) -> Planner {
+  var planner = Planner.new(1, [5, 1, 5, 9])
+  planner.submit(Job { name: "batch", duration: 3, deadline: 4, interruption_penalty })
+  planner.submit(Job { name: "car", duration: 1, deadline: 3 })
+  planner
+}
+
+test "a job gives up the cheapest slot to spare another a penalty" {
+  planner = with_batch_and_car(1_000_000)
+  expect planner.report().planned_cost == 20
+  expect planner.pictures() == [".###", "#"]
+}
+
+test "the plan at flat prices isn't taken if it only ties" {
+  planner = with_batch_and_car(0)
+  expect planner.pictures() == ["#.##", ".#"] and planner.report().planned_cost == 20
+}
+
+test "the plan at flat prices is improved before it's taken" {
+  var planner = Planner.new(1, [9, 3, 1, 2, 2])
+  planner.submit(Job { name: "car", duration: 1, deadline: 3 })
+  planner.submit(Job { name: "batch", duration: 3, deadline: 5, interruption_penalty: 1000 })
+  expect planner.report().planned_cost == 8
+  expect planner.pictures() == [".#", "..###"]
+}
