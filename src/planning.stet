@@ -339,14 +339,19 @@ pub spec fn fits_afresh(current: Draft, prices: [Price]) -> Bool {
     or in_turns(current) is not none
 }
 
-// The plan costs no more than planning afresh by urgency, or by load, wherever that fits every job.
+// The plan costs no more than planning afresh by urgency, at the real prices or at flat ones, or by
+// load, wherever that fits every job.
 pub spec fn is_as_cheap_as_afresh(plan: [Booking], current: Draft, prices: [Price]) -> Bool {
-  require prices.size == current.horizon()
+  require prices.size == current.horizon() <= Size.max_items()
 
-  every priority in [Priority.most_urgent, :greatest_load] {
-    if afresh(current, priority, prices) is some(fresh) {
-      total_cost(plan, prices) <= total_cost(fresh.bookings, prices)
-    }
+  is_as_cheap_as(plan, afresh(current, :most_urgent, prices), prices)
+    and is_as_cheap_as(plan, afresh(current, :most_urgent, flat(prices)), prices)
+    and is_as_cheap_as(plan, afresh(current, :greatest_load, prices), prices)
+}
+
+spec fn is_as_cheap_as(plan: [Booking], other: Draft?, prices: [Price]) -> Bool {
+  if other is some(fresh) {
+    total_cost(plan, prices) <= total_cost(fresh.bookings, prices)
   }
 }
 

@@ -11,6 +11,9 @@ fn main() {
   check_capacity_refusals(percent_full: 80, at_most_one_in: 500)
   check_capacity_refusals(percent_full: 100, at_most_one_in: 5)
   check_costs()
+  check_penalties(penalty: 0, most_on_average: 0.5)
+  check_penalties(penalty: 50, most_on_average: 4.5)
+  check_penalties(penalty: 1000, most_on_average: 7.0)
 }
 
 fn check_refusals(percent_full: Int, at_most_one_in: Int) {
@@ -115,19 +118,32 @@ fn check_costs() {
   var excesses = List<F64>()
   for seed in 0..200 {
     var rng = random.new(u64(seed))
-    prices = List.filled_by(12, hour => Price(5 + 3 * (hour - 7).abs() + rng.below(8)))
-    jobs = appliances(edit rng)
-    var planner = Planner.new(8, prices)
-    for job in jobs { planner.submit(job) }
-
-    best = least_cost(jobs, List.filled(12, 8), prices) else panic("the planner found a plan")
-    excesses.push(100.0 * F64(Int(planner.report().planned_cost) - best) / F64(best))
+    (prices, jobs) = (night(edit rng), appliances(edit rng))
+    excesses.push(excess(jobs, prices, least_cost(jobs, List.filled(12, 8), prices)))
   }
 
+  check_excesses("unbroken jobs", excesses, most_on_average: 2.5)
+}
+
+fn night(edit rng: Rng) -> List<Price> {
+  List.filled_by(12, hour => Price(5 + 3 * (hour - 7).abs() + rng.below(8)))
+}
+
+// How many percent more the plan costs than the best one.
+fn excess(jobs: [Job], prices: [Price], best: Int?) -> F64 {
+  var planner = Planner.new(8, prices)
+  for job in jobs { planner.submit(job) }
+
+  least = best else panic("the planner found a plan")
+  if planner.report().planned_cost < least { panic("the planner beat the best plan") }
+  100.0 * F64(Int(planner.report().planned_cost) - least) / F64(least)
+}
+
+fn check_excesses(title: Str, excesses: [F64], most_on_average: F64) {
   mean = excesses.sum() / F64(excesses.size)
   worst = excesses.max() else panic("there are nights")
-  Console.print("paid {mean.to_fixed(1)}% too much on average, and {worst.to_fixed(0)}% at worst")
-  if mean > 2.5 { panic("the plans cost too much more than the best ones") }
+  Console.print("{title}: {mean.to_fixed(1)}% too much on average, {worst.to_fixed(0)}% at worst")
+  if mean > most_on_average { panic("the plans cost too much more than the best ones") }
 }
 
 // They come in any order, and none can be interrupted.
@@ -160,4 +176,61 @@ fn least_cost(jobs: [Job], free: [Int], prices: [Price]) -> Int? {
   }
 
   costs.min()
+}
+
+// The same kind of night, with two cars that can't charge together, and can be interrupted.
+fn check_penalties(penalty: Int, most_on_average: F64) {
+  var excesses = List<F64>()
+  for seed in 0..1000 {
+    var rng = random.new(u64(seed))
+    prices = night(edit rng)
+    cars = ["car", "van"].map(name => {
+      Job {
+        name,
+        duration: 2 + rng.below(4),
+        deadline: 10 + rng.below(3),
+        load: 7,
+        interruption_penalty: penalty,
+      }
+    })
+
+    excesses.push(excess(cars, prices, least_cost_apart(cars[0], cars[1], prices)))
+  }
+
+  check_excesses("a penalty of {penalty}", excesses, most_on_average)
+}
+
+// The best plan's cost, found by trying every pair of ways to run the jobs that share no slot.
+fn least_cost_apart(first: Job, second: Job, prices: [Price]) -> Int? {
+  others = ways_to_run(second, prices).sorted_by(way => way.cost)
+  totals = ways_to_run(first, prices).filter_map(way => {
+    some(way.cost + (try others.first_where(other => (other.slots & way.slots) == 0)).cost)
+  })
+
+  totals.min()
+}
+
+// `slots` has a bit for each slot in which the job runs.
+data Way { slots: Int, cost: Int }
+
+fn ways_to_run(job: Job, prices: [Price]) -> List<Way> {
+  var ways = List<Way>()
+  for slots in 0..1 << job.deadline {
+    var work = 0, price = 0, starts = 0, was_on = false
+    for slot in 0..job.deadline {
+      is_on = ((slots >> slot) & 1) == 1
+      if is_on {
+        work += 1
+        price += prices[slot]
+        if not was_on { starts += 1 }
+      }
+
+      was_on = is_on
+    }
+
+    cost = price * job.load + (starts - 1) * job.interruption_penalty
+    if work == job.duration { ways.push(Way { slots, cost }) }
+  }
+
+  ways
 }

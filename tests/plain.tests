@@ -21,6 +21,7 @@ pub type Method =
   | tightest_first
   | packed_tightest_first
   | taking_turns
+  | packed_for_less
 
 pub fn Plan.with_job(self, job: Job, prices: [Price]) -> (Plan, Method)? {
   plan = Plan { ..self, entries: @entries + [Entry { job, picture: "" }] }
@@ -64,6 +65,10 @@ pub fn Plan.is_within(self, capacity: Int) -> Bool {
 }
 
 fn Plan.making_room(self, prices: [Price]) -> (Plan, Method)? {
+  @or_packed(try @any_room(prices), prices)
+}
+
+fn Plan.any_room(self, prices: [Price]) -> (Plan, Method)? {
   if @room_by_urgency(prices) is some(usual) { return @or_heaviest_first(usual, prices) }
   if @heaviest_first(prices) is some(fresh) { return (fresh, :heaviest_for_room) }
 
@@ -106,7 +111,7 @@ fn Entry.meets_its_terms(self) -> Bool {
 }
 
 pub fn Plan.at_prices(self, prices: [Price]) -> (Plan, Method) {
-  @or_heaviest_first(@kept_or_by_urgency(prices), prices)
+  @or_packed(@or_heaviest_first(@kept_or_by_urgency(prices), prices), prices)
 }
 
 // What's left of the plan when a job is canceled, before any other job moves.
@@ -144,6 +149,15 @@ fn Plan.or_heaviest_first(self, usual: (Plan, Method), prices: [Price]) -> (Plan
   }
 
   usual
+}
+
+// "Also plan afresh by urgency at flat prices. If that fits every job and, as it stands, is
+// strictly cheaper at the real prices than the plan that would otherwise be kept, improve it, and
+// take it."
+fn Plan.or_packed(self, usual: (Plan, Method), prices: [Price]) -> (Plan, Method) {
+  packed = @by_the_spec(prices.map(_ => Price(0))) else return usual
+  if packed.cost(prices) >= usual.0.cost(prices) { return usual }
+  (packed.settled(prices), :packed_for_less)
 }
 
 fn Plan.heaviest_first(self, prices: [Price]) -> Plan? {

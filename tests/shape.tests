@@ -7,6 +7,8 @@ pub data Shape {
   capacity: Load = 3,
   // No forecast reaches further ahead than this. Jobs are longer, and more, in proportion.
   lookahead: Int = 12,
+  // A penalty is usually nothing, this much or twice this much.
+  penalty_step: Int = 2,
   // Whether prices, loads, penalties and deadlines go to the ends of their types.
   is_extreme: Bool = false,
   // Whether jobs are changed after they're accepted.
@@ -31,7 +33,7 @@ pub fn Shape.job(self, edit rng: Rng, now: Int) -> Job {
     deadline: @or_extreme(edit rng, deadline, Int.min_value(), Int.max_value()),
     load: u32(@or_extreme(edit rng, 1 + rng.below(@capacity), 1, u32.max_value())),
     min_run: 1 + rng.below(min(duration, @lookahead / 4)),
-    interruption_penalty: @or_extreme(edit rng, rng.below(3) * 2, 0, Int.max_value()),
+    interruption_penalty: @or_extreme(edit rng, rng.below(3) * @penalty_step, 0, Int.max_value()),
   }
 }
 

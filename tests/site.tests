@@ -10,8 +10,9 @@ import ./shape { Shape, depot_job, tight_job }
 // The plain planner tries every way to run a job, so it's only asked about this many slots.
 const plain_limit = 12
 
-// The ways of planning that tight sites often need. Depots need the others.
-const tight_methods: List<Method> = Method.all.filter(method => method != :taking_turns)
+// The ways of planning that tight sites often need. The others have sites of their own.
+const tight_methods: List<Method> =
+  Method.all.filter(method => method is not :taking_turns | :packed_for_less)
 
 data Machine { job: Job, accepted_at: Int, is_on: Bool = false, history: Text }
 
@@ -171,6 +172,21 @@ test "the rules hold at many depots, whose jobs often have to take turns" {
   expect methods.count(used => used == :taking_turns) >= 200
   expect amended.count(used => used == :taking_turns) >= 30
   expect lowered.count(used => used == some(:taking_turns)) >= 30
+}
+
+test "the rules hold at many sites with high penalties, where flat prices often cost less" {
+  set_time_limit(120s)
+  shape = Shape { penalty_step: 1000, has_changes: true, has_new_capacities: true }
+  var methods = List<Method>(), amended = List<Method>(), resized = List<Method?>()
+  for seed in 0..600 {
+    site = run_site(shape, u64(seed))
+    methods += site.methods
+    amended += site.amend_methods
+    resized += site.capacity_methods
+  }
+
+  expect methods.count(used => used == :packed_for_less) >= 30
+  expect amended.has(:packed_for_less) and resized.has(some(:packed_for_less))
 }
 
 // A u8 picks one of the site's jobs, since a generated name would seldom be in use.
