@@ -13,7 +13,7 @@
 6. The starts and stops that I'm given carry out the plan exactly, with each slot's stops first.
 7. The saving that I'm told is what starting immediately would cost, less what the plan costs with its penalties. Work that's dropped is no saving.
 8. I never get `no_room` for a job or an amendment that fits around the current plan, for a capacity that the current plan is within, or when the jobs fit by planning afresh in any of the ways in README.md's "How it plans", or by filling the slots one at a time as it describes.
-9. After a job, an amendment, a forecast or a capacity is accepted, or an unfinished job is canceled, my plan costs no more than planning afresh by urgency, or by greatest load, wherever that fits every job.
+9. After a job, an amendment, a forecast or a capacity is accepted, or an unfinished job is canceled, my plan costs no more at the real prices than planning afresh by urgency, by greatest load, or by urgency at flat prices, wherever that fits every job.
 10. Canceling a job that the planner holds, or only giving an unfinished one a later deadline, is never refused. The work that remains then costs no more in total than it did in the old plan.
 11. A refusal changes nothing.
 12. Raising the capacity is never refused, and never makes my plan dearer.

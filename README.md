@@ -150,7 +150,7 @@ To plan *afresh*, it takes the unfinished jobs in some order, and gives each its
 | Least time to spare | The job with the fewest slots from `now` to its deadline, or to the forecast's end if that's sooner, less its work left. Ties go by urgency. |
 
 For a new forecast, or a job that fits around the current plan, it makes three plans:
-1. The current plan, improved a job at a time: first by urgency, and then sweeping backward and forward by when the jobs finish, until none moves or the call has used its 20 rounds.
+1. The current plan, improved a job at a time: first by urgency, and then sweeping backward and forward by when the jobs finish, until none moves or it has had 12 rounds.
 2. Afresh by urgency.
 3. Afresh by greatest load.
 
@@ -160,14 +160,16 @@ For a job that doesn't fit around the current plan, it chooses between the last 
 
 Its last resort is to let the jobs *take turns*, by filling the slots one at a time from `now`. Runs that must go on come first. Then each other job with work left gets the slot if its load still fits, by least time to spare and then urgency, as they stand at that slot. If that fits every job, it's improved a job at a time. Only if it doesn't does the job get `no_room`.
 
+Either way, it also plans afresh by urgency at flat prices, where each job runs as early as it can without a penalty that it could avoid. If that fits every job and, as it stands, is strictly cheaper at the real prices than the plan that was chosen, it's improved and taken instead.
+
 A cancellation is planned as a new forecast is. So is an amendment if the job's slots still suit it, which they do if its duration is the same and they end by the new deadline. Otherwise the work that it has left is fitted in all the ways that a new job is.
 
 A new capacity is planned as a new forecast is, if the slots that haven't begun are within it. Otherwise the jobs are planned afresh within it, in the ways that make room for a job that doesn't fit around the current plan.
 
-**No call plans a job more than 28 times,** whatever the prices: once in each of up to 20 rounds of improving, five times afresh, once in turns, and twice to see whether it can fit at all. If a call uses all 20 rounds, a job may be left that could do better by moving alone, and later calls carry on from there. That has only been seen with long jobs that hem each other in. Of 32,000 plans on drawn sites, none needed more than 8 rounds.
+**No call plans a job more than 28 times,** whatever the prices: once in each of up to 20 rounds of improving, five times afresh, once in turns, and twice to see whether it can fit at all. The rounds that the current plan doesn't use at first go to the plan that's taken, if it still needs them. If a call uses all 20, a job may be left that could do better by moving alone, and later calls carry on from there. That has only been seen with long jobs that hem each other in. Of 32,000 plans on drawn sites, none needed more than 8 rounds.
 
 Otherwise no job could do better by moving alone, but there are two limits, which test/quality.stet measures:
-- **The plan may not be the cheapest of all.** Over 200 nights with four appliances that can't be interrupted, it cost 1.2% more than the best one on average, and 11% more at worst. Other jobs and prices can do worse.
+- **The plan may not be the cheapest of all.** Over 200 nights with four appliances that can't be interrupted, it cost 1.2% more than the best one on average, and 11% more at worst. Over 1,000 nights with two cars that can be interrupted but can't charge together, it cost no more than the best with no penalty. With a penalty of 50 it cost 3.6% more on average and 14% at worst, and with 1,000 it was 6.1% and 37%. Other jobs and prices can do worse. In particular, a plan can pay an avoidable penalty of any size, if the plan at flat prices doesn't fit or pays one too.
 - **A job may be refused though some rearrangement would fit it.** So may a lower capacity. The table is for 3,000 small sites with tight deadlines, where everything could fit. For its last column, a site takes all its jobs at a far higher capacity, and is then set to its own. A depot of 40 vans refused none of 97 cuts of 10% that it could meet.
 
 | How full the sites are | Jobs refused | Sites that refused a job | Capacities refused |
@@ -195,7 +197,7 @@ These hold after any sequence of calls. A job is *unfinished* until its last sto
 - At the new prices, a new forecast's plan costs no more than keeping the old one, with penalties counted.
 - Raising the capacity, or setting any that the plan is within, is never refused, and never makes the plan dearer.
 - Canceling a job that the planner holds, or only giving an unfinished one a later deadline, is never refused. The work that remains then costs no more in total than it did in the old plan.
-- After a job, an amendment, a forecast or a capacity is accepted, or an unfinished job is canceled, no job could do better by moving alone, unless the call used all 20 rounds. Either way, the plan costs no more than planning afresh by urgency, or by greatest load, wherever that fits every job at the real prices.
+- After a job, an amendment, a forecast or a capacity is accepted, or an unfinished job is canceled, no job could do better by moving alone, unless the call used all 20 rounds. Either way, the plan costs no more than planning afresh by urgency, or by greatest load, wherever that fits every job at the real prices. Nor does it cost more, at the real prices, than the plan by urgency at flat ones, wherever that fits every job.
 - A report's costs and saving are exact.
 
 **Refusals**

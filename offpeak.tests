@@ -718,17 +718,32 @@ fn with_creeping_jobs() -> Planner {
   planner
 }
 
+// Prices that rise and fall each day, and are 1 lower than the day before.
+fn falling_week() -> List<Price> {
+  List.filled_by(420, slot => Price(1000 + 2 * min(slot % 60, 60 - slot % 60) - slot / 60))
+}
+
 test "a call that runs out of rounds keeps what it gained, and the next one carries on" {
   var planner = with_creeping_jobs()
   expect planner.runs("kiln") == [Run { start: 69, end: 129 }]
 
-  daily = List.filled_by(420, slot => Price(1000 + 2 * min(slot % 60, 60 - slot % 60) - slot / 60))
+  // A dearer first day keeps the plan at flat prices from winning.
+  var daily = falling_week()
+  for slot in 0..60 { daily[slot] += 2 }
   planner.update_forecast(4, daily)
   expect planner.runs("kiln") == [Run { start: 79, end: 139 }]
 
   cost = planner.report().planned_cost
   planner.update_forecast(4, daily)
   expect planner.report().planned_cost < cost
+}
+
+test "jobs that creep leave some rounds for the plan at flat prices" {
+  var planner = with_creeping_jobs()
+  planner.submit(Job { name: "lamp", duration: 1, deadline: 424 })
+  planner.update_forecast(4, falling_week())
+  expect planner.runs("batch")?.size == 1
+  expect planner.runs("lamp") == [Run { start: 364, end: 365 }]
 }
 
 fn Planner.pictures(self) -> List<Text> { @bookings.map(booking => @picture(booking.job.name)) }

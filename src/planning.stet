@@ -12,6 +12,10 @@ import ./turns { in_turns }
 // a slot at a time, for thousands of rounds. Ordinary sites need fewer than half of these.
 const max_rounds = 20
 
+// The most of those that the current plan gets before it's compared with others. The rest are for
+// whichever wins, so that a plan at flat prices is never taken without being improved.
+const max_first_rounds = 12
+
 // Which job chooses first, when they're all planned afresh. Ties go by urgency.
 type Priority = most_urgent | greatest_load | least_time_to_spare
 
@@ -34,13 +38,15 @@ pub fn admitted(current: Draft, index: Size, prices: [Price]) -> Draft? {
       and total_cost(plan.bookings, prices) <= total_cost(current.bookings, prices)
   }
 
+  claim plans_each_job_at_most(max_rounds + 8)
+
   // A job whose slots still suit it isn't moved for nothing.
   if current.bookings[index].work_left(prices.size) == 0 { return revised(current, prices) }
 
   if current.cheapest(index, prices) is some(booking) {
     var plan = copy current
     plan.move(index, booking)
-    return kept_or_afresh(improved(plan, prices), current, prices)
+    return kept_or_afresh(plan, current, prices)
   }
 
   // Going by load could plan nearly every job before it found that a light, urgent one has no room.
@@ -70,6 +76,7 @@ pub fn within(current: Draft, capacity: Load, prices: [Price]) -> Draft? {
   }
 
   claim if result is none and start is some(from) { not fits_afresh(from, prices) }
+  claim plans_each_job_at_most(max_rounds + 7)
 
   if current.with_capacity(capacity) is some(kept) { return revised(kept, prices) }
   fixed = try current.committed(capacity)
@@ -92,31 +99,27 @@ fn rearranged(current: Draft, prices: [Price]) -> Draft? {
 
   claim if result is none { not fits_afresh(current, prices) }
   claim if result is some(plan) { is_as_cheap_as_afresh(plan.bookings, current, prices) }
+  claim plans_each_job_at_most(max_rounds + 6)
 
-  if fitted(current, :most_urgent, prices) is some(plan) {
-    return cheaper(plan, afresh(current, :greatest_load, prices), prices)
+  if afresh(current, :most_urgent, prices) is some(plan) {
+    best = cheaper(plan, afresh(current, :greatest_load, prices), prices)
+    packed = packed_for_less(best, current, prices) else return best
+    return improved(packed, prices)
   }
 
-  afresh(current, :greatest_load, prices)
-    else fitted(current, :least_time_to_spare, prices)
-    else improved(try in_turns(current), prices)
-}
-
-// Plans every job afresh, and gives up low prices if that's what it takes to fit them all.
-fn fitted(current: Draft, priority: Priority, prices: [Price]) -> Draft? {
-  require prices.size == current.horizon()
-  claim if result is some(plan) {
-    completes(plan, current) and (is_settled(plan, prices) or uses_every_round())
+  if afresh(current, :most_urgent, flat(prices)) is some(packed) {
+    return cheaper(improved(packed, prices), afresh(current, :greatest_load, prices), prices)
   }
 
-  if afresh(current, priority, prices) is some(plan) { return plan }
+  if afresh(current, :greatest_load, prices) is some(plan) { return plan }
+  if afresh(current, :least_time_to_spare, prices) is some(plan) { return plan }
 
-  // Chasing low prices leaves gaps that are too short to use. With flat prices, every job runs as
-  // early as it can without paying a penalty that it could avoid, which tends to close them.
-  packed = try afresh(current, priority, flat(prices))
-  improved(packed, prices)
+  last_resort = afresh(current, :least_time_to_spare, flat(prices)) else in_turns(current)
+  improved(try last_resort, prices)
 }
 
+// Chasing low prices leaves gaps that are too short to use. With flat prices, every job runs as
+// early as it can without paying a penalty that it could avoid, which tends to close them.
 fn flat(prices: [Price]) -> List<Price> { List.filled(prices.size, Price(0)) }
 
 // Returns the best plan that's found for these prices.
@@ -126,17 +129,42 @@ pub fn revised(current: Draft, prices: [Price]) -> Draft {
   claim completes(result, current) and (is_settled(result, prices) or uses_every_round())
   claim total_cost(result.bookings, prices) <= total_cost(current.bookings, prices)
   claim is_as_cheap_as_afresh(result.bookings, current, prices)
+  claim plans_each_job_at_most(max_rounds + 3)
 
-  kept_or_afresh(improved(current, prices), current, prices)
+  kept_or_afresh(current, current, prices)
 }
 
 // Planning afresh can strand a job or cost more, so it has to beat the plan that would be kept.
-fn kept_or_afresh(take kept: Draft, current: Draft, prices: [Price]) -> Draft {
-  require prices.size == current.horizon() == kept.horizon()
+fn kept_or_afresh(kept: Draft, current: Draft, prices: [Price]) -> Draft {
+  require prices.size == current.horizon()
+  proved require completes(kept, current)
+  claim completes(result, current) and (is_settled(result, prices) or uses_every_round())
+  claim total_cost(result.bookings, prices) <= total_cost(kept.bookings, prices)
   claim is_as_cheap_as_afresh(result.bookings, current, prices)
+  claim plans_each_job_at_most(max_rounds + 3)
 
-  best = cheaper(kept, afresh(current, :most_urgent, prices), prices)
-  cheaper(best, afresh(current, :greatest_load, prices), prices)
+  var best = copy kept
+  rounds_used = improve(edit best, prices, max_first_rounds)
+  best = cheaper(best, afresh(current, :most_urgent, prices), prices)
+  best = cheaper(best, afresh(current, :greatest_load, prices), prices)
+
+  if packed_for_less(best, current, prices) is some(packed) {
+    best = packed
+  } else if rounds_used < max_first_rounds {
+    return best
+  }
+
+  _ = improve(edit best, prices, max_rounds - rounds_used)
+  best
+}
+
+// The plan by urgency at flat prices, if as it stands it's cheaper than the best so far. It can be,
+// since a job that chases a low price may split another, whose penalty dwarfs what that saved.
+fn packed_for_less(best: Draft, current: Draft, prices: [Price]) -> Draft? {
+  require prices.size == current.horizon() == best.horizon()
+
+  packed = try afresh(current, :most_urgent, flat(prices))
+  if packed.cost(prices) < best.cost(prices) { packed } else { none }
 }
 
 // A tie goes to the first plan, so that no job is moved for nothing.
@@ -148,33 +176,46 @@ fn cheaper(take first: Draft, take second: Draft?, prices: [Price]) -> Draft {
   if other.cost(prices) < first.cost(prices) { other } else { first }
 }
 
-// Moves one job at a time, until none can do better in the capacity that the others leave, or the
-// rounds run out.
-//
-// The first round goes by urgency. A job that moves often frees room for its neighbor in time, so
-// later rounds sweep the plan backward and forward in turn. That shifts a whole queue in one round,
-// where a fixed order could take a round for each job.
+// Improves a plan in a call that improves no other, and so has all of its rounds.
 fn improved(current: Draft, prices: [Price]) -> Draft {
   require prices.size == current.horizon()
   proved require every booking in current.bookings { booking.is_complete() }
   claim completes(result, current) and (is_settled(result, prices) or uses_every_round())
   claim total_cost(result.bookings, prices) <= total_cost(current.bookings, prices)
-  claim plans_each_job_at_most(max_rounds)
 
-  urgent_first = by_urgency(current)
-  var order = copy urgent_first, plan = copy current
-  for round in 0..max_rounds {
+  var plan = copy current
+  _ = improve(edit plan, prices, max_rounds)
+  plan
+}
+
+// Moves one job at a time, until none can do better in the capacity that the others leave, or the
+// rounds run out. Returns how many it used.
+//
+// The first round goes by urgency. A job that moves often frees room for its neighbor in time, so
+// later rounds sweep the plan backward and forward in turn. That shifts a whole queue in one round,
+// where a fixed order could take a round for each job.
+fn improve(edit plan: Draft, prices: [Price], rounds: Size) -> Size {
+  require prices.size == plan.horizon()
+  proved require plan.is_complete()
+  claim completes(plan, old plan) and (is_settled(plan, prices) or result == rounds)
+  claim total_cost(plan.bookings, prices) <= total_cost((old plan).bookings, prices)
+  claim improve_once.calls.size == result and result <= rounds
+  claim plans_each_job_at_most(result)
+
+  urgent_first = by_urgency(plan)
+  var order = copy urgent_first
+  for round in 0..rounds {
     // Each round leaves a whole plan, with the same jobs, past and capacity.
-    invariant completes(plan, current)
-    invariant total_cost(plan.bookings, prices) <= total_cost(current.bookings, prices)
+    invariant completes(plan, old plan)
+    invariant total_cost(plan.bookings, prices) <= total_cost((old plan).bookings, prices)
     invariant lists_unfinished(order, plan) and lists_unfinished(urgent_first, plan)
     invariant improve_once.calls.size == round and plans_each_job_at_most(round)
 
-    if not improve_once(edit plan, order, prices) { break }
+    if not improve_once(edit plan, order, prices) { return round + 1 }
     order = by_end(plan, urgent_first, is_backward: round % 2 == 0)
   }
 
-  plan
+  rounds
 }
 
 // One round, in which each job moves to its cheapest slots if it gains. Returns whether any did.
