@@ -160,6 +160,15 @@ fn best_moves(job: Job, offers: [Price?], work: Size) -> List<List<ByState<Move>
 
       at = offers.size - spare - left
       rest = costs[left].was_off
+
+      // This only saves time. On a crowded site, most slots have no room.
+      if offers[at] is none {
+        (move, _) = cheaper(none, rest)
+        row[left] = ByState { was_off: move, was_on: move }
+        costs[left].was_on = rest
+        continue
+      }
+
       go_on = both(slot_cost(job, offers[at]), costs[left - 1].was_on)
       start = if left < job.min_run {
         none
