@@ -35,4 +35,4 @@
 - A forecast's prices for slots that have begun are ignored, and a slot that it leaves out keeps its price.
 - Slots can still begin after the forecast has run out. New jobs are refused until there are enough prices again.
 - A finished job keeps its name, and counts in the report, until `forget_finished` is called after its last stop.
-- A site's calls together may take half as long again as planning by urgency alone, and its refusals three times as long. That's no limit on a single call. Amending, canceling or setting the capacity takes about as long as submitting.
+- A refusal takes at most about twice as long as accepting a job of that size on the same site. Amending, canceling or setting the capacity takes about as long as submitting.

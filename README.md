@@ -177,7 +177,7 @@ Otherwise no job could do better by moving alone, but there are two limits, whic
 | At least 80% | 3 of 22,395 | 3 | 3 |
 | Completely | 531 of 44,337, or 1 in 83 | 504, or 1 in 6 | 512, or 1 in 6 |
 
-Planning one job takes time and memory in proportion to its duration times the slots that it could sit out, and each `submit`, `amend`, `cancel`, `update_forecast` or `set_capacity` plans every unfinished job a few times. With 200 jobs over a week of quarter hours, a call takes a few hundredths of a second. One job that needs half of 10,080 slots takes 0.7 seconds and 50 MB, and one that needs four hours of a day of seconds takes about 25 seconds and 2 GB. A refusal tries up to six plans, unless a quick test shows that no plan could fit them all.
+Planning one job takes time and memory in proportion to its duration times the slots that it could sit out, and each `submit`, `amend`, `cancel`, `update_forecast` or `set_capacity` plans every unfinished job a few times. With 200 jobs over a week of quarter hours, a call takes a few hundredths of a second. One job that needs half of 10,080 slots takes 0.7 seconds and 50 MB, and one that needs four hours of a day of seconds takes about 25 seconds and 2 GB. A refusal tries up to six plans, unless a quick test shows that no plan could fit them all, and takes at most about twice as long as accepting a job of that size on the same site.
 
 A long minimum run adds time in proportion to its length times the slots before the deadline. A planner also keeps the price and the load of every slot that has begun, which is 8 bytes a slot.
 

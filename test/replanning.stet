@@ -1,6 +1,7 @@
 // Checks that a new forecast or capacity, an amendment or a cancellation takes about as long as a
-// forecast that changes nothing, which only has to plan each job two or three times, and that a
-// hopeless call is refused in far less. Comparing two times leaves out the speed of the machine.
+// forecast that changes nothing, which only has to plan each job a few times, that a
+// hopeless call is refused in far less, and that no refusal takes much longer than accepting a job.
+// Comparing two times leaves out the speed of the machine.
 
 import offpeak {
   AmendRefusal, CancelRefusal, CapacityRefusal, ForecastGap, Job, Load, Planner, Price, Refusal,
@@ -10,12 +11,18 @@ import random { Rng }
 // The most times longer that it may take. It's usually under 5, so there's room for a busy machine.
 const slowdown_limit = 25
 
+// A refusal may take about twice as long as accepting a job, and the rest is for a busy machine.
+const refusal_limit = 3
+
 fn main() {
   for seed in 0..24 { random_site(u64(seed)) }
   tight_queue()
   creeping_jobs()
   hopeless_jobs()
   hopeless_capacities()
+  refused_taxi()
+  refused_by_a_queue()
+  for seed in 0..24 { random_refusals(u64(seed)) }
 }
 
 // Each job is due a slot after its place in the queue, so it can only move once the next one has.
@@ -116,6 +123,62 @@ fn check_refusal(planner: Planner, prices: [Price], job: Job) {
   })
 
   if micros > micros_to_replan(planner, prices) / 10 { panic("{job.name} was slow to be refused") }
+}
+
+// No quick test shows that the taxi can't fit, and going by load plans all the vans before it.
+fn refused_taxi() {
+  var planner = Planner.new(11, List.filled_by(10_080, slot => Price(20_000 - slot)))
+  for number in 0..10 {
+    planner.submit(Job { name: "van {number}", duration: 480, deadline: 10_080, load: 11 })
+  }
+
+  planner.submit(Job { name: "car", duration: 120, deadline: 180, load: 7 })
+  check_against_accepting("the taxi", planner, Job {
+    name: "taxi",
+    duration: 90,
+    deadline: 180,
+    load: 7,
+  })
+}
+
+// Every way of making room gets as far as the last job before it gives up.
+fn refused_by_a_queue() {
+  var planner = Planner.new(3, List.filled_by(401, slot => Price(slot)))
+  job = Job { name: "one more", duration: 1, deadline: 400, load: 2 }
+  for number in 0..400 { planner.submit(Job { ..job, name: "job {number}" }) }
+  check_against_accepting("a full queue", planner, job)
+}
+
+// A crowded site is offered copies of its last job, until it refuses one.
+fn random_refusals(seed: u64) {
+  var rng = random.new(seed)
+  capacity = 1 + rng.below(4)
+  jobs = crowded_jobs(edit rng, capacity)
+  last = jobs.last() else panic("there are jobs")
+  var planner = Planner.new(Load(u32(capacity)), curve(edit rng, last.deadline + 10))
+  for job in jobs {
+    planner.submit(job) catch :no_room {}
+  }
+
+  for number in 0..1000 {
+    job = Job { ..last, name: "copy {number}" }
+    planner.submit(job) catch :no_room {
+      return check_against_accepting("site {seed}", planner, job)
+    }
+  }
+
+  panic("site {seed} never refused a job")
+}
+
+// Times refusing a job, against accepting the same one with no deadline.
+fn check_against_accepting(title: Str, planner: Planner, job: Job) {
+  to_accept = least_micros(planner, trial => trial.submit(Job { ..job, deadline: Int.max_value() }))
+  to_refuse = least_micros(planner, trial => {
+    trial.submit(job) catch :no_room { return }
+    panic("{title}: {job.name} was accepted")
+  })
+
+  if to_refuse > refusal_limit * to_accept { panic("{title}: a job was slow to be refused") }
 }
 
 // A crowded site, with any kind of job, whose prices change from one curve to others.
