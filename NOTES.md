@@ -1,8 +1,7 @@
 # Notes
 
 ## Open questions about the spec
-- **What if the jobs don't fit in a lower capacity?** The ticket doesn't say. The call fails with `no_room`, and the old capacity and plan stay, since going ahead would break rule 1, 2 or 3. So a caller whose supply really has dropped has to amend or cancel jobs, or wait for a minimum run to end, and try again.
-- **What does an amendment get if the job is heavier than the capacity?** That can happen if the capacity is lowered during the job's last slot, and it's then extended. It gets `no_room`, since adding `over_capacity` to `AmendRefusal` would stop programs that list its cases from building.
+- **Does "calls may take half as long again as today" limit each call, or a site's calls together?** It's taken to mean together, as the earlier promise did. A call that takes the plan at flat prices, or lets the jobs take turns, has to improve that plan too, and can take several times as long as it would without.
 
 ## Rules that must always hold
 1. My jobs together never draw more than the capacity, in any slot. Once the capacity has changed, no slot from then on is planned to draw more than the new one. A slot that has begun goes by the capacity that it began with.
@@ -23,6 +22,8 @@
 - Of equally cheap slots, a job takes the earliest. A new forecast, a cancellation, a capacity that the plan is within, or an amendment that the job's slots still suit, moves nothing unless the plan gets cheaper. Slots still suit if the duration is the same and they end by the new deadline.
 - Accepting a job, an amendment or a lower capacity may move jobs to dearer slots.
 - A new capacity holds from the first slot that hasn't begun, until another is set, and later calls go by it. Only those slots decide whether the plan is within it. If the plan isn't, the jobs are planned afresh in the ways that make room for a new job. Setting it gives no commands.
+- A capacity can't be forced. If the jobs don't fit in it, the call fails with `no_room`, and jobs go on starting by the old one.
+- More work for a job that's heavier than the capacity gets `no_room`, since adding `over_capacity` to `AmendRefusal` would stop programs that list its cases from building.
 - A job whose duration is less than its minimum run is refused, and a running job with less than a minimum run left isn't interrupted.
 - If there are several reasons to refuse a job, the refusal gives the first that `Refusal` lists. For an amendment, it's the first that `AmendRefusal` lists.
 - An amended job keeps its other terms, the slot in which it was accepted, and its place in ties. It can be amended until its last stop has been issued.

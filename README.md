@@ -62,6 +62,8 @@ A duration, a minimum run, a load and the capacity are each at least 1, and a pe
 | `report()`, `report_for(name)` | Give the planned cost, the cost of starting immediately and the saving, as `i128`s. |
 | `forget_finished()` | Drops finished jobs and returns their report. Call it now and then in a program that keeps running. |
 
+**A job that's in no hurry can fill a short forecast, and get an urgent one refused** with `no_room`, since prices are never guessed, and every job is planned within the forecast. To avoid that, extend the forecast with high estimates. They count in reports until a later forecast replaces them.
+
 The planner assumes that its commands are carried out. The package has no call that saves a planner across a restart.
 
 ## Changing a job
@@ -138,7 +140,7 @@ The new capacity holds from the first slot that hasn't begun, until you set anot
 
 A higher capacity, or any that the plan is already within, is never refused, and moves nothing unless the plan gets cheaper. Any other may move jobs to dearer slots, or interrupt them.
 
-**A lower capacity can be refused,** with `no_room`, since the planner never drops a job, misses a deadline or cuts a minimum run short. The old capacity and plan then stay in force. If your supply really has dropped, amend or cancel some jobs, or wait for a minimum run to end, and set it again.
+**A lower capacity can be refused,** with `no_room`, since the planner never drops a job, misses a deadline or cuts a minimum run short. A capacity can't be forced. The old capacity and plan then stay in force, so **jobs go on starting by the old capacity,** and carrying out the commands can overdraw a supply that really has dropped. In that case, amend or cancel some jobs, or wait for a minimum run to end, and set it again.
 
 ## How it plans
 To plan *afresh*, it takes the unfinished jobs in some order, and gives each its cheapest slots in the capacity that remains. That leaves alone the slots that have begun, and the rest of a minimum run that's under way. If a running job would then have too little left for a separate run, it has to go straight on, so those slots are set aside too. There are three orders:

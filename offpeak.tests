@@ -815,3 +815,17 @@ test "the plan at flat prices is improved before it's taken" {
   expect planner.report().planned_cost == 8
   expect planner.pictures() == [".#", "..###"]
 }
+
+test "a high estimate makes room in a short forecast, and counts until it's replaced" {
+  var planner = Planner.new(1, [1, 1, 1, 1])
+  planner.submit(Job { name: "backup", duration: 4, deadline: 1000 })
+  car = Job { name: "car", duration: 1, deadline: 2 }
+  expect planner.submit(car) fails :no_room
+
+  planner.update_forecast(4, [99])
+  planner.submit(car)
+  expect planner.pictures() == [".####", "#"] and planner.report().planned_cost == 103
+
+  planner.update_forecast(4, [2])
+  expect planner.pictures() == [".####", "#"] and planner.report().planned_cost == 6
+}
