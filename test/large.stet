@@ -14,6 +14,7 @@ fn main() {
   timed("the same job, amended and canceled as it runs", () => long_job_changed())
   timed("200 jobs over a week of quarter hours, each amended or canceled", () => changed_week())
   timed("200 jobs over a week of quarter hours, under 50 capacities", () => throttled_week())
+  timed("three jobs that take turns through a week of minutes", () => long_turns())
   timed("a year of quarter hours, with 20 jobs and a forecast each day", () => year())
 }
 
@@ -101,6 +102,19 @@ fn throttled_week() {
     }
 
     _ = planner.begin_slot()
+  }
+}
+
+// Each needs two thirds of the week, and only two can run at once.
+fn long_turns() {
+  var rng = random.new(4)
+  var planner = Planner.new(2, forecast(edit rng, 10_080))
+  for name in ["a", "b", "c"] {
+    planner.submit(Job { name, duration: 6720, deadline: 10_080 })
+  }
+
+  for slot in 0..10_080 {
+    if planner.load_in(slot) != 2 { panic("slot {slot} isn't just full") }
   }
 }
 
