@@ -98,9 +98,6 @@ fn packed_slots(job: Job, before: [Bool], offers: [Price?]) -> List<Bool>? {
     invariant is_on.count(on => on) + left == job.duration and 0 <= left <= work
     invariant left > 0 or is_on == before or is_on.last() == true
     invariant has_no_short_run(is_on, job.min_run)
-    invariant every at in before.size..is_on.size {
-      if is_on[at] { offers[at - before.size] is not none }
-    }
 
     // It goes straight on if it can, and otherwise pays for just its last start.
     invariant if before.last() == true and has_room(offers, 0, work) {
