@@ -162,15 +162,17 @@ For a job that doesn't fit around the current plan, it chooses between the last 
 
 Its last resort is to let the jobs *take turns*, by filling the slots one at a time from `now`. Runs that must go on come first. Then each other job with work left gets the slot if its load still fits, by least time to spare and then urgency, as they stand at that slot. If that fits every job, it's improved a job at a time. Only if it doesn't does the job get `no_room`.
 
-Either way, it also plans afresh by urgency at flat prices, where each job runs as early as it can without a penalty that it could avoid. If that fits every job and, as it stands, is strictly cheaper at the real prices than the plan that was chosen, it's improved and taken instead.
+Whenever it plans the jobs again, it also plans afresh by urgency at flat prices, where each job runs as early as it can without a penalty that it could avoid. If that fits every job and, as it stands, is strictly cheaper at the real prices than the plan that was chosen, it's improved and taken instead.
 
 A cancellation is planned as a new forecast is. So is an amendment if the job's slots still suit it, which they do if its duration is the same and they end by the new deadline. Otherwise the work that it has left is fitted in all the ways that a new job is.
 
 A new capacity is planned as a new forecast is, if the slots that haven't begun are within it. Otherwise the jobs are planned afresh within it, in the ways that make room for a job that doesn't fit around the current plan.
 
-**No call plans a job more than 28 times,** whatever the prices: once in each of up to 20 rounds of improving, five times afresh, once in turns, and twice to see whether it can fit at all. The rounds that the current plan doesn't use at first go to the plan that's taken, if it still needs them. If a call uses all 20, a job may be left that could do better by moving alone, and later calls carry on from there. That has only been seen with long jobs that hem each other in. Of 32,000 plans on drawn sites, none needed more than 8 rounds.
+**No call plans a job more than 32 times, or 133 if it tries taking turns,** whatever the prices. A call has 25 rounds of improving, and plans a job once in each, up to five times afresh, and twice to see whether it can fit at all. The rounds that the current plan doesn't use at first go to the plan that's taken, if it still needs them. Taking turns plans a job once more, and gets 125 rounds, since its short runs are slow to join up.
 
-Otherwise no job could do better by moving alone, but there are two limits, which test/quality.stet measures:
+If a call uses all its rounds, a job may be left that could do better by moving alone, and later calls carry on from there. That has only been seen with long jobs that were made to hem each other in, and in none of 85,000 plans on drawn sites.
+
+There are two other limits, which test/quality.stet measures:
 - **The plan may not be the cheapest of all.** Over 200 nights with four appliances that can't be interrupted, it cost 1.2% more than the best one on average, and 11% more at worst. Over 1,000 nights with two cars that can be interrupted but can't charge together, it cost no more than the best with no penalty. With a penalty of 50 it cost 3.6% more on average and 14% at worst, and with 1,000 it was 6.1% and 37%. Other jobs and prices can do worse. In particular, a plan can pay an avoidable penalty of any size, if the plan at flat prices doesn't fit or pays one too.
 - **A job may be refused though some rearrangement would fit it.** So may a lower capacity. The table is for 3,000 small sites with tight deadlines, where everything could fit. For its last column, a site takes all its jobs at a far higher capacity, and is then set to its own. A depot of 40 vans refused none of 97 cuts of 10% that it could meet.
 
@@ -179,7 +181,7 @@ Otherwise no job could do better by moving alone, but there are two limits, whic
 | At least 80% | 3 of 22,395 | 3 | 3 |
 | Completely | 531 of 44,337, or 1 in 83 | 504, or 1 in 6 | 512, or 1 in 6 |
 
-Planning one job takes time and memory in proportion to its duration times the slots that it could sit out, and each `submit`, `amend`, `cancel`, `update_forecast` or `set_capacity` plans every unfinished job a few times. With 200 jobs over a week of quarter hours, a call takes a few hundredths of a second. One job that needs half of 10,080 slots takes 0.7 seconds and 50 MB, and one that needs four hours of a day of seconds takes about 25 seconds and 2 GB. A refusal tries up to six plans, unless a quick test shows that no plan could fit them all, and takes at most about twice as long as accepting a job of that size on the same site.
+Planning one job takes time and memory in proportion to its duration times the slots that it could sit out, and each `submit`, `amend`, `cancel`, `update_forecast` or `set_capacity` plans every unfinished job a few times. With 200 jobs over a week of quarter hours, a call takes a few hundredths of a second. One job that needs half of 10,080 slots takes 0.5 seconds and 50 MB, and one that needs four hours of a day of seconds takes about 20 seconds and 2 GB. A refusal tries up to six plans, unless a quick test shows that no plan could fit them all, and takes at most about twice as long as accepting a job of that size on the same site.
 
 A long minimum run adds time in proportion to its length times the slots before the deadline. A planner also keeps the price and the load of every slot that has begun, which is 8 bytes a slot.
 
@@ -199,7 +201,7 @@ These hold after any sequence of calls. A job is *unfinished* until its last sto
 - At the new prices, a new forecast's plan costs no more than keeping the old one, with penalties counted.
 - Raising the capacity, or setting any that the plan is within, is never refused, and never makes the plan dearer.
 - Canceling a job that the planner holds, or only giving an unfinished one a later deadline, is never refused. The work that remains then costs no more in total than it did in the old plan.
-- After a job, an amendment, a forecast or a capacity is accepted, or an unfinished job is canceled, no job could do better by moving alone, unless the call used all 20 rounds. Either way, the plan costs no more than planning afresh by urgency, or by greatest load, wherever that fits every job at the real prices. Nor does it cost more, at the real prices, than the plan by urgency at flat ones, wherever that fits every job.
+- After a job, an amendment, a forecast or a capacity is accepted, or an unfinished job is canceled, no job could do better by moving alone, unless the call used all its rounds. Either way, the plan costs no more than planning afresh by urgency, or by greatest load, wherever that fits every job at the real prices. Nor does it cost more, at the real prices, than the plan by urgency at flat ones, wherever that fits every job.
 - A report's costs and saving are exact.
 
 **Refusals**
@@ -212,12 +214,12 @@ These hold after any sequence of calls. A job is *unfinished* until its last sto
 - A job is told to start or stop exactly when its plan says so, once, with the stops first. `runs` shows that same plan.
 - Once a slot has begun, its price and its load never change, and nor does whether a job ran in it. `forget_finished` drops only finished jobs, alters no others, and leaves each past slot's load as it was.
 - Every call ends, and none panics, apart from the overflow below.
-- No call plans a job more than 28 times.
+- No call plans a job more than 32 times, or 133 if it tries taking turns.
 
 The proofs stop here:
 - `no_room` doesn't mean that no plan exists. Even a capacity that the same jobs were planned within a moment ago can be refused.
 - "Planning afresh" means the package's own code for it. It's proved to sort the jobs in each of the three orders, with their tie rules, and that any plan it gives keeps the rules above. That it follows the order, and only gives up when a job has no room, is only tested.
-- So does "taking turns". Any plan that it gives is proved to keep the rules above. Who gets each slot, and that it only gives up when a job runs out of time, is only tested.
+- "Taking turns" also means the package's own code. Any plan that it gives is proved to keep the rules above. Who gets each slot, and that it only gives up when a job runs out of time, is only tested.
 - `submit`, `amend`, `cancel`, `update_forecast`, `set_capacity`, the reports and `forget_finished` are allowed to panic if a total cost or saving overflows 128 bits. By our own arithmetic, which isn't proved, that would take exabytes of jobs. `new`, `begin_slot`, `runs` and `load_in` have no such exception.
 - They don't limit the time or memory that it takes to plan a job once. A job of tens of thousands of slots can exhaust either, so limit the sizes of jobs and forecasts that come from someone you don't trust.
 - They take Stet's standard library as given.

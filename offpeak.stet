@@ -131,7 +131,10 @@ pub type Planner {
   claim every pub method except [forget_finished] { ran_alike(@bookings, old @bookings, old @now) }
   claim every pub method except [amend, cancel, forget_finished] { @has_jobs_of(old self) }
   // Whatever the prices, no call plans any job more often than README.md says.
-  claim every pub method { planning.plans_each_job_at_most(28) }
+  claim every pub method { planning.plans_each_job_at_most(133) }
+  claim every pub method {
+    planning.plans_each_job_at_most(32) or planning.tries_turns()
+  }
 
 // Makes a planner with no jobs. `prices` is the first forecast, which begins at slot 0.
 pub fn Planner.new(capacity: Load, prices: [Price]) -> Planner {

@@ -731,7 +731,7 @@ test "a call that runs out of rounds keeps what it gained, and the next one carr
   var daily = falling_week()
   for slot in 0..60 { daily[slot] += 2 }
   planner.update_forecast(4, daily)
-  expect planner.runs("kiln") == [Run { start: 79, end: 139 }]
+  expect planner.runs("kiln") == [Run { start: 81, end: 141 }]
 
   cost = planner.report().planned_cost
   planner.update_forecast(4, daily)

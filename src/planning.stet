@@ -9,10 +9,13 @@ import ./job { Load, Price }
 import ./turns { in_turns }
 
 // The most rounds of improving in one call. Two jobs that are in each other's way can creep along
-// a slot at a time, for thousands of rounds. Ordinary sites need fewer than half of these.
-const max_rounds = 20
+// a slot at a time, for thousands of rounds.
+const max_rounds = 25
 
-// The most of those that the current plan gets before it's compared with others. The rest are for
+// The limit if the jobs take turns. That leaves them in many short runs, which are slow to join up.
+const max_rounds_after_turns = 125
+
+// The most rounds that the current plan gets before it's compared with others. The rest are for
 // whichever wins, so that a plan at flat prices is never taken without being improved.
 const max_first_rounds = 12
 
@@ -38,7 +41,7 @@ pub fn admitted(current: Draft, index: Size, prices: [Price]) -> Draft? {
       and total_cost(plan.bookings, prices) <= total_cost(current.bookings, prices)
   }
 
-  claim plans_each_job_at_most(max_rounds + 8)
+  claim keeps_to_its_rounds(other_searches: 7)
 
   // A job whose slots still suit it isn't moved for nothing.
   if current.bookings[index].work_left(prices.size) == 0 { return revised(current, prices) }
@@ -76,7 +79,7 @@ pub fn within(current: Draft, capacity: Load, prices: [Price]) -> Draft? {
   }
 
   claim if result is none and start is some(from) { not fits_afresh(from, prices) }
-  claim plans_each_job_at_most(max_rounds + 7)
+  claim keeps_to_its_rounds(other_searches: 6)
 
   if current.with_capacity(capacity) is some(kept) { return revised(kept, prices) }
   fixed = try current.committed(capacity)
@@ -99,7 +102,7 @@ fn rearranged(current: Draft, prices: [Price]) -> Draft? {
 
   claim if result is none { not fits_afresh(current, prices) }
   claim if result is some(plan) { is_as_cheap_as_afresh(plan.bookings, current, prices) }
-  claim plans_each_job_at_most(max_rounds + 6)
+  claim keeps_to_its_rounds(other_searches: 5)
 
   if afresh(current, :most_urgent, prices) is some(plan) {
     best = cheaper(plan, afresh(current, :greatest_load, prices), prices)
@@ -113,9 +116,11 @@ fn rearranged(current: Draft, prices: [Price]) -> Draft? {
 
   if afresh(current, :greatest_load, prices) is some(plan) { return plan }
   if afresh(current, :least_time_to_spare, prices) is some(plan) { return plan }
+  if afresh(current, :least_time_to_spare, flat(prices)) is some(packed) {
+    return improved(packed, prices)
+  }
 
-  last_resort = afresh(current, :least_time_to_spare, flat(prices)) else in_turns(current)
-  improved(try last_resort, prices)
+  improved(try in_turns(current), prices, max_rounds_after_turns)
 }
 
 // Chasing low prices leaves gaps that are too short to use. With flat prices, every job runs as
@@ -129,7 +134,7 @@ pub fn revised(current: Draft, prices: [Price]) -> Draft {
   claim completes(result, current) and (is_settled(result, prices) or uses_every_round())
   claim total_cost(result.bookings, prices) <= total_cost(current.bookings, prices)
   claim is_as_cheap_as_afresh(result.bookings, current, prices)
-  claim plans_each_job_at_most(max_rounds + 3)
+  claim keeps_to_its_rounds(other_searches: 3)
 
   kept_or_afresh(current, current, prices)
 }
@@ -141,7 +146,7 @@ fn kept_or_afresh(kept: Draft, current: Draft, prices: [Price]) -> Draft {
   claim completes(result, current) and (is_settled(result, prices) or uses_every_round())
   claim total_cost(result.bookings, prices) <= total_cost(kept.bookings, prices)
   claim is_as_cheap_as_afresh(result.bookings, current, prices)
-  claim plans_each_job_at_most(max_rounds + 3)
+  claim keeps_to_its_rounds(other_searches: 3)
 
   var best = copy kept
   rounds_used = improve(edit best, prices, max_first_rounds)
@@ -177,14 +182,15 @@ fn cheaper(take first: Draft, take second: Draft?, prices: [Price]) -> Draft {
 }
 
 // Improves a plan in a call that improves no other, and so has all of its rounds.
-fn improved(current: Draft, prices: [Price]) -> Draft {
+fn improved(current: Draft, prices: [Price], rounds: Size = max_rounds) -> Draft {
   require prices.size == current.horizon()
   proved require every booking in current.bookings { booking.is_complete() }
-  claim completes(result, current) and (is_settled(result, prices) or uses_every_round())
+  claim completes(result, current)
+    and (is_settled(result, prices) or improve_once.calls.size == rounds)
   claim total_cost(result.bookings, prices) <= total_cost(current.bookings, prices)
 
   var plan = copy current
-  _ = improve(edit plan, prices, max_rounds)
+  _ = improve(edit plan, prices, rounds)
   plan
 }
 
@@ -411,7 +417,18 @@ spec fn plans_just(indexes: [Int]) -> Bool {
 }
 
 // The call reaches its limit on rounds of improving.
-pub spec fn uses_every_round() -> Bool { improve_once.calls.size == max_rounds }
+pub spec fn uses_every_round() -> Bool {
+  improve_once.calls.size == max_rounds_after_turns
+    or (improve_once.calls.size == max_rounds and not tries_turns())
+}
+
+// The call plans each job only in its rounds, in this many other searches and once in turns.
+spec fn keeps_to_its_rounds(other_searches: Int) -> Bool {
+  plans_each_job_at_most(max_rounds_after_turns + other_searches + 1)
+    and (plans_each_job_at_most(max_rounds + other_searches) or tries_turns())
+}
+
+pub spec fn tries_turns() -> Bool { in_turns called }
 
 // It has the index of each job that isn't over, once.
 spec fn lists_unfinished(indexes: [Int], plan: Draft) -> Bool {

@@ -18,6 +18,7 @@ fn main() {
   for seed in 0..24 { random_site(u64(seed)) }
   tight_queue()
   creeping_jobs()
+  for seed in 0..40 { squeezed_depot(u64(seed)) }
   hopeless_jobs()
   hopeless_capacities()
   refused_taxi()
@@ -65,6 +66,27 @@ fn creeping_jobs() {
   slowdown = micros.ceil_div(max(micros_to_replan(planner, first), 1))
   if slowdown > 10 {
     panic("the kiln and the batch: replanning took {slowdown} times as long")
+  }
+}
+
+// The supply is cut until the vans have to take turns. Their penalties then take many rounds to
+// shed.
+fn squeezed_depot(seed: u64) {
+  var rng = random.new(seed)
+  var planner = Planner.new(440, curve(edit rng, 96))
+  for number in 0..40 {
+    planner.submit(Job {
+      name: "van {number}",
+      duration: 16 + rng.below(48),
+      deadline: 96 - rng.below(16),
+      load: if number % 2 == 0 { 7 } else { 11 },
+      interruption_penalty: 1_000_000,
+    })
+  }
+
+  while Load.of(planner.capacity * 9 / 10) is some(lower) {
+    planner.set_capacity(lower) catch :no_room { return }
+    check_settled("depot {seed}", planner)
   }
 }
 
@@ -243,12 +265,16 @@ fn check_slowdown(title: Str, planner: Planner, old_prices: [Price], new_prices:
   slowdown = micros_to_replan(planner, new_prices) / max(micros_to_replan(planner, old_prices), 1)
   if slowdown > slowdown_limit { panic("{title}: replanning took {slowdown} times as long") }
 
-  // A call that ran out of rounds would leave moves for the next one to make.
-  var once = copy planner
-  once.update_forecast(0, new_prices)
-  var twice = copy once
-  twice.update_forecast(0, new_prices)
-  if twice.report() != once.report() { panic("{title}: one forecast didn't settle the plan") }
+  var replanned = copy planner
+  replanned.update_forecast(0, new_prices)
+  check_settled(title, replanned)
+}
+
+// A call that ran out of rounds would leave moves for the next one to make.
+fn check_settled(title: Str, planner: Planner) {
+  var again = copy planner
+  again.update_forecast(0, [])
+  if again.report() != planner.report() { panic("{title}: one call didn't settle the plan") }
 }
 
 // Times amending one of the jobs to these terms, and canceling it.
