@@ -173,7 +173,7 @@ A new capacity is planned as a new forecast is, if the slots that haven't begun 
 If a call uses all its rounds, a job may be left that could do better by moving alone, and later calls carry on from there. That has only been seen with long jobs that were made to hem each other in, and in none of 85,000 plans on drawn sites.
 
 There are two other limits, which test/quality.stet measures:
-- **The plan may not be the cheapest of all.** Over 200 nights with four appliances that can't be interrupted, it cost 1.2% more than the best one on average, and 11% more at worst. Over 1,000 nights with two cars that can be interrupted but can't charge together, it cost no more than the best with no penalty. With a penalty of 50 it cost 3.6% more on average and 14% at worst, and with 1,000 it was 6.1% and 37%. Other jobs and prices can do worse. In particular, a plan can pay an avoidable penalty of any size, if the plan at flat prices doesn't fit or pays one too.
+- **The plan may not be the cheapest of all.** Over 200 nights with four appliances that can't be interrupted, it cost 1.2% more than the best one on average, and 11% more at worst. Over 1,000 nights with two cars that can be interrupted but can't charge together, it was always within 1% of the best if they had no penalty. With a penalty of 50 it cost 3.6% more on average and 14% at worst, and with 1,000 it was 6.1% and 37%. Other jobs and prices can do worse. In particular, a plan can pay an avoidable penalty of any size, if the plan at flat prices doesn't fit or pays one too.
 - **A job may be refused though some rearrangement would fit it.** So may a lower capacity. The table is for 3,000 small sites with tight deadlines, where everything could fit. For its last column, a site takes all its jobs at a far higher capacity, and is then set to its own. A depot of 40 vans refused none of 97 cuts of 10% that it could meet.
 
 | How full the sites are | Jobs refused | Sites that refused a job | Capacities refused |
