@@ -192,13 +192,21 @@ fn random_refusals(seed: u64) {
   panic("site {seed} never refused a job")
 }
 
-// Times refusing a job, against accepting the same one with no deadline.
+// Times refusing a job, against accepting the same one with no deadline. The two alternate, since
+// one slow spell of a busy machine can cover several short calls in a row.
 fn check_against_accepting(title: Str, planner: Planner, job: Job) {
-  to_accept = least_micros(planner, trial => trial.submit(Job { ..job, deadline: Int.max_value() }))
-  to_refuse = least_micros(planner, trial => {
-    trial.submit(job) catch :no_room { return }
-    panic("{title}: {job.name} was accepted")
-  })
+  var to_accept = Int.max_value(), to_refuse = Int.max_value()
+  for _ in 0..4 {
+    accepted =
+      least_micros(planner, trial => trial.submit(Job { ..job, deadline: Int.max_value() }))
+    refused = least_micros(planner, trial => {
+      trial.submit(job) catch :no_room { return }
+      panic("{title}: {job.name} was accepted")
+    })
+
+    to_accept = min(to_accept, accepted)
+    to_refuse = min(to_refuse, refused)
+  }
 
   if to_refuse > refusal_limit * to_accept { panic("{title}: a job was slow to be refused") }
 }
