@@ -230,4 +230,4 @@ The proofs stop here:
 - That a new forecast, a cancellation, a capacity that the plan is within, or an amendment that the job's slots still suit, moves nothing unless the plan gets cheaper.
 - Which reason a refusal gives when several are true, and the slot that a `ForecastGap` names.
 
-Random sites compare each plan, slot for slot, with that of a plain planner that tries every possibility (tests/plain.tests). They have any capacity, which may change as they run, numbers up to the ends of their types, jobs that are amended, canceled and forgotten, and names that are used again. That comparison looks up to 12 slots ahead. Sites that look 200 ahead check only rules 1 to 7 and 10 to 12 in NOTES.md and the reasons for refusals.
+Random sites compare each plan, slot for slot, with that of a plain planner that tries every possibility (tests/plain.tests). They have any capacity, which may change as they run, numbers up to the ends of their types, jobs that are amended, canceled and forgotten, and names that are used again. That comparison looks up to 12 slots ahead. Sites that look 200 ahead check only rules 1 to 7 and 10 in NOTES.md and the reasons for refusals.
