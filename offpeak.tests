@@ -829,3 +829,95 @@ test "a high estimate makes room in a short forecast, and counts until it's repl
   planner.update_forecast(4, [2])
   expect planner.pictures() == [".####", "#"] and planner.report().planned_cost == 6
 }
+
+test "jobs that are due after the forecast's end take turns within it, and move when it grows" {
+  var planner = Planner.new(2, [5, 6, 9])
+  for (name, deadline) in [("a", 100), ("b", 3), ("c", 50)] {
+    planner.submit(Job { name, duration: 2, deadline })
+  }
+
+  expect planner.pictures() == [".##", "##", "#.#"] and planner.report() == costs(40, 33, -7)
+
+  planner.update_forecast(3, [1])
+  expect planner.pictures() == [".#.#", "##", "#..#"] and planner.report() == costs(24, 33, 9)
+}
+
+test "canceling a job that takes turns lets another join up its runs" {
+  var planner = Planner.new(2, [5, 6, 9])
+  for name in ["a", "b", "c"] { planner.submit(Job { name, duration: 2, deadline: 3 }) }
+  expect planner.begin_slot() == [:start("a"), :start("b")]
+
+  planner.cancel("a")
+  expect planner.pictures() == ["#", "##", ".##"] and planner.report() == costs(31, 27, -4)
+  expect planner.begin_slot() == [:stop("a"), :start("c")]
+  expect planner.begin_slot() == [:stop("b")]
+  expect planner.begin_slot() == [:stop("c")]
+}
+
+test "a lower capacity takes the flat plan, if that spares a job its penalty" {
+  var planner = Planner.new(2, [5, 1, 5, 9])
+  planner.submit(Job { name: "batch", duration: 3, deadline: 4, interruption_penalty: 1_000_000 })
+  planner.submit(Job { name: "car", duration: 1, deadline: 3 })
+  expect planner.pictures() == ["###", ".#"] and planner.report().planned_cost == 12
+
+  planner.set_capacity(1)
+  expect planner.pictures() == [".###", "#"] and planner.report() == costs(20, 16, -4)
+}
+
+test "a refused job gets the first reason that applies, and changes nothing" {
+  var planner = Planner.new(2, [1, 1])
+  planner.submit(Job { name: "a", duration: 1, deadline: 2 })
+  before = copy planner
+
+  var job = Job { name: "a", duration: 5, deadline: 1, load: 3, min_run: 6 }
+  expect planner.submit(job) fails :name_in_use
+  job.name = "b"
+  expect planner.submit(job) fails :shorter_than_min_run
+  job.min_run = 1
+  expect planner.submit(job) fails :over_capacity
+  job.load = 1
+  expect planner.submit(job) fails :deadline_too_soon
+  job.deadline = 9
+  expect planner.submit(job) fails :forecast_too_short
+  expect planner == before
+}
+
+test "a job takes the earliest of its cheapest ways at negative prices, and no extra slots" {
+  (interruption_penalty, picture) = each((8, "#..#"), (9, "..##"))
+  var planner = Planner.new(2, [-5, 3, -1, -7])
+  planner.submit(Job { name: "a", duration: 2, deadline: 4, load: 2, interruption_penalty })
+  expect planner.picture("a") == picture and planner.report() == costs(-16, -4, 12)
+}
+
+fn with_x_due_before_y() -> Planner {
+  var planner = Planner.new(1, [1, 3, 2])
+  planner.submit(Job { name: "x", duration: 1, deadline: 2 })
+  planner.submit(Job { name: "y", duration: 1, deadline: 3 })
+  planner
+}
+
+test "an amended job keeps its place in ties" {
+  var planner = with_x_due_before_y()
+  planner.amend("x", 1, 3)
+  planner.submit(Job { name: "z", duration: 1, deadline: 1 })
+  expect planner.pictures() == ["..#", ".#", "#"] and planner.report().planned_cost == 6
+}
+
+test "a job that's canceled and submitted again loses its place in ties" {
+  var planner = with_x_due_before_y()
+  planner.cancel("x")
+  planner.submit(Job { name: "x", duration: 1, deadline: 3 })
+  planner.submit(Job { name: "z", duration: 1, deadline: 1 })
+  expect planner.picture("x") == ".#" and planner.picture("y") == "..#"
+  expect planner.picture("z") == "#" and planner.report().planned_cost == 6
+}
+
+test "the saving is negative if prices rise after a job has waited" {
+  var planner = Planner.new(1, [5, 1])
+  planner.submit(Job { name: "car", duration: 1, deadline: 2 })
+  expect planner.begin_slot() == []
+
+  planner.update_forecast(0, [100, 9])
+  expect planner.picture("car") == ".#" and planner.report() == costs(9, 5, -4)
+  expect planner.begin_slot() == [:start("car")]
+}
