@@ -12,6 +12,7 @@ must only panic explicitly
 
 import ./src/booking as bookings { Booking }
 import ./src/draft { Draft, can_replace, is_within, total_cost, total_load }
+import ./src/effort
 import ./src/job as jobs
 import ./src/planning
 import ./src/report as reports
@@ -131,10 +132,8 @@ pub type Planner {
   claim every pub method except [forget_finished] { ran_alike(@bookings, old @bookings, old @now) }
   claim every pub method except [amend, cancel, forget_finished] { @has_jobs_of(old self) }
   // Whatever the prices, no call plans any job more often than README.md says.
-  claim every pub method { planning.plans_each_job_at_most(133) }
-  claim every pub method {
-    planning.plans_each_job_at_most(32) or planning.tries_turns()
-  }
+  claim every pub method { effort.plans_each_job_at_most(133) }
+  claim every pub method { effort.plans_each_job_at_most(32) or effort.tries_turns() }
 
 // Makes a planner with no jobs. `prices` is the first forecast, which begins at slot 0.
 pub fn Planner.new(capacity: Load, prices: [Price]) -> Planner {
@@ -159,7 +158,7 @@ pub fn Planner.submit(edit self, job: Job) fails Refusal {
   }
 
   claim @now == old @now and @prices == old @prices
-  claim if succeeds { @is_settled() or planning.uses_every_round() }
+  claim if succeeds { @is_settled() or effort.uses_every_round() }
   claim if succeeds {
     planning.is_as_cheap_as_afresh(@bookings, (old self).draft_with(job), @prices)
   }
@@ -210,7 +209,7 @@ pub fn Planner.amend(edit self, name: Str, duration: SlotCount, deadline: Int) f
 
   // The job gets the new terms, and every other keeps its own. None loses its place or its past.
   claim if succeeds { @amends(old self, name, duration, deadline) }
-  claim if succeeds { @is_settled() or planning.uses_every_round() }
+  claim if succeeds { @is_settled() or effort.uses_every_round() }
 
   // Cost and no_room are measured against planning afresh, as they are for a new job.
   spec found = (old self).index_of(name)
@@ -301,7 +300,7 @@ pub fn Planner.cancel(edit self, name: Str) fails CancelRefusal {
     @bookings.size == old_plan.bookings.size
       and (every i, booking in @bookings { booking.has_past_of(old_plan.bookings[i], @now) })
       and total_cost(@bookings, @prices) <= total_cost(old_plan.bookings, @prices)
-      and (@is_settled() or planning.uses_every_round())
+      and (@is_settled() or effort.uses_every_round())
       and planning.is_as_cheap_as_afresh(@bookings, old_plan, @prices)
   }
 
@@ -366,7 +365,7 @@ pub fn Planner.update_forecast(edit self, first_slot: Int, prices: [Price]) fail
 
   // At the new prices, the new plan costs no more than the old one.
   claim total_cost(@bookings, @prices) <= total_cost(old @bookings, @prices)
-  claim if succeeds { @is_settled() or planning.uses_every_round() }
+  claim if succeeds { @is_settled() or effort.uses_every_round() }
   claim if succeeds {
     old_plan = Draft.new(old @bookings, @capacity, @now, @prices.size)
     planning.is_as_cheap_as_afresh(@bookings, old_plan, @prices)
@@ -391,7 +390,7 @@ pub fn Planner.set_capacity(edit self, capacity: Load) fails CapacityRefusal {
   claim identical(self, Planner { ..old self, capacity: @capacity, bookings: @bookings })
   claim @bookings.size == old @bookings.size
   claim if succeeds {
-    @capacity == capacity and (@is_settled() or planning.uses_every_round())
+    @capacity == capacity and (@is_settled() or effort.uses_every_round())
   }
 
   // Once the capacity has changed, no slot from then on is planned to draw more than the new one.

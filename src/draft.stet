@@ -1,7 +1,9 @@
 // A plan whose jobs can be moved one at a time, and that's within the capacity after every move.
 // The capacity only limits the slots from now on, since earlier ones may have had another.
 
-import ./booking { Booking }
+part proofs/draft
+
+import ./booking { Booking, is_final }
 import ./job { Cost, Load, Price, SlotCount, add_costs }
 
 pub type Draft {
@@ -164,6 +166,11 @@ pub spec fn Draft.is_settled(self, index: Int, prices: [Price]) -> Bool {
       @bookings[index].exact_cost(prices) <= other.exact_cost(prices)
     }
   }
+}
+
+// No job could do better by moving alone.
+pub spec fn is_settled(plan: Draft, prices: [Price]) -> Bool {
+  every index in 0..plan.bookings.size { plan.is_settled(index, prices) }
 }
 
 // It has the same capacity, the same jobs and the same past.

@@ -1,19 +1,6 @@
-// Why no job in a finished plan could do better by moving alone.
+// Why no job in a plan that's made afresh could do better by moving alone.
 
-part of planning
-
-// A job that's over has no other way to run.
-proof fn finished_jobs_are_settled(plan: Draft, prices: [Price]) {
-  claim every index, booking in plan.bookings {
-    if booking.end() < plan.now { plan.is_settled(index, prices) }
-  } by {
-    prove every other: Booking {
-      if other.completes(booking, plan.now) { other == booking }
-    } by {
-      bookings.is_final(booking, other, plan.now)
-    }
-  }
-}
+part of afresh
 
 spec fn differ_only_at(before: Draft, after: Draft, index: Int) -> Bool {
   follows(after, before)
