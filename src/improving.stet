@@ -1,51 +1,42 @@
 // Improves a plan, by moving one job at a time.
 
 import ./draft { Draft, completes, finished_jobs_are_settled, is_settled, total_cost }
-import ./effort { max_rounds, plans_each_job_at_most, plans_just }
+import ./effort { plans_each_job_at_most, plans_just }
 import ./job { Price }
 import ./orders { by_end, by_urgency, lists_unfinished }
 
-// Improves a plan in a call that improves no other, and so has all of its rounds.
-pub fn improved(current: Draft, prices: [Price], rounds: Size = max_rounds) -> Draft {
-  require prices.size == current.horizon()
-  proved require every booking in current.bookings { booking.is_complete() }
-  claim completes(result, current)
-    and (is_settled(result, prices) or improve_once.calls.size == rounds)
-  claim total_cost(result.bookings, prices) <= total_cost(current.bookings, prices)
-
-  var plan = copy current
-  _ = improve(edit plan, prices, rounds)
-  plan
-}
+pub data Improvement { plan: Draft, rounds_used: Size }
 
 // Moves one job at a time, until none can do better in the capacity that the others leave, or the
-// rounds run out. Returns how many it used.
+// rounds run out.
 //
 // The first round goes by urgency. A job that moves often frees room for its neighbor in time, so
 // later rounds sweep the plan backward and forward in turn. That shifts a whole queue in one round,
 // where a fixed order could take a round for each job.
-pub fn improve(edit plan: Draft, prices: [Price], rounds: Size) -> Size {
-  require prices.size == plan.horizon()
-  proved require plan.is_complete()
-  claim completes(plan, old plan) and (is_settled(plan, prices) or result == rounds)
-  claim total_cost(plan.bookings, prices) <= total_cost((old plan).bookings, prices)
-  claim improve_once.calls.size == result and result <= rounds
-  claim plans_each_job_at_most(result)
+pub fn improved(start: Draft, prices: [Price], rounds: Size) -> Improvement {
+  require prices.size == start.horizon()
+  proved require start.is_complete()
+  claim completes(result.plan, start)
+  claim is_settled(result.plan, prices) or result.rounds_used == rounds
+  claim total_cost(result.plan.bookings, prices) <= total_cost(start.bookings, prices)
+  claim improve_once.calls.size == result.rounds_used and result.rounds_used <= rounds
+  claim plans_each_job_at_most(result.rounds_used)
 
-  urgent_first = by_urgency(plan)
-  var order = copy urgent_first
+  urgent_first = by_urgency(start)
+  var plan = copy start, order = copy urgent_first
   for round in 0..rounds {
     // Each round leaves a whole plan, with the same jobs, past and capacity.
-    invariant completes(plan, old plan)
-    invariant total_cost(plan.bookings, prices) <= total_cost((old plan).bookings, prices)
+    invariant completes(plan, start)
+    invariant total_cost(plan.bookings, prices) <= total_cost(start.bookings, prices)
     invariant lists_unfinished(order, plan) and lists_unfinished(urgent_first, plan)
     invariant improve_once.calls.size == round and plans_each_job_at_most(round)
 
-    if not improve_once(edit plan, order, prices) { return round + 1 }
+    has_moved = improve_once(edit plan, order, prices)
+    if not has_moved { return Improvement { plan, rounds_used: round + 1 } }
     order = by_end(plan, urgent_first, is_backward: round % 2 == 0)
   }
 
-  rounds
+  Improvement { plan, rounds_used: rounds }
 }
 
 // One round, in which each job moves to its cheapest slots if it gains. Returns whether any did.

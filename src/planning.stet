@@ -7,7 +7,7 @@ import ./effort {
   keeps_to_its_rounds, max_first_rounds, max_rounds, max_rounds_after_turns, uses_every_round,
 }
 import ./hopeless { is_hopeless }
-import ./improving { improve, improved }
+import ./improving { Improvement, improved }
 import ./job { Load, Price }
 import ./orders { by_priority }
 import ./turns { in_turns }
@@ -98,20 +98,24 @@ fn rearranged(current: Draft, prices: [Price]) -> Draft? {
   if afresh(current, :most_urgent, prices) is some(plan) {
     best = cheaper(plan, afresh(current, :greatest_load, prices), prices)
     packed = packed_for_less(best, current, prices) else return best
-    return improved(packed, prices)
+    return improved(packed, prices, max_rounds).plan
   }
 
   if afresh(current, :most_urgent, flat(prices)) is some(packed) {
-    return cheaper(improved(packed, prices), afresh(current, :greatest_load, prices), prices)
+    return cheaper(
+      improved(packed, prices, max_rounds).plan,
+      afresh(current, :greatest_load, prices),
+      prices,
+    )
   }
 
   if afresh(current, :greatest_load, prices) is some(plan) { return plan }
   if afresh(current, :least_time_to_spare, prices) is some(plan) { return plan }
   if afresh(current, :least_time_to_spare, flat(prices)) is some(packed) {
-    return improved(packed, prices)
+    return improved(packed, prices, max_rounds).plan
   }
 
-  improved(try in_turns(current), prices, max_rounds_after_turns)
+  improved(try in_turns(current), prices, max_rounds_after_turns).plan
 }
 
 // Chasing low prices leaves gaps that are too short to use. With flat prices, every job runs as
@@ -139,19 +143,16 @@ fn kept_or_afresh(kept: Draft, current: Draft, prices: [Price]) -> Draft {
   claim is_as_cheap_as_afresh(result.bookings, current, prices)
   claim keeps_to_its_rounds(other_searches: 3)
 
-  var best = copy kept
-  rounds_used = improve(edit best, prices, max_first_rounds)
-  best = cheaper(best, afresh(current, :most_urgent, prices), prices)
+  Improvement { plan, rounds_used } = take improved(kept, prices, max_first_rounds)
+  var best = cheaper(plan, afresh(current, :most_urgent, prices), prices)
   best = cheaper(best, afresh(current, :greatest_load, prices), prices)
+  packed = packed_for_less(best, current, prices)
 
-  if packed_for_less(best, current, prices) is some(packed) {
-    best = packed
-  } else if rounds_used < max_first_rounds {
-    return best
-  }
-
-  _ = improve(edit best, prices, max_rounds - rounds_used)
-  best
+  // The call's other rounds go to the winner, if a job in it might still do better by moving. One
+  // might if the plan took no account of the real prices, or if improving was cut short above.
+  may_improve = packed is not none or rounds_used == max_first_rounds
+  if not may_improve { return best }
+  improved(packed else best, prices, max_rounds - rounds_used).plan
 }
 
 // The plan by urgency at flat prices, if as it stands it's cheaper than the best so far. It can be,
