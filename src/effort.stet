@@ -12,12 +12,32 @@ pub const max_rounds = 25
 pub const max_rounds_after_turns = 125
 
 // The most rounds that the current plan gets before it's compared with others. The rest are for
-// whichever wins, so that a plan at flat prices is never taken without being improved.
+// whichever wins, so that the flat plan is never taken without being improved.
 pub const max_first_rounds = 12
 
-// The call plans each job only in its rounds, in this many other searches and once in turns.
+// A round searches for each job's slots once. These count a call's other searches for any one job.
+// Comparing takes one each for the plan by urgency, the plan by greatest load and the flat plan.
+pub const searches_to_compare = 3
+
+// Making room may also go by least time to spare, at the real prices and at flat ones.
+pub const searches_to_make_room = searches_to_compare + 2
+
+// Before it makes room, a new capacity asks is_hopeless, which searches once.
+pub const searches_to_change_capacity = searches_to_make_room + 1
+
+// So does a new or amended job, and before that it looks for slots around the current plan.
+pub const searches_to_admit = searches_to_make_room + 2
+
+// Taking turns makes no search, but it counts as planning each job once more.
+const plans_in_turns = 1
+
+// Admitting a job takes the most, and so gives the two limits that Planner claims.
+claim max_rounds + searches_to_admit == 32
+claim max_rounds_after_turns + searches_to_admit + plans_in_turns == 133
+
+// The call plans each job only in its rounds, in this many other searches and in turns.
 pub spec fn keeps_to_its_rounds(other_searches: Int) -> Bool {
-  plans_each_job_at_most(max_rounds_after_turns + other_searches + 1)
+  plans_each_job_at_most(max_rounds_after_turns + other_searches + plans_in_turns)
     and (plans_each_job_at_most(max_rounds + other_searches) or tries_turns())
 }
 

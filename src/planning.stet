@@ -1,4 +1,7 @@
 // Decides which plans to make, and which of them to take.
+//
+// The flat plan is the one that's made afresh by urgency at flat prices, which are all zero. It's
+// both a rival to every other plan, and one of the ways to make room.
 
 import ./afresh { afresh }
 import ./booking { Booking }
@@ -32,7 +35,7 @@ pub fn admitted(current: Draft, index: Size, prices: [Price]) -> Draft? {
       and total_cost(plan.bookings, prices) <= total_cost(current.bookings, prices)
   }
 
-  claim keeps_to_its_rounds(other_searches: 7)
+  claim keeps_to_its_rounds(other_searches: effort.searches_to_admit)
 
   // A job whose slots still suit it isn't moved for nothing.
   if current.bookings[index].work_left(prices.size) == 0 { return revised(current, prices) }
@@ -70,7 +73,7 @@ pub fn within(current: Draft, capacity: Load, prices: [Price]) -> Draft? {
   }
 
   claim if result is none and start is some(from) { not fits_afresh(from, prices) }
-  claim keeps_to_its_rounds(other_searches: 6)
+  claim keeps_to_its_rounds(other_searches: effort.searches_to_change_capacity)
 
   if current.with_capacity(capacity) is some(kept) { return revised(kept, prices) }
   fixed = try current.committed(capacity)
@@ -93,22 +96,22 @@ fn rearranged(current: Draft, prices: [Price]) -> Draft? {
 
   claim if result is none { not fits_afresh(current, prices) }
   claim if result is some(plan) { is_as_cheap_as_afresh(plan.bookings, current, prices) }
-  claim keeps_to_its_rounds(other_searches: 5)
+  claim keeps_to_its_rounds(other_searches: effort.searches_to_make_room)
 
+  // The result may never cost more than the flat plan, so here that has to be compared.
   if afresh(current, :most_urgent, prices) is some(plan) {
     best = cheaper(plan, afresh(current, :greatest_load, prices), prices)
     packed = packed_for_less(best, current, prices) else return best
     return improved(packed, prices, max_rounds).plan
   }
 
+  // Here the flat plan is what makes room, and the result can only get cheaper from there.
   if afresh(current, :most_urgent, flat(prices)) is some(packed) {
-    return cheaper(
-      improved(packed, prices, max_rounds).plan,
-      afresh(current, :greatest_load, prices),
-      prices,
-    )
+    plan = improved(packed, prices, max_rounds).plan
+    return cheaper(plan, afresh(current, :greatest_load, prices), prices)
   }
 
+  // Neither urgency nor the flat plan fits, which leaves nothing to compare. The first to fit wins.
   if afresh(current, :greatest_load, prices) is some(plan) { return plan }
   if afresh(current, :least_time_to_spare, prices) is some(plan) { return plan }
   if afresh(current, :least_time_to_spare, flat(prices)) is some(packed) {
@@ -129,7 +132,7 @@ pub fn revised(current: Draft, prices: [Price]) -> Draft {
   claim completes(result, current) and (is_settled(result, prices) or uses_every_round())
   claim total_cost(result.bookings, prices) <= total_cost(current.bookings, prices)
   claim is_as_cheap_as_afresh(result.bookings, current, prices)
-  claim keeps_to_its_rounds(other_searches: 3)
+  claim keeps_to_its_rounds(other_searches: effort.searches_to_compare)
 
   kept_or_afresh(current, current, prices)
 }
@@ -141,7 +144,7 @@ fn kept_or_afresh(kept: Draft, current: Draft, prices: [Price]) -> Draft {
   claim completes(result, current) and (is_settled(result, prices) or uses_every_round())
   claim total_cost(result.bookings, prices) <= total_cost(kept.bookings, prices)
   claim is_as_cheap_as_afresh(result.bookings, current, prices)
-  claim keeps_to_its_rounds(other_searches: 3)
+  claim keeps_to_its_rounds(other_searches: effort.searches_to_compare)
 
   Improvement { plan, rounds_used } = take improved(kept, prices, max_first_rounds)
   var best = cheaper(plan, afresh(current, :most_urgent, prices), prices)
