@@ -179,7 +179,7 @@ pub fn Planner.submit(edit self, job: Job) fails Refusal {
   // With the claim on accepting, this says that the job doesn't fit around the plan.
   claim if fails :no_room { is_new }
   claim if fails :no_room {
-    not planning.fits_afresh((old self).draft_with(job), @prices)
+    not planning.fits_afresh_or_in_turns((old self).draft_with(job), @prices)
   }
 
   if @bookings.any(booking => booking.job.name == job.name) { fail :name_in_use }
@@ -220,7 +220,7 @@ pub fn Planner.amend(edit self, name: Str, duration: SlotCount, deadline: Int) f
     if succeeds {
       planning.is_as_cheap_as_afresh(@bookings, old_plan, @prices)
     } else {
-      not planning.fits_afresh(old_plan, @prices)
+      not planning.fits_afresh_or_in_turns(old_plan, @prices)
     }
   }
 
@@ -411,10 +411,10 @@ pub fn Planner.set_capacity(edit self, capacity: Load) fails CapacityRefusal {
     start is some(from) and planning.is_as_cheap_as_afresh(@bookings, from, @prices)
   }
 
-  claim if fails and start is some(from) { not planning.fits_afresh(from, @prices) }
+  claim if fails and start is some(from) { not planning.fits_afresh_or_in_turns(from, @prices) }
 
   current = Draft.new(@bookings, @capacity, @now, @prices.size)
-  plan = planning.within(current, capacity, @prices) else fail :no_room
+  plan = planning.revised_for_capacity(current, capacity, @prices) else fail :no_room
   @capacity = capacity
   @bookings = plan.bookings
 }

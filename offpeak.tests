@@ -236,7 +236,7 @@ test "jobs that have to make room choose again by urgency, at the real prices" {
   planner.submit(Job { name: "lamp", duration: 1, deadline: 4 })
   expect planner.picture("kiln") == "#" and planner.picture("lamp") == "..#"
 
-  // Packing them early would give the kiln the dear slot, and neither could then move alone.
+  // The flat plan would give the kiln the dear slot, and neither could then move alone.
   planner.submit(Job { name: "urgent", duration: 1, deadline: 1, load: 5 })
   expect planner.picture("kiln") == "..#" and planner.picture("lamp") == ".#"
 }
@@ -248,7 +248,7 @@ test "a job gives up the cheapest slot to make room for a long run" {
   expect planner.picture("backup") == "#" and planner.picture("kiln") == ".###"
 }
 
-test "a job that was packed early for nothing goes back to its cheapest slot" {
+test "a job that the flat plan moved for nothing goes back to its cheapest slot" {
   var planner = Planner.new(1, [5, 1, 5, 5, 4, 2])
   planner.submit(Job { name: "backup", duration: 1, deadline: 3 })
   planner.submit(Job { name: "car", duration: 1, deadline: 6 })

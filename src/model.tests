@@ -29,8 +29,8 @@ pub fn cost_of(job: Job, picture: Str, prices: [Price]) -> Cost {
 // Those that run earlier come first.
 pub fn ways_to_finish(job: Job, past: Str, has_room: [Bool]) -> List<Text> {
   var ways: List<Text> = [past]
-  for is_free in has_room {
-    ways = ways.flat_map(way => followed(way, is_free and way.count("#") < job.duration))
+  for fits in has_room {
+    ways = ways.flat_map(way => followed(way, fits and way.count("#") < job.duration))
   }
 
   ways.filter(way => {

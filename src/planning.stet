@@ -28,7 +28,7 @@ pub fn admitted(current: Draft, index: Size, prices: [Price]) -> Draft? {
     if current.can_take(index, booking) { result is not none }
   }
 
-  claim if result is none { not fits_afresh(current, prices) }
+  claim if result is none { not fits_afresh_or_in_turns(current, prices) }
   claim if result is some(plan) { is_as_cheap_as_afresh(plan.bookings, current, prices) }
   claim if current.bookings[index].is_complete() {
     result is some(plan)
@@ -52,7 +52,7 @@ pub fn admitted(current: Draft, index: Size, prices: [Price]) -> Draft? {
 }
 
 // Plans the jobs within another capacity. Returns none if no way to fit them all is found.
-pub fn within(current: Draft, capacity: Load, prices: [Price]) -> Draft? {
+pub fn revised_for_capacity(current: Draft, capacity: Load, prices: [Price]) -> Draft? {
   require prices.size == current.horizon()
   proved require every booking in current.bookings { booking.is_complete() }
   claim if result is some(plan) {
@@ -72,7 +72,7 @@ pub fn within(current: Draft, capacity: Load, prices: [Price]) -> Draft? {
     start is some(from) and is_as_cheap_as_afresh(plan.bookings, from, prices)
   }
 
-  claim if result is none and start is some(from) { not fits_afresh(from, prices) }
+  claim if result is none and start is some(from) { not fits_afresh_or_in_turns(from, prices) }
   claim keeps_to_its_rounds(other_searches: effort.searches_to_change_capacity)
 
   if current.with_capacity(capacity) is some(kept) { return revised(kept, prices) }
@@ -94,28 +94,28 @@ fn rearranged(current: Draft, prices: [Price]) -> Draft? {
     completes(plan, current) and (is_settled(plan, prices) or uses_every_round())
   }
 
-  claim if result is none { not fits_afresh(current, prices) }
+  claim if result is none { not fits_afresh_or_in_turns(current, prices) }
   claim if result is some(plan) { is_as_cheap_as_afresh(plan.bookings, current, prices) }
   claim keeps_to_its_rounds(other_searches: effort.searches_to_make_room)
 
   // The result may never cost more than the flat plan, so here that has to be compared.
   if afresh(current, :most_urgent, prices) is some(plan) {
     best = cheaper(plan, afresh(current, :greatest_load, prices), prices)
-    packed = packed_for_less(best, current, prices) else return best
-    return improved(packed, prices, max_rounds).plan
+    flat_plan = flat_plan_if_cheaper(best, current, prices) else return best
+    return improved(flat_plan, prices, max_rounds).plan
   }
 
   // Here the flat plan is what makes room, and the result can only get cheaper from there.
-  if afresh(current, :most_urgent, flat(prices)) is some(packed) {
-    plan = improved(packed, prices, max_rounds).plan
+  if afresh(current, :most_urgent, flat_prices(prices)) is some(flat_plan) {
+    plan = improved(flat_plan, prices, max_rounds).plan
     return cheaper(plan, afresh(current, :greatest_load, prices), prices)
   }
 
   // Neither urgency nor the flat plan fits, which leaves nothing to compare. The first to fit wins.
   if afresh(current, :greatest_load, prices) is some(plan) { return plan }
   if afresh(current, :least_time_to_spare, prices) is some(plan) { return plan }
-  if afresh(current, :least_time_to_spare, flat(prices)) is some(packed) {
-    return improved(packed, prices, max_rounds).plan
+  if afresh(current, :least_time_to_spare, flat_prices(prices)) is some(plan) {
+    return improved(plan, prices, max_rounds).plan
   }
 
   improved(try in_turns(current), prices, max_rounds_after_turns).plan
@@ -123,7 +123,7 @@ fn rearranged(current: Draft, prices: [Price]) -> Draft? {
 
 // Chasing low prices leaves gaps that are too short to use. With flat prices, every job runs as
 // early as it can without paying a penalty that it could avoid, which tends to close them.
-fn flat(prices: [Price]) -> List<Price> { List.filled(prices.size, Price(0)) }
+fn flat_prices(prices: [Price]) -> List<Price> { List.filled(prices.size, Price(0)) }
 
 // Returns the best plan that's found for these prices.
 pub fn revised(current: Draft, prices: [Price]) -> Draft {
@@ -149,22 +149,22 @@ fn kept_or_afresh(kept: Draft, current: Draft, prices: [Price]) -> Draft {
   Improvement { plan, rounds_used } = take improved(kept, prices, max_first_rounds)
   var best = cheaper(plan, afresh(current, :most_urgent, prices), prices)
   best = cheaper(best, afresh(current, :greatest_load, prices), prices)
-  packed = packed_for_less(best, current, prices)
+  flat_plan = flat_plan_if_cheaper(best, current, prices)
 
   // The call's other rounds go to the winner, if a job in it might still do better by moving. One
   // might if the plan took no account of the real prices, or if improving was cut short above.
-  may_improve = packed is not none or rounds_used == max_first_rounds
+  may_improve = flat_plan is not none or rounds_used == max_first_rounds
   if not may_improve { return best }
-  improved(packed else best, prices, max_rounds - rounds_used).plan
+  improved(flat_plan else best, prices, max_rounds - rounds_used).plan
 }
 
-// The plan by urgency at flat prices, if as it stands it's cheaper than the best so far. It can be,
-// since a job that chases a low price may split another, whose penalty dwarfs what that saved.
-fn packed_for_less(best: Draft, current: Draft, prices: [Price]) -> Draft? {
+// The flat plan, if as it stands it's cheaper than the best so far. It can be, since a job that
+// chases a low price may split another, whose penalty dwarfs what that saved.
+fn flat_plan_if_cheaper(best: Draft, current: Draft, prices: [Price]) -> Draft? {
   require prices.size == current.horizon() == best.horizon()
 
-  packed = try afresh(current, :most_urgent, flat(prices))
-  if packed.cost(prices) < best.cost(prices) { packed } else { none }
+  flat_plan = try afresh(current, :most_urgent, flat_prices(prices))
+  if flat_plan.cost(prices) < best.cost(prices) { flat_plan } else { none }
 }
 
 // A tie goes to the first plan, so that no job is moved for nothing.
@@ -176,15 +176,15 @@ fn cheaper(take first: Draft, take second: Draft?, prices: [Price]) -> Draft {
   if other.cost(prices) < first.cost(prices) { other } else { first }
 }
 
-// One of the ways of planning afresh, or filling a slot at a time, fits every job.
-pub spec fn fits_afresh(current: Draft, prices: [Price]) -> Bool {
+// One of the ways of planning afresh, or taking turns, fits every job.
+pub spec fn fits_afresh_or_in_turns(current: Draft, prices: [Price]) -> Bool {
   require prices.size == current.horizon() <= Size.max_items()
 
   afresh(current, :most_urgent, prices) is not none
-    or afresh(current, :most_urgent, flat(prices)) is not none
+    or afresh(current, :most_urgent, flat_prices(prices)) is not none
     or afresh(current, :greatest_load, prices) is not none
     or afresh(current, :least_time_to_spare, prices) is not none
-    or afresh(current, :least_time_to_spare, flat(prices)) is not none
+    or afresh(current, :least_time_to_spare, flat_prices(prices)) is not none
     or in_turns(current) is not none
 }
 
@@ -194,7 +194,7 @@ pub spec fn is_as_cheap_as_afresh(plan: [Booking], current: Draft, prices: [Pric
   require prices.size == current.horizon() <= Size.max_items()
 
   is_as_cheap_as(plan, afresh(current, :most_urgent, prices), prices)
-    and is_as_cheap_as(plan, afresh(current, :most_urgent, flat(prices)), prices)
+    and is_as_cheap_as(plan, afresh(current, :most_urgent, flat_prices(prices)), prices)
     and is_as_cheap_as(plan, afresh(current, :greatest_load, prices), prices)
 }
 

@@ -37,9 +37,10 @@ pub fn cheapest_slots(job: Job, take is_on: List<Bool>, offers: [Price?]) -> Lis
   var spare = offers.size - left
   if left < 0 or spare < 0 { return none }
 
-  // Every call plans at flat prices, which would double the time of some if it took a full search.
-  is_flat = offers.all(offer => offer is none or offer == 0)
-  if is_flat and packed_slots(job, is_on, offers) is some(all) { return all }
+  // Every call also plans at flat prices, which are all zero. A full search there would double the
+  // time of some calls.
+  prices_are_flat = offers.all(offer => offer is none or offer == 0)
+  if prices_are_flat and slots_at_flat_prices(job, is_on, offers) is some(all) { return all }
 
   moves = best_moves(job, offers, left)
   while left > 0 {
@@ -78,11 +79,11 @@ pub fn cheapest_slots(job: Job, take is_on: List<Bool>, offers: [Price?]) -> Lis
   is_on
 }
 
-// A shortcut to the same answer, for when slots cost nothing. The job runs whenever it can, but if
-// it has a penalty, it only starts where it can finish. If this gives none, it may still fit.
-fn packed_slots(job: Job, before: [Bool], offers: [Price?]) -> List<Bool>? {
+// A shortcut to the same answer, for when prices are flat. The job runs whenever it can, but if it
+// has a penalty, it only starts where it can finish. If this gives none, it may still fit.
+fn slots_at_flat_prices(job: Job, before: [Bool], offers: [Price?]) -> List<Bool>? {
   spec work = job.duration - before.count(on => on)
-  proved require has_no_short_run(before, job.min_run) and are_free(offers) and work >= 0
+  proved require has_no_short_run(before, job.min_run) and has_flat_prices(offers) and work >= 0
   claim if result is some(all) { is_way_to_finish(job, before, offers, all) }
   claim if result is some(all) { all == before or all.last() == true }
   claim if result is some(all) and outlook(job, before.size, offers, before) is some(best) {
@@ -110,8 +111,8 @@ fn packed_slots(job: Job, before: [Bool], offers: [Price?]) -> List<Bool>? {
     (at, was_on) = (is_on.size - before.size, is_on.last() == true)
     if offers.size - at < left or (not was_on and left < job.min_run) { return none }
 
-    is_free = was_on or job.interruption_penalty == 0
-    slots = if is_free { shortest_stint(job, left, was_on) } else { left }
+    is_penalty_due = not was_on and job.interruption_penalty > 0
+    slots = if is_penalty_due { left } else { shortest_stint(job, left, was_on) }
     if offers[at..at + slots].any(offer => offer is none) {
       is_on.push(false)
     } else {

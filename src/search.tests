@@ -52,7 +52,7 @@ test "the largest prices, load and penalty don't overflow" {
 }
 
 test "it finds the earliest of the cheapest of all the ways to finish" {
-  is_flat = each(false, true)
+  prices_are_flat = each(false, true)
   var rng = random.new(1), fitted = 0
   for _ in 0..3000 {
     min_run = 1 + rng.below(3)
@@ -67,7 +67,7 @@ test "it finds the earliest of the cheapest of all the ways to finish" {
 
     prices = List.filled_by(
       past.size + rng.below(10),
-      _ => Price(if is_flat { 0 } else { rng.below(9) - 2 }),
+      _ => Price(if prices_are_flat { 0 } else { rng.below(9) - 2 }),
     )
     offers: List<Price?> =
       prices[past.size..].map(price => if rng.below(6) > 0 { some(price) } else { none })

@@ -108,7 +108,7 @@ proof fn outlook_is_least(job: Job, before: [Bool], offers: [Price?], way: [Bool
   }
 }
 
-spec fn are_free(offers: [Price?]) -> Bool {
+spec fn has_flat_prices(offers: [Price?]) -> Bool {
   every offer in offers { offer is none or offer == 0 }
 }
 
@@ -118,7 +118,7 @@ spec fn least_penalty(job: Job, offers: [Price?], at: Int, left: Int, was_on: Bo
 }
 
 proof fn only_starts_cost(job: Job, offers: [Price?], at: Int, slots: Int, was_on: Bool) {
-  require are_free(offers)
+  require has_flat_prices(offers)
   claim run_cost(job, offers, at, slots, was_on)
     == if was_on { 0 } else { job.interruption_penalty }
   decreases max(slots, 0)
@@ -126,9 +126,9 @@ proof fn only_starts_cost(job: Job, offers: [Price?], at: Int, slots: Int, was_o
   if slots > 0 { only_starts_cost(job, offers, at, slots - 1, was_on) }
 }
 
-// Where slots cost nothing, no way to finish costs less than its least_penalty.
+// At flat prices, no way to finish costs less than its least_penalty.
 proof fn owes_a_penalty(job: Job, offers: [Price?], at: Int, left: Int, was_on: Bool) {
-  require are_free(offers)
+  require has_flat_prices(offers)
   claim if least(job, offers, at, left, was_on) is some(cost) {
     cost >= least_penalty(job, offers, at, left, was_on)
   }
