@@ -29,7 +29,7 @@ pub type Run = bookings.Run
 // What to do, as a slot begins, with the job of that name.
 pub type Command = start(Text) | stop(Text)
 
-// Why a job wasn't accepted.
+// Why a job wasn't accepted. If several reasons apply, it's the first.
 pub type Refusal =
   | name_in_use
   | shorter_than_min_run
@@ -51,7 +51,8 @@ Refusal is Shown {
   }
 }
 
-// Why a job wasn't amended. If several reasons apply, it's the first.
+// Why a job wasn't amended. If several reasons apply, it's the first. A job that's heavier than the
+// capacity gets no_room, since adding a case would stop programs that list these from building.
 pub type AmendRefusal =
   | unknown_job
   | already_finished
@@ -182,7 +183,7 @@ pub fn Planner.submit(edit self, job: Job) fails Refusal {
     not planning.fits_afresh_or_in_turns((old self).draft_with(job), @prices)
   }
 
-  if @bookings.any(booking => booking.job.name == job.name) { fail :name_in_use }
+  if @index_of(job.name) is not none { fail :name_in_use }
   if job.duration < job.min_run { fail :shorter_than_min_run }
   if job.load > @capacity { fail :over_capacity }
   if job.deadline < @now or job.deadline - @now < job.duration { fail :deadline_too_soon }
@@ -233,7 +234,7 @@ pub fn Planner.amend(edit self, name: Str, duration: SlotCount, deadline: Int) f
 
   // Only giving an unfinished job a later deadline is never refused, and never costs more.
   claim if found is some(at)
-      and (old @bookings)[at].end() >= @now
+      and not (old @bookings)[at].has_had_last_stop(@now)
       and duration == (old @bookings)[at].job.duration
       and deadline >= (old @bookings)[at].job.deadline {
     succeeds and total_cost(@bookings, @prices) <= total_cost(old @bookings, @prices)
@@ -245,7 +246,8 @@ pub fn Planner.amend(edit self, name: Str, duration: SlotCount, deadline: Int) f
 
   // A refusal's reason is true.
   claim (fails :unknown_job) == (found is none)
-  claim (fails :already_finished) == (found is some(at) and (old @bookings)[at].end() < @now)
+  claim (fails :already_finished)
+    == (found is some(at) and (old @bookings)[at].has_had_last_stop(@now))
   claim if fails :shorter_than_min_run {
     found is some(at) and duration < @bookings[at].job.min_run
   }
@@ -264,7 +266,7 @@ pub fn Planner.amend(edit self, name: Str, duration: SlotCount, deadline: Int) f
 
   index = @index_of(name) else fail :unknown_job
   booking = @bookings[index]
-  if booking.end() < @now { fail :already_finished }
+  if booking.is_finished(@now) { fail :already_finished }
   if duration < booking.job.min_run { fail :shorter_than_min_run }
   if booking.is_too_late_for(duration, @now) { fail :too_late_to_shorten }
 
@@ -292,10 +294,12 @@ pub fn Planner.cancel(edit self, name: Str) fails CancelRefusal {
   claim fails == (old @bookings).all(booking => booking.job.name != name)
 
   spec found = (old self).index_of(name)
-  claim if found is some(at) and (old @bookings)[at].end() < @now { identical(self, old self) }
+  claim if found is some(at) and (old @bookings)[at].has_had_last_stop(@now) {
+    identical(self, old self)
+  }
 
   // Just the work that remains is planned, and for no more than it cost in the old plan.
-  claim if found is some(at) and (old @bookings)[at].end() >= @now {
+  claim if found is some(at) and not (old @bookings)[at].has_had_last_stop(@now) {
     old_plan = (old self).draft_canceling(at)
     @bookings.size == old_plan.bookings.size
       and (every i, booking in @bookings { booking.has_past_of(old_plan.bookings[i], @now) })
@@ -310,7 +314,7 @@ pub fn Planner.cancel(edit self, name: Str) fails CancelRefusal {
   }
 
   index = @index_of(name) else fail :unknown_job
-  if @bookings[index].end() < @now { return }
+  if @bookings[index].is_finished(@now) { return }
 
   remaining = @draft_canceling(index)
   plan = planning.revised(remaining, @prices)
@@ -320,7 +324,7 @@ pub fn Planner.cancel(edit self, name: Str) fails CancelRefusal {
 
 // The current plan, less all that one job can give up.
 fn Planner.draft_canceling(self, index: Size) -> Draft {
-  require index < @bookings.size and @bookings[index].end() >= @now
+  require index < @bookings.size and not @bookings[index].is_finished(@now)
   claim result.capacity == @capacity and result.now == @now and result.horizon() == @prices.size
   claim ran_alike(result.bookings, @bookings, @now)
   claim if @bookings[index].exact_work_done(@now) == 0 {
@@ -339,13 +343,6 @@ fn Planner.draft_canceling(self, index: Size) -> Draft {
   }
 
   Draft.new(remaining, @capacity, @now, @prices.size)
-}
-
-fn Planner.index_of(self, name: Str) -> Size? {
-  claim (result is none) == @bookings.all(booking => booking.job.name != name)
-  claim if result is some(index) { index < @bookings.size and @bookings[index].job.name == name }
-
-  @bookings.find_where(booking => booking.job.name == name)
 }
 
 // Takes new prices for the slots from first_slot on, and plans again. Prices for slots that have
@@ -470,7 +467,7 @@ pub fn Planner.runs(self, name: Str) -> List<Run>? {
     }
   }
 
-  (try @bookings.first_where(booking => booking.job.name == name)).runs()
+  @bookings[try @index_of(name)].runs()
 }
 
 // What all the jobs draw, or drew, in a slot. The past includes jobs that have been forgotten.
@@ -511,7 +508,7 @@ pub fn Planner.report_for(self, name: Str) -> Report? {
     }
   }
 
-  reports.of([try @bookings.first_where(booking => booking.job.name == name)], @prices)
+  reports.of([@bookings[try @index_of(name)]], @prices)
 }
 
 // Drops the jobs whose last stop has been issued, and returns the final report on them. That frees
@@ -520,8 +517,12 @@ pub fn Planner.forget_finished(edit self) -> Report {
   claim never panics except [jobs.cost_overflow]
   claim terminates
   claim identical(self, Planner { ..old self, bookings: @bookings })
-  claim @bookings == (old @bookings).filter(booking => booking.end() >= @now)
-  claim reports.is_right(result, (old @bookings).filter(booking => booking.end() < @now), @prices)
+  claim @bookings == (old @bookings).filter(booking => not booking.has_had_last_stop(@now))
+  claim reports.is_right(
+    result,
+    (old @bookings).filter(booking => booking.has_had_last_stop(@now)),
+    @prices,
+  )
 
   // It never drops a job that's running, or has yet to run, so no stop or start is lost.
   claim every name: Text {
@@ -530,9 +531,17 @@ pub fn Planner.forget_finished(edit self) -> Report {
     }
   }
 
-  report = reports.of(@bookings.filter(booking => booking.end() < @now), @prices)
-  @bookings.retain(booking => booking.end() >= @now)
+  report = reports.of(@bookings.filter(booking => booking.is_finished(@now)), @prices)
+  @bookings.retain(booking => not booking.is_finished(@now))
   report
+}
+
+// Finds the job with that name.
+fn Planner.index_of(self, name: Str) -> Size? {
+  claim (result is none) == @bookings.all(booking => booking.job.name != name)
+  claim if result is some(index) { index < @bookings.size and @bookings[index].job.name == name }
+
+  @bookings.find_where(booking => booking.job.name == name)
 }
 
 spec fn Planner.is_on(self, name: Str, slot: Int) -> Bool { has_job_in(@bookings, name, slot) }
@@ -562,7 +571,8 @@ spec fn Planner.can_amend_to(
   deadline: Int,
 ) -> Bool {
   @bookings.get(index) is some(booking)
-    and @now <= min(booking.end(), deadline)
+    and not booking.has_had_last_stop(@now)
+    and @now <= deadline
     and moved.amends(booking, duration, deadline, @now)
     and moved.is_complete()
     and moved.end() <= @prices.size

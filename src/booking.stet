@@ -33,6 +33,14 @@ pub fn Booking.new(take job: Job, now: Size) -> Booking {
 // The job doesn't run in this slot, or in any later one.
 pub fn Booking.end(self) -> Int { @accepted_at + @is_on.size }
 
+// A job's last stop is issued as the slot end() begins. So while `now` is end(), the job is still
+// running in its last slot: it can be extended, and forgetting it would lose that stop.
+pub fn Booking.is_finished(self, now: Size) -> Bool {
+  claim result == @has_had_last_stop(now)
+
+  @end() < now
+}
+
 pub fn Booking.runs_in(self, slot: Int) -> Bool {
   @accepted_at <= slot < @end() and @is_on[slot - @accepted_at]
 }
@@ -140,7 +148,7 @@ pub fn Booking.committed(self, now: Size) -> Booking {
     shares_the_past(self, other, now, min(now, @end()) - @accepted_at)
   }
 
-  if @end() < now { return self }
+  if @is_finished(now) { return self }
   var is_on = copy @until_free_to_stop(now)
   spec begun = is_on
   prove every other: Booking {
@@ -315,6 +323,10 @@ pub fn Booking.rebooked(
   best
 }
 
+// The slot that follows its last one has begun.
+pub spec fn Booking.has_had_last_stop(self, now: Int) -> Bool { @end() < now }
+
+// Its whole duration has slots, whether or not they've begun.
 pub spec fn Booking.is_complete(self) -> Bool { @is_on.count(on => on) == @job.duration }
 
 // When it would end, if the work that has no slots yet came straight after the rest.

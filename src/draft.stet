@@ -83,7 +83,7 @@ pub fn Draft.committed(self, capacity: Load) -> Draft? {
 // Returns the cheapest booking for one job in the capacity that the others leave.
 pub fn Draft.cheapest(self, index: Size, prices: [Price]) -> Booking? {
   require index < @bookings.size and prices.size == @horizon()
-  require @bookings[index].end() >= @now
+  require not @bookings[index].is_finished(@now)
   claim if result is some(moved) { @can_take(index, moved) and moved.end() >= @now }
   claim every other: Booking {
     if @can_take(index, other) {

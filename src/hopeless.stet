@@ -9,7 +9,7 @@ import ./job { Price }
 // Whether it's plain that the jobs can't all be done, however they're moved. It may miss a case.
 pub fn is_hopeless(current: Draft, index: Size, prices: [Price]) -> Bool {
   require index < current.bookings.size and prices.size == current.horizon()
-  require current.bookings[index].end() >= current.now
+  require not current.bookings[index].is_finished(current.now)
   claim every plan: Draft {
     if completes(plan, current) { not result }
   }

@@ -6,7 +6,7 @@ import ./draft { Draft }
 // Which job chooses first, when they're all planned afresh. Ties go by urgency.
 pub type Priority = most_urgent | greatest_load | least_time_to_spare
 
-// The indexes of the jobs that aren't over, in the order in which they choose.
+// The indexes of the unfinished jobs, in the order in which they choose.
 pub fn by_priority(plan: Draft, priority: Priority) -> List<Int> {
   claim lists_unfinished(result, plan)
   claim every j in 0..result.size {
@@ -25,7 +25,7 @@ pub fn by_priority(plan: Draft, priority: Priority) -> List<Int> {
   })
 }
 
-// The indexes of the jobs that aren't over. The sort is stable, so the first accepted wins a tie.
+// The indexes of the unfinished jobs. The sort is stable, so the first accepted wins a tie.
 pub fn by_urgency(plan: Draft) -> List<Int> {
   claim lists_unfinished(result, plan)
   claim every j in 0..result.size {
@@ -38,7 +38,7 @@ pub fn by_urgency(plan: Draft) -> List<Int> {
       order[j] < index and every i in 0..j { order[i] < order[j] }
     }
 
-    if booking.end() >= plan.now { order.push(index) }
+    if not booking.is_finished(plan.now) { order.push(index) }
   }
 
   order.sort_by(index => {
@@ -86,10 +86,11 @@ spec fn is_more_urgent(plan: Draft, first: Int, second: Int) -> Bool {
   if a_left != b_left { a_left > b_left } else { first < second }
 }
 
-// It has the index of each job that isn't over, once.
+// It has the index of each unfinished job, once.
 pub spec fn lists_unfinished(indexes: [Int], plan: Draft) -> Bool {
   are_distinct(indexes) and every index: Int {
-    indexes.has(index) == (plan.bookings.get(index) is some(booking) and booking.end() >= plan.now)
+    indexes.has(index)
+      == (plan.bookings.get(index) is some(booking) and not booking.has_had_last_stop(plan.now))
   }
 }
 

@@ -2,10 +2,10 @@
 
 part of draft
 
-// A job that's over has no other way to run.
+// A finished job has no other way to run.
 pub proof fn finished_jobs_are_settled(plan: Draft, prices: [Price]) {
   claim every index, booking in plan.bookings {
-    if booking.end() < plan.now { plan.is_settled(index, prices) }
+    if booking.has_had_last_stop(plan.now) { plan.is_settled(index, prices) }
   } by {
     prove every other: Booking {
       if other.completes(booking, plan.now) { other == booking }
