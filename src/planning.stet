@@ -20,10 +20,8 @@ import ./orders { Priority, by_end, by_priority, by_urgency, lists_unfinished }
 pub fn admitted(current: Draft, index: Size, prices: [Price]) -> Draft? {
   require index < current.bookings.size and prices.size == current.horizon()
   proved require every i, booking in current.bookings { i == index or booking.is_complete() }
-  claim if result is some(plan) {
-    completes(plan, current) and (is_settled(plan, prices) or uses_every_round())
-  }
-
+  claim if result is some(plan) { completes(plan, current) }
+  claim if result is some(plan) { is_settled(plan, prices) or uses_every_round() }
   claim every booking: Booking {
     if current.can_take(index, booking) { result is not none }
   }
@@ -56,12 +54,10 @@ pub fn revised_for_capacity(current: Draft, capacity: Load, prices: [Price]) -> 
   require prices.size == current.horizon()
   proved require every booking in current.bookings { booking.is_complete() }
   claim if result is some(plan) {
-    plan.capacity == capacity
-      and has_jobs_of(plan, current)
-      and (is_settled(plan, prices) or uses_every_round())
-      and plan.is_complete()
+    plan.capacity == capacity and has_jobs_of(plan, current) and plan.is_complete()
   }
 
+  claim if result is some(plan) { is_settled(plan, prices) or uses_every_round() }
   claim if is_within(current.bookings, capacity, current.now) {
     result is some(plan)
       and total_cost(plan.bookings, prices) <= total_cost(current.bookings, prices)
@@ -90,10 +86,8 @@ pub fn revised_for_capacity(current: Draft, capacity: Load, prices: [Price]) -> 
 // fits them all.
 fn rearranged(current: Draft, prices: [Price]) -> Draft? {
   require prices.size == current.horizon()
-  claim if result is some(plan) {
-    completes(plan, current) and (is_settled(plan, prices) or uses_every_round())
-  }
-
+  claim if result is some(plan) { completes(plan, current) }
+  claim if result is some(plan) { is_settled(plan, prices) or uses_every_round() }
   claim if result is none { not fits_afresh_or_in_turns(current, prices) }
   claim if result is some(plan) { is_as_cheap_as_afresh(plan.bookings, current, prices) }
   claim keeps_to_its_rounds(other_searches: effort.searches_to_make_room)
@@ -129,7 +123,8 @@ fn flat_prices(prices: [Price]) -> List<Price> { List.filled(prices.size, Price(
 pub fn revised(current: Draft, prices: [Price]) -> Draft {
   require prices.size == current.horizon()
   proved require every booking in current.bookings { booking.is_complete() }
-  claim completes(result, current) and (is_settled(result, prices) or uses_every_round())
+  claim completes(result, current)
+  claim is_settled(result, prices) or uses_every_round()
   claim total_cost(result.bookings, prices) <= total_cost(current.bookings, prices)
   claim is_as_cheap_as_afresh(result.bookings, current, prices)
   claim keeps_to_its_rounds(other_searches: effort.searches_to_compare)
@@ -141,7 +136,8 @@ pub fn revised(current: Draft, prices: [Price]) -> Draft {
 fn kept_or_afresh(kept: Draft, current: Draft, prices: [Price]) -> Draft {
   require prices.size == current.horizon()
   proved require completes(kept, current)
-  claim completes(result, current) and (is_settled(result, prices) or uses_every_round())
+  claim completes(result, current)
+  claim is_settled(result, prices) or uses_every_round()
   claim total_cost(result.bookings, prices) <= total_cost(kept.bookings, prices)
   claim is_as_cheap_as_afresh(result.bookings, current, prices)
   claim keeps_to_its_rounds(other_searches: effort.searches_to_compare)
