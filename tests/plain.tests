@@ -10,26 +10,36 @@ pub data Entry { job: Job, picture: Text }
 // The entries are in the order in which they were accepted.
 pub data Plan { capacity: Int, now: Int, entries: List<Entry> }
 
-// How a plan was arrived at.
-pub type Method =
-  | kept
-  | afresh_for_less
-  | afresh_for_room
-  | packed_for_room
-  | heaviest_for_less
-  | heaviest_for_room
-  | tightest_first
-  | packed_tightest_first
-  | taking_turns
-  | packed_for_less
+pub type Order = urgency | greatest_load | least_time_to_spare
 
-pub fn Plan.with_job(self, job: Job, prices: [Price]) -> (Plan, Method)? {
+// A way to plan all the jobs again.
+pub type Way = afresh(Order) | at_flat_prices(Order) | taking_turns
+
+// How a plan was arrived at: it's the current one, or the first that fit, or a cheaper rival.
+pub type Method = kept | for_room(Way) | for_less(Way)
+
+pub data Choice { plan: Plan, method: Method }
+
+// If the current plan can't be kept, the first of these that fits every job takes its place.
+const ways_to_make_room: List<Way> = [
+  :afresh(:urgency),
+  :at_flat_prices(:urgency),
+  :afresh(:greatest_load),
+  :afresh(:least_time_to_spare),
+  :at_flat_prices(:least_time_to_spare),
+  :taking_turns,
+]
+
+// Each of these in turn replaces the plan so far, if it's strictly cheaper as it stands.
+const rivals: List<Way> = [:afresh(:urgency), :afresh(:greatest_load), :at_flat_prices(:urgency)]
+
+pub fn Plan.with_job(self, job: Job, prices: [Price]) -> Choice? {
   plan = Plan { ..self, entries: @entries + [Entry { job, picture: "" }] }
   plan.fit(@entries.size, prices)
 }
 
 // Gives one of the jobs new terms.
-pub fn Plan.amended(self, index: Int, job: Job, prices: [Price]) -> (Plan, Method)? {
+pub fn Plan.amended(self, index: Int, job: Job, prices: [Price]) -> Choice? {
   var plan = copy self
   plan.entries[index].job = job
   picture = @entries[index].picture
@@ -42,15 +52,13 @@ pub fn Plan.amended(self, index: Int, job: Job, prices: [Price]) -> (Plan, Metho
 }
 
 // Finds slots for one entry, which has none but those that have begun.
-fn Plan.fit(self, index: Int, prices: [Price]) -> (Plan, Method)? {
+fn Plan.fit(self, index: Int, prices: [Price]) -> Choice? {
   var plan = copy self
   plan.entries[index].picture = @cheapest(index, prices) else return @making_room(prices)
   plan.at_prices(prices)
 }
 
-// "If the current plan is within the new capacity, plan again as for a forecast. Otherwise plan the
-// jobs afresh within it, in the ways that make room for a new job."
-pub fn Plan.at_capacity(self, capacity: Int, prices: [Price]) -> (Plan, Method)? {
+pub fn Plan.at_capacity(self, capacity: Int, prices: [Price]) -> Choice? {
   plan = Plan { ..self, capacity }
   if @is_within(capacity) { plan.at_prices(prices) } else { plan.making_room(prices) }
 }
@@ -62,56 +70,6 @@ pub fn Plan.is_within(self, capacity: Int) -> Bool {
   }
 
   true
-}
-
-fn Plan.making_room(self, prices: [Price]) -> (Plan, Method)? {
-  @or_packed(try @any_room(prices), prices)
-}
-
-fn Plan.any_room(self, prices: [Price]) -> (Plan, Method)? {
-  if @room_by_urgency(prices) is some(usual) { return @or_heaviest_first(usual, prices) }
-  if @heaviest_first(prices) is some(fresh) { return (fresh, :heaviest_for_room) }
-
-  order = @least_first(entry => @time_to_spare(entry, prices.size))
-  if @in_order(order, prices) is some(fresh) { return (fresh, :tightest_first) }
-  if @in_order(order, prices.map(_ => Price(0))) is some(packed) {
-    return (packed.settled(prices), :packed_tightest_first)
-  }
-
-  filled = try @slot_by_slot(prices.size)
-  (filled.settled(prices), :taking_turns)
-}
-
-// "Fill the slots one at a time from `now`. Runs that must go on come first. Then each other job
-// with work left gets the slot if its load still fits. They go by least time to spare, and then
-// urgency, both as they stand at that slot."
-fn Plan.slot_by_slot(self, forecast_end: Int) -> Plan? {
-  var plan = copy self
-  for edit entry in plan.entries { entry.picture = model.trimmed(@past_of(entry)) }
-
-  for slot in @now..forecast_end {
-    so_far = Plan { ..plan, now: slot }
-    order = so_far.least_first(entry => so_far.time_to_spare(entry, forecast_end))
-    must_go_on = order.filter(index => so_far.owed_by(so_far.entries[index]) > 0)
-    for index in must_go_on + order.filter(other => not must_go_on.has(other)) {
-      entry = so_far.entries[index]
-      if so_far.work_left(entry) > 0 and plan.load_in(slot) + entry.job.load <= @capacity {
-        plan.entries[index].picture = so_far.past_of(entry) + "#"
-      }
-    }
-  }
-
-  if plan.entries.all(entry => entry.meets_its_terms()) { plan } else { none }
-}
-
-fn Entry.meets_its_terms(self) -> Bool {
-  @picture.count("#") == @job.duration
-    and @picture.size <= @job.deadline
-    and model.run_lengths(@picture).all(length => length >= @job.min_run)
-}
-
-pub fn Plan.at_prices(self, prices: [Price]) -> (Plan, Method) {
-  @or_packed(@or_heaviest_first(@kept_or_by_urgency(prices), prices), prices)
 }
 
 // What's left of the plan when a job is canceled, before any other job moves.
@@ -128,40 +86,79 @@ pub fn Plan.canceling(self, index: Int) -> Plan {
   plan
 }
 
-fn Plan.room_by_urgency(self, prices: [Price]) -> (Plan, Method)? {
-  if @by_the_spec(prices) is some(fresh) { return (fresh, :afresh_for_room) }
-  packed = try @by_the_spec(prices.map(_ => Price(0)))
-  (packed.settled(prices), :packed_for_room)
+// Plans again, starting from a plan that already fits every job.
+pub fn Plan.at_prices(self, prices: [Price]) -> Choice {
+  @against_rivals(Choice { plan: @improved(prices), method: :kept }, prices)
 }
 
-fn Plan.kept_or_by_urgency(self, prices: [Price]) -> (Plan, Method) {
-  kept = @settled(prices)
-  if @by_the_spec(prices) is some(fresh) and fresh.cost(prices) < kept.cost(prices) {
-    return (fresh, :afresh_for_less)
+fn Plan.making_room(self, prices: [Price]) -> Choice? {
+  for way in ways_to_make_room {
+    plan = @planned(way, prices) else continue
+    return @against_rivals(Choice { plan: plan.improved(prices), method: :for_room(way) }, prices)
   }
 
-  (kept, :kept)
+  none
 }
 
-fn Plan.or_heaviest_first(self, usual: (Plan, Method), prices: [Price]) -> (Plan, Method) {
-  if @heaviest_first(prices) is some(fresh) and fresh.cost(prices) < usual.0.cost(prices) {
-    return (fresh, :heaviest_for_less)
+fn Plan.against_rivals(self, first: Choice, prices: [Price]) -> Choice {
+  var best = copy first
+  for way in rivals {
+    if @planned(way, prices) is some(plan) and plan.cost(prices) < best.plan.cost(prices) {
+      best = Choice { plan: plan.improved(prices), method: :for_less(way) }
+    }
   }
 
-  usual
+  best
 }
 
-// "Also plan afresh by urgency at flat prices. If that fits every job and, as it stands, is
-// strictly cheaper at the real prices than the plan that would otherwise be kept, improve it, and
-// take it."
-fn Plan.or_packed(self, usual: (Plan, Method), prices: [Price]) -> (Plan, Method) {
-  packed = @by_the_spec(prices.map(_ => Price(0))) else return usual
-  if packed.cost(prices) >= usual.0.cost(prices) { return usual }
-  (packed.settled(prices), :packed_for_less)
+fn Plan.planned(self, way: Way, prices: [Price]) -> Plan? {
+  match way {
+    :afresh(order) => @afresh(order, prices)
+    :at_flat_prices(order) => @afresh(order, prices.map(_ => Price(0)))
+    :taking_turns => @taking_turns(prices.size)
+  }
 }
 
-fn Plan.heaviest_first(self, prices: [Price]) -> Plan? {
-  @in_order(@least_first(entry => -Int(entry.job.load)), prices)
+// Each job in turn gets its cheapest slots in the capacity that remains.
+fn Plan.afresh(self, order: Order, prices: [Price]) -> Plan? {
+  var plan = copy self
+  for edit entry in plan.entries {
+    entry.picture = @past_of(entry) + "#".repeat(@owed_by(entry))
+  }
+
+  for index in @in_order(order, prices.size) {
+    plan.entries[index].picture = try plan.cheapest(index, prices)
+  }
+
+  plan
+}
+
+// Fills the slots one at a time from `now`. Runs that must go on come first. Then each other job
+// with work left gets the slot if its load still fits. They go by least time to spare, and then
+// urgency, both as they stand at that slot.
+fn Plan.taking_turns(self, forecast_end: Int) -> Plan? {
+  var plan = copy self
+  for edit entry in plan.entries { entry.picture = model.trimmed(@past_of(entry)) }
+
+  for slot in @now..forecast_end {
+    so_far = Plan { ..plan, now: slot }
+    order = so_far.in_order(:least_time_to_spare, forecast_end)
+    must_go_on = order.filter(index => so_far.owed_by(so_far.entries[index]) > 0)
+    for index in must_go_on + order.filter(other => not must_go_on.has(other)) {
+      entry = so_far.entries[index]
+      if so_far.work_left(entry) > 0 and plan.load_in(slot) + entry.job.load <= @capacity {
+        plan.entries[index].picture = so_far.past_of(entry) + "#"
+      }
+    }
+  }
+
+  if plan.entries.all(entry => entry.meets_its_terms()) { plan } else { none }
+}
+
+fn Entry.meets_its_terms(self) -> Bool {
+  @picture.count("#") == @job.duration
+    and @picture.size <= @job.deadline
+    and model.run_lengths(@picture).all(length => length >= @job.min_run)
 }
 
 pub fn Plan.cost(self, prices: [Price]) -> Cost {
@@ -185,26 +182,9 @@ pub fn Plan.cheapest(self, index: Int, prices: [Price]) -> Text? {
   model.trimmed(try ways.min_by(way => model.cost_of(entry.job, way, prices)))
 }
 
-// "Taking jobs in order of urgency, the package finds each one's cheapest slots in the remaining
-// capacity."
-fn Plan.by_the_spec(self, prices: [Price]) -> Plan? { @in_order(@most_urgent_first(), prices) }
-
-fn Plan.in_order(self, order: [Int], prices: [Price]) -> Plan? {
-  var plan = copy self
-  for edit entry in plan.entries {
-    entry.picture = @past_of(entry) + "#".repeat(@owed_by(entry))
-  }
-
-  for index in order {
-    plan.entries[index].picture = try plan.cheapest(index, prices)
-  }
-
-  plan
-}
-
 // Offers each job its cheapest slots, round after round, until none gains by moving. It has no
 // limit on rounds, since no site that's this small should reach the planner's.
-fn Plan.settled(self, prices: [Price], round: Int = 1) -> Plan {
+fn Plan.improved(self, prices: [Price], round: Int = 1) -> Plan {
   var plan = copy self
   for index in @order_in(round) {
     var moved = copy plan
@@ -212,7 +192,7 @@ fn Plan.settled(self, prices: [Price], round: Int = 1) -> Plan {
     if moved.cost(prices) < plan.cost(prices) { plan = moved }
   }
 
-  if plan == self { plan } else { plan.settled(prices, round + 1) }
+  if plan == self { plan } else { plan.improved(prices, round + 1) }
 }
 
 // By urgency at first, and then from the last job to finish and from the first, in turn.
@@ -222,6 +202,14 @@ fn Plan.order_in(self, round: Int) -> List<Int> {
   ends = Set.of(@entries.map(entry => entry.picture.size)).keys().sorted()
   sweep = if round % 2 == 0 { ends.reversed() } else { ends }
   sweep.flat_map(end => order.filter(index => @entries[index].picture.size == end))
+}
+
+fn Plan.in_order(self, order: Order, forecast_end: Int) -> List<Int> {
+  match order {
+    :urgency => @most_urgent_first()
+    :greatest_load => @least_first(entry => -Int(entry.job.load))
+    :least_time_to_spare => @least_first(entry => @time_to_spare(entry, forecast_end))
+  }
 }
 
 // Ties go by urgency.

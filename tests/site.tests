@@ -4,15 +4,23 @@
 import offpeak { AmendRefusal, Cost, Job, Load, Planner, Price, Refusal, Report, SlotCount }
 import random { Rng }
 import ../src/model
-import ./plain { Entry, Method, Plan }
+import ./plain { Choice, Entry, Method, Plan }
 import ./shape { Shape, depot_job, tight_job }
 
 // The plain planner tries every way to run a job, so it's only asked about this many slots.
 const plain_limit = 12
 
 // The ways of planning that tight sites often need. The others have sites of their own.
-const tight_methods: List<Method> =
-  Method.all.filter(method => method is not :taking_turns | :packed_for_less)
+const tight_methods: List<Method> = [
+  :kept,
+  :for_less(:afresh(:urgency)),
+  :for_less(:afresh(:greatest_load)),
+  :for_room(:afresh(:urgency)),
+  :for_room(:at_flat_prices(:urgency)),
+  :for_room(:afresh(:greatest_load)),
+  :for_room(:afresh(:least_time_to_spare)),
+  :for_room(:at_flat_prices(:least_time_to_spare)),
+]
 
 data Machine { job: Job, accepted_at: Int, is_on: Bool = false, history: Text }
 
@@ -58,7 +66,12 @@ test "the rules hold at many busy sites, which accept and interrupt plenty of jo
   }
 
   expect accepted > 2000 and interrupted > 300 and names_reused > 500
-  for method in [Method.kept, :afresh_for_less, :afresh_for_room, :packed_for_room] {
+  for method in [
+    Method.kept,
+    :for_less(:afresh(:urgency)),
+    :for_room(:afresh(:urgency)),
+    :for_room(:at_flat_prices(:urgency)),
+  ] {
     expect methods.count(used => used == method) >= 30
   }
 }
@@ -147,7 +160,12 @@ test "the rules hold at many sites that change their jobs and their capacity" {
   shape = Shape { has_changes: true, has_new_capacities: true }
   var methods = List<Method?>()
   for seed in 0..800 { methods += run_site(shape, u64(seed)).capacity_methods }
-  for method in [none, some(Method.kept), some(:afresh_for_less), some(:afresh_for_room)] {
+  for method in [
+    none,
+    some(Method.kept),
+    some(:for_less(:afresh(:urgency))),
+    some(:for_room(:afresh(:urgency))),
+  ] {
     expect methods.count(used => used == method) >= 30
   }
 }
@@ -169,9 +187,9 @@ test "the rules hold at many depots, whose jobs often have to take turns" {
     lowered += site.capacity_methods
   }
 
-  expect methods.count(used => used == :taking_turns) >= 200
-  expect amended.count(used => used == :taking_turns) >= 30
-  expect lowered.count(used => used == some(:taking_turns)) >= 30
+  expect methods.count(used => used == :for_room(:taking_turns)) >= 200
+  expect amended.count(used => used == :for_room(:taking_turns)) >= 30
+  expect lowered.count(used => used == some(:for_room(:taking_turns))) >= 30
 }
 
 test "the rules hold at many sites with high penalties, where flat prices often cost less" {
@@ -185,8 +203,9 @@ test "the rules hold at many sites with high penalties, where flat prices often 
     resized += site.capacity_methods
   }
 
-  expect methods.count(used => used == :packed_for_less) >= 30
-  expect amended.has(:packed_for_less) and resized.has(some(:packed_for_less))
+  expect methods.count(used => used == :for_less(:at_flat_prices(:urgency))) >= 30
+  expect amended.has(:for_less(:at_flat_prices(:urgency)))
+    and resized.has(some(:for_less(:at_flat_prices(:urgency))))
 }
 
 // A u8 picks one of the site's jobs, since a generated name would seldom be in use.
@@ -440,7 +459,7 @@ fn Site.amend(edit self, name: Str, duration: SlotCount, deadline: Int) {
   if @is_small() {
     expected = before.amended(index, job, @prices) else panic("the plain planner refused this")
     @check_new_plan(expected)
-    @amend_methods.push(expected.1)
+    @amend_methods.push(expected.method)
   }
 }
 
@@ -534,13 +553,13 @@ fn Site.set_capacity(edit self, capacity: Load) {
   if @is_small() {
     expected = before.at_capacity(capacity, @prices) else panic("the plain planner refused this")
     @check_new_plan(expected)
-    @capacity_methods.push(expected.1)
+    @capacity_methods.push(expected.method)
   }
 }
 
 // The plan is the plain planner's, slot for slot, and no job could do better by moving alone.
-fn Site.check_new_plan(edit self, expected: (Plan, Method)) {
-  (plan, method) = expected
+fn Site.check_new_plan(edit self, expected: Choice) {
+  Choice { plan, method } = expected
   expect @plan() == plan
   @methods.push(method)
 
