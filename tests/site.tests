@@ -26,6 +26,19 @@ data Machine { job: Job, accepted_at: Int, is_on: Bool = false, history: Text }
 
 type Stage = waiting | running | paused | finished
 
+// What made the planner plan again.
+type Cause = new_job | amendment | cancellation | forecast | capacity
+
+// What has happened at a site, so that a test can tell that its sites reach every case.
+type Event =
+  // A plan was checked against the plain planner's.
+  | planned(Cause, Method)
+  // These give the stage that the job was at.
+  | canceled(Stage)
+  | amended(Stage)
+  | amendment_refused(AmendRefusal)
+  | capacity_refused
+
 data Site {
   planner: Planner,
   capacity: Load,
@@ -34,16 +47,20 @@ data Site {
   forgotten: List<Machine> = [],
   // What the machines drew in each slot that has begun.
   meter: List<Int> = [],
-  // How each plan so far was arrived at.
-  methods: List<Method> = [],
-  // The stage that each job was at when it was canceled or amended.
-  canceled: List<Stage> = [],
-  amended: List<Stage> = [],
-  // How each amendment was planned, or why it was refused.
-  amend_methods: List<Method> = [],
-  amend_refusals: List<AmendRefusal> = [],
-  // How each new capacity was planned, or none if it was refused.
-  capacity_methods: List<Method?> = [],
+  events: List<Event> = [],
+}
+
+// Runs this many sites, with the seeds from 0 up, and returns all that happened at them.
+fn events_at(sites: Size, run: fn(u64) -> Site) -> List<Event> {
+  var events = List<Event>()
+  for seed in 0..sites { events += run(u64(seed)).events }
+  events
+}
+
+fn times(events: [Event], wanted: Event) -> Int { events.count(event => event == wanted) }
+
+fn times_for_any_cause(events: [Event], method: Method) -> Int {
+  events.count(event => event is :planned(_, used) and used == method)
 }
 
 test "the rules hold through any mix of jobs, forecasts and passing time" (seed: u64) {
@@ -56,13 +73,13 @@ test "the rules hold at any capacity" (capacity: Load, is_extreme: Bool, seed: u
 
 test "the rules hold at many busy sites, which accept and interrupt plenty of jobs" {
   set_time_limit(120s)
-  var accepted = 0, interrupted = 0, names_reused = 0, methods = List<Method>()
+  var accepted = 0, interrupted = 0, names_reused = 0, events = List<Event>()
   for seed in 0..300 {
     site = run_site(Shape {}, u64(seed))
     accepted += site.forgotten.size
     interrupted += site.forgotten.count(machine => model.run_lengths(machine.history).size > 1)
     names_reused += site.forgotten.size - Set.of(site.forgotten.map(m => m.job.name)).size
-    methods += site.methods
+    events += site.events
   }
 
   expect accepted > 2000 and interrupted > 300 and names_reused > 500
@@ -72,15 +89,14 @@ test "the rules hold at many busy sites, which accept and interrupt plenty of jo
     :for_room(:afresh(:urgency)),
     :for_room(:at_flat_prices(:urgency)),
   ] {
-    expect methods.count(used => used == method) >= 30
+    expect times_for_any_cause(events, method) >= 30
   }
 }
 
 test "the rules hold at many tight sites, which need every way of planning" {
   set_time_limit(120s)
-  var methods = List<Method>()
-  for seed in 0..2000 { methods += run_tight_site(u64(seed)).methods }
-  for method in tight_methods { expect methods.count(used => used == method) >= 30 }
+  events = events_at(2000, seed => run_tight_site(seed))
+  for method in tight_methods { expect times_for_any_cause(events, method) >= 30 }
 }
 
 test "the rules hold with prices, loads and penalties at the ends of their types" {
@@ -113,30 +129,19 @@ test "the rules hold when long jobs are changed" {
 
 test "the rules hold at many sites that change jobs at every stage, and give every refusal" {
   set_time_limit(120s)
-  var canceled = List<Stage>(), amended = List<Stage>(), refusals = List<AmendRefusal>()
-  for seed in 0..1000 {
-    site = run_site(Shape { has_changes: true }, u64(seed))
-    canceled += site.canceled
-    amended += site.amended
-    refusals += site.amend_refusals
-  }
-
+  events = events_at(1000, seed => run_site(Shape { has_changes: true }, seed))
   for stage in Stage.all {
-    expect canceled.count(seen => seen == stage) >= 30
-    if stage != :finished { expect amended.count(seen => seen == stage) >= 30 }
+    expect times(events, :canceled(stage)) >= 30
+    if stage != :finished { expect times(events, :amended(stage)) >= 30 }
   }
 
-  for refusal in AmendRefusal.all { expect refusals.count(given => given == refusal) >= 30 }
+  for refusal in AmendRefusal.all { expect times(events, :amendment_refused(refusal)) >= 30 }
 }
 
 test "the rules hold at many tight sites, whose amendments need every way of planning" {
   set_time_limit(120s)
-  var methods = List<Method>()
-  for seed in 0..3000 {
-    methods += run_tight_site(u64(seed), by_amending: true).amend_methods
-  }
-
-  for method in tight_methods { expect methods.count(used => used == method) >= 30 }
+  events = events_at(3000, seed => run_tight_site(seed, by_amending: true))
+  for method in tight_methods { expect times(events, :planned(:amendment, method)) >= 30 }
 }
 
 test "the rules hold when the capacity is changed" (capacity: Load, is_extreme: Bool, seed: u64) {
@@ -158,54 +163,35 @@ test "the rules hold when the capacity is changed under long jobs" {
 test "the rules hold at many sites that change their jobs and their capacity" {
   set_time_limit(120s)
   shape = Shape { has_changes: true, has_new_capacities: true }
-  var methods = List<Method?>()
-  for seed in 0..800 { methods += run_site(shape, u64(seed)).capacity_methods }
-  for method in [
-    none,
-    some(Method.kept),
-    some(:for_less(:afresh(:urgency))),
-    some(:for_room(:afresh(:urgency))),
-  ] {
-    expect methods.count(used => used == method) >= 30
+  events = events_at(800, seed => run_site(shape, seed))
+  expect times(events, :capacity_refused) >= 30
+  for method in [Method.kept, :for_less(:afresh(:urgency)), :for_room(:afresh(:urgency))] {
+    expect times(events, :planned(:capacity, method)) >= 30
   }
 }
 
 test "the rules hold at many tight sites, whose capacities need every way of planning" {
   set_time_limit(120s)
-  var methods = List<Method?>()
-  for seed in 0..2000 { methods += run_squeezed_site(u64(seed)).capacity_methods }
-  for method in tight_methods { expect methods.count(used => used == method) >= 30 }
+  events = events_at(2000, run_squeezed_site)
+  for method in tight_methods { expect times(events, :planned(:capacity, method)) >= 30 }
 }
 
 test "the rules hold at many depots, whose jobs often have to take turns" {
   set_time_limit(120s)
-  var methods = List<Method>(), amended = List<Method>(), lowered = List<Method?>()
-  for seed in 0..500 {
-    site = run_depot(u64(seed))
-    methods += site.methods
-    amended += site.amend_methods
-    lowered += site.capacity_methods
-  }
-
-  expect methods.count(used => used == :for_room(:taking_turns)) >= 200
-  expect amended.count(used => used == :for_room(:taking_turns)) >= 30
-  expect lowered.count(used => used == some(:for_room(:taking_turns))) >= 30
+  events = events_at(500, run_depot)
+  method = Method.for_room(:taking_turns)
+  expect times_for_any_cause(events, method) >= 200
+  expect times(events, :planned(:amendment, method)) >= 30
+  expect times(events, :planned(:capacity, method)) >= 30
 }
 
 test "the rules hold at many sites with high penalties, where flat prices often cost less" {
   set_time_limit(120s)
   shape = Shape { penalty_step: 1000, has_changes: true, has_new_capacities: true }
-  var methods = List<Method>(), amended = List<Method>(), resized = List<Method?>()
-  for seed in 0..600 {
-    site = run_site(shape, u64(seed))
-    methods += site.methods
-    amended += site.amend_methods
-    resized += site.capacity_methods
-  }
-
-  expect methods.count(used => used == :for_less(:at_flat_prices(:urgency))) >= 30
-  expect amended.has(:for_less(:at_flat_prices(:urgency)))
-    and resized.has(some(:for_less(:at_flat_prices(:urgency))))
+  events = events_at(600, seed => run_site(shape, seed))
+  method = Method.for_less(:at_flat_prices(:urgency))
+  expect times_for_any_cause(events, method) >= 30
+  expect events.has(:planned(:amendment, method)) and events.has(:planned(:capacity, method))
 }
 
 // A u8 picks one of the site's jobs, since a generated name would seldom be in use.
@@ -399,7 +385,8 @@ fn Site.submit(edit self, job: Job) {
   expect fault is none
   @machines.push(Machine { job, accepted_at: @planner.now, history: ".".repeat(@planner.now) })
   if @is_small() {
-    @check_new_plan(before.with_job(job, @prices) else panic("the plain planner refused this job"))
+    expected = before.with_job(job, @prices) else panic("the plain planner refused this job")
+    @check_new_plan(:new_job, expected)
   }
 }
 
@@ -433,7 +420,7 @@ fn Site.amend(edit self, name: Str, duration: SlotCount, deadline: Int) {
   index = @machines.find_where(machine => machine.job.name == name) else {
     expect @planner.amend(name, duration, deadline) fails :unknown_job
     expect @plan() == before
-    @amend_refusals.push(:unknown_job)
+    @events.push(:amendment_refused(:unknown_job))
     return
   }
 
@@ -448,18 +435,17 @@ fn Site.amend(edit self, name: Str, duration: SlotCount, deadline: Int) {
     expect not only_postpones
     expect refusal == (fault else :no_room) and @plan() == before
     if fault is none and @is_small() { expect before.amended(index, job, @prices) is none }
-    @amend_refusals.push(refusal)
+    @events.push(:amendment_refused(refusal))
     return
   }
 
   expect fault is none
   if only_postpones { expect @plan().cost(@prices) <= before.cost(@prices) }
-  @amended.push(machine.stage())
+  @events.push(:amended(machine.stage()))
   @machines[index].job = job
   if @is_small() {
     expected = before.amended(index, job, @prices) else panic("the plain planner refused this")
-    @check_new_plan(expected)
-    @amend_methods.push(expected.method)
+    @check_new_plan(:amendment, expected)
   }
 }
 
@@ -487,7 +473,7 @@ fn Site.cancel(edit self, name: Str) {
 
   (stage, remaining) = (@machines[index].stage(), before.canceling(index))
   @planner.cancel(name)
-  @canceled.push(stage)
+  @events.push(:canceled(stage))
   match stage {
     :waiting => _ = @machines.remove(index)
     :running | :paused => @machines[index].job = remaining.entries[index].job
@@ -498,7 +484,7 @@ fn Site.cancel(edit self, name: Str) {
   }
 
   expect @plan().cost(@prices) <= remaining.cost(@prices)
-  if @is_small() { @check_new_plan(remaining.at_prices(@prices)) }
+  if @is_small() { @check_new_plan(:cancellation, remaining.at_prices(@prices)) }
 }
 
 fn Site.is_small(self) -> Bool { @prices.size - @planner.now <= plain_limit }
@@ -532,7 +518,7 @@ fn Site.update_forecast(edit self, first_slot: Int, prices: [Price]) {
   before = @plan()
   @planner.update_forecast(first_slot, prices)
   expect @plan().cost(@prices) <= before.cost(@prices)
-  if @is_small() { @check_new_plan(before.at_prices(@prices)) }
+  if @is_small() { @check_new_plan(:forecast, before.at_prices(@prices)) }
 }
 
 fn Site.set_capacity(edit self, capacity: Load) {
@@ -541,7 +527,7 @@ fn Site.set_capacity(edit self, capacity: Load) {
     expect capacity < @capacity and not before.is_within(capacity)
     expect @planner == planner_before
     if @is_small() { expect before.at_capacity(capacity, @prices) is none }
-    @capacity_methods.push(none)
+    @events.push(:capacity_refused)
     return
   }
 
@@ -552,16 +538,15 @@ fn Site.set_capacity(edit self, capacity: Load) {
   @capacity = capacity
   if @is_small() {
     expected = before.at_capacity(capacity, @prices) else panic("the plain planner refused this")
-    @check_new_plan(expected)
-    @capacity_methods.push(expected.method)
+    @check_new_plan(:capacity, expected)
   }
 }
 
 // The plan is the plain planner's, slot for slot, and no job could do better by moving alone.
-fn Site.check_new_plan(edit self, expected: Choice) {
+fn Site.check_new_plan(edit self, cause: Cause, expected: Choice) {
   Choice { plan, method } = expected
   expect @plan() == plan
-  @methods.push(method)
+  @events.push(:planned(cause, method))
 
   for index, entry in plan.entries {
     best_cost = plan.cheapest(index, @prices).map(way => model.cost_of(entry.job, way, @prices))
