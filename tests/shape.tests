@@ -59,32 +59,6 @@ fn Shape.near(self, edit rng: Rng, number: Int) -> Int {
   number.checked_add(rng.below(@lookahead / 2 + 1) - @lookahead / 4) else number
 }
 
-// A short job that can wait a little, or a longer one that can't, though it may be due later.
-pub fn tight_job(edit rng: Rng, name: Str, now: Int) -> Job {
-  is_long = rng.below(3) == 0
-  duration = rng.below(2) + if is_long { 4 } else { 1 }
-  Job {
-    name,
-    duration,
-    deadline: now + duration + if is_long { 0 } else { 1 + rng.below(3) },
-    load: Load(u32(1 + rng.below(2))),
-    min_run: 1 + rng.below(duration),
-    interruption_penalty: rng.below(3) * 2,
-  }
-}
-
-// A job that can usually be interrupted, and is due at about slot 7.
-pub fn depot_job(edit rng: Rng, name: Str) -> Job {
-  Job {
-    name,
-    duration: 2 + rng.below(4),
-    deadline: 6 + rng.below(3),
-    load: Load(u32(1 + rng.below(2))),
-    min_run: 1 + rng.below(2),
-    interruption_penalty: rng.below(3) * 20,
-  }
-}
-
 fn Shape.or_extreme(self, edit rng: Rng, usual: Int, lowest: Int, highest: Int) -> Int {
   if not @is_extreme { return usual }
   match rng.below(6) {

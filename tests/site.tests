@@ -1,36 +1,22 @@
-// Drives the planner as its user would, through random jobs, forecasts and slots. After each step,
-// it checks the plan against the plain planner and against machines that only obey the commands.
+// The harness for the random sites. It makes each call as the planner's user would, and checks the
+// answer against the plain planner and against machines that only obey the commands.
 
 import offpeak { AmendRefusal, Cost, Job, Load, Planner, Price, Refusal, Report, SlotCount }
-import random { Rng }
 import ../src/model
 import ./plain { Choice, Entry, Method, Plan }
-import ./shape { Shape, depot_job, tight_job }
 
 // The plain planner tries every way to run a job, so it's only asked about this many slots.
 const plain_limit = 12
 
-// The ways of planning that tight sites often need. The others have sites of their own.
-const tight_methods: List<Method> = [
-  :kept,
-  :for_less(:afresh(:urgency)),
-  :for_less(:afresh(:greatest_load)),
-  :for_room(:afresh(:urgency)),
-  :for_room(:at_flat_prices(:urgency)),
-  :for_room(:afresh(:greatest_load)),
-  :for_room(:afresh(:least_time_to_spare)),
-  :for_room(:at_flat_prices(:least_time_to_spare)),
-]
+pub data Machine { job: Job, accepted_at: Int, is_on: Bool = false, history: Text }
 
-data Machine { job: Job, accepted_at: Int, is_on: Bool = false, history: Text }
-
-type Stage = waiting | running | paused | finished
+pub type Stage = waiting | running | paused | finished
 
 // What made the planner plan again.
-type Cause = new_job | amendment | cancellation | forecast | capacity
+pub type Cause = new_job | amendment | cancellation | forecast | capacity
 
 // What has happened at a site, so that a test can tell that its sites reach every case.
-type Event =
+pub type Event =
   // A plan was checked against the plain planner's.
   | planned(Cause, Method)
   // These give the stage that the job was at.
@@ -39,7 +25,7 @@ type Event =
   | amendment_refused(AmendRefusal)
   | capacity_refused
 
-data Site {
+pub data Site {
   planner: Planner,
   capacity: Load,
   prices: List<Price>,
@@ -50,276 +36,12 @@ data Site {
   events: List<Event> = [],
 }
 
-// Runs this many sites, with the seeds from 0 up, and returns all that happened at them.
-fn events_at(sites: Size, run: fn(u64) -> Site) -> List<Event> {
-  var events = List<Event>()
-  for seed in 0..sites { events += run(u64(seed)).events }
-  events
-}
-
-fn times(events: [Event], wanted: Event) -> Int { events.count(event => event == wanted) }
-
-fn times_for_any_cause(events: [Event], method: Method) -> Int {
-  events.count(event => event is :planned(_, used) and used == method)
-}
-
-test "the rules hold through any mix of jobs, forecasts and passing time" (seed: u64) {
-  _ = run_site(Shape {}, seed)
-}
-
-test "the rules hold at any capacity" (capacity: Load, is_extreme: Bool, seed: u64) {
-  _ = run_site(Shape { capacity, is_extreme }, seed)
-}
-
-test "the rules hold at many busy sites, which accept and interrupt plenty of jobs" {
-  set_time_limit(120s)
-  var accepted = 0, interrupted = 0, names_reused = 0, events = List<Event>()
-  for seed in 0..300 {
-    site = run_site(Shape {}, u64(seed))
-    accepted += site.forgotten.size
-    interrupted += site.forgotten.count(machine => model.run_lengths(machine.history).size > 1)
-    names_reused += site.forgotten.size - Set.of(site.forgotten.map(m => m.job.name)).size
-    events += site.events
-  }
-
-  expect accepted > 2000 and interrupted > 300 and names_reused > 500
-  for method in [
-    Method.kept,
-    :for_less(:afresh(:urgency)),
-    :for_room(:afresh(:urgency)),
-    :for_room(:at_flat_prices(:urgency)),
-  ] {
-    expect times_for_any_cause(events, method) >= 30
-  }
-}
-
-test "the rules hold at many tight sites, which need every way of planning" {
-  set_time_limit(120s)
-  events = events_at(2000, seed => run_tight_site(seed))
-  for method in tight_methods { expect times_for_any_cause(events, method) >= 30 }
-}
-
-test "the rules hold with prices, loads and penalties at the ends of their types" {
-  shape = Shape { capacity: u32.max_value(), is_extreme: true }
-  var jobs = List<Job>()
-  for seed in 0..100 {
-    jobs += run_site(shape, u64(seed)).forgotten.map(machine => machine.job)
-  }
-
-  expect jobs.count(job => job.load == u32.max_value()) > 50
-  expect jobs.count(job => job.deadline == Int.max_value()) > 50
-  expect jobs.count(job => job.interruption_penalty == Int.max_value()) > 50
-}
-
-test "the rules hold for long jobs, over hundreds of slots" {
-  set_time_limit(120s)
-  site = run_site(Shape { capacity: each(1, 60), lookahead: 200, is_extreme: each(false, true) }, 1)
-  expect site.forgotten.any(machine => machine.job.duration > 50)
-}
-
-test "the rules hold when jobs are changed" (capacity: Load, is_extreme: Bool, seed: u64) {
-  _ = run_site(Shape { capacity, is_extreme, has_changes: true }, seed)
-}
-
-test "the rules hold when long jobs are changed" {
-  set_time_limit(120s)
-  site = run_site(Shape { capacity: each(1, 60), lookahead: 200, has_changes: true }, 1)
-  expect site.forgotten.any(machine => machine.job.duration > 50)
-}
-
-test "the rules hold at many sites that change jobs at every stage, and give every refusal" {
-  set_time_limit(120s)
-  events = events_at(1000, seed => run_site(Shape { has_changes: true }, seed))
-  for stage in Stage.all {
-    expect times(events, :canceled(stage)) >= 30
-    if stage != :finished { expect times(events, :amended(stage)) >= 30 }
-  }
-
-  for refusal in AmendRefusal.all { expect times(events, :amendment_refused(refusal)) >= 30 }
-}
-
-test "the rules hold at many tight sites, whose amendments need every way of planning" {
-  set_time_limit(120s)
-  events = events_at(3000, seed => run_tight_site(seed, by_amending: true))
-  for method in tight_methods { expect times(events, :planned(:amendment, method)) >= 30 }
-}
-
-test "the rules hold when the capacity is changed" (capacity: Load, is_extreme: Bool, seed: u64) {
-  _ = run_site(Shape { capacity, is_extreme, has_changes: true, has_new_capacities: true }, seed)
-}
-
-test "the rules hold when the capacity is changed under long jobs" {
-  set_time_limit(120s)
-  shape = Shape {
-    capacity: each(1, 60),
-    lookahead: 200,
-    has_changes: true,
-    has_new_capacities: true,
-  }
-
-  expect run_site(shape, 1).forgotten.any(machine => machine.job.duration > 50)
-}
-
-test "the rules hold at many sites that change their jobs and their capacity" {
-  set_time_limit(120s)
-  shape = Shape { has_changes: true, has_new_capacities: true }
-  events = events_at(800, seed => run_site(shape, seed))
-  expect times(events, :capacity_refused) >= 30
-  for method in [Method.kept, :for_less(:afresh(:urgency)), :for_room(:afresh(:urgency))] {
-    expect times(events, :planned(:capacity, method)) >= 30
-  }
-}
-
-test "the rules hold at many tight sites, whose capacities need every way of planning" {
-  set_time_limit(120s)
-  events = events_at(2000, run_squeezed_site)
-  for method in tight_methods { expect times(events, :planned(:capacity, method)) >= 30 }
-}
-
-test "the rules hold at many depots, whose jobs often have to take turns" {
-  set_time_limit(120s)
-  events = events_at(500, run_depot)
-  method = Method.for_room(:taking_turns)
-  expect times_for_any_cause(events, method) >= 200
-  expect times(events, :planned(:amendment, method)) >= 30
-  expect times(events, :planned(:capacity, method)) >= 30
-}
-
-test "the rules hold at many sites with high penalties, where flat prices often cost less" {
-  set_time_limit(120s)
-  shape = Shape { penalty_step: 1000, has_changes: true, has_new_capacities: true }
-  events = events_at(600, seed => run_site(shape, seed))
-  method = Method.for_less(:at_flat_prices(:urgency))
-  expect times_for_any_cause(events, method) >= 30
-  expect events.has(:planned(:amendment, method)) and events.has(:planned(:capacity, method))
-}
-
-// A u8 picks one of the site's jobs, since a generated name would seldom be in use.
-type Call =
-  | submit(Job)
-  | amend(u8, SlotCount, Int)
-  | cancel(u8)
-  | update_forecast(Int, List<Price>)
-  | set_capacity(Load)
-  | begin_slot
-  | forget_finished
-
-test "the rules hold whatever is passed" (capacity: Load, prices: List<Price>, calls: List<Call>) {
-  var site = Site.new(capacity, prices)
-  for call in calls {
-    match call {
-      :submit(job) => site.submit(job)
-      :amend(pick, duration, deadline) => site.amend(site.name_of(pick), duration, deadline)
-      :cancel(pick) => site.cancel(site.name_of(pick))
-      :update_forecast(first_slot, new_prices) => site.update_forecast(first_slot, new_prices)
-      :set_capacity(new_capacity) => site.set_capacity(new_capacity)
-      :begin_slot => site.begin_slot()
-      :forget_finished => site.forget_finished()
-    }
-
-    site.check_plan()
-  }
-
-  site.finish()
-}
-
-// Returns the site, once all its jobs have finished and been forgotten.
-fn run_site(shape: Shape, seed: u64) -> Site {
-  var rng = random.new(seed)
-  var site = Site.new(shape.capacity, shape.prices(edit rng, 4 + rng.below(shape.lookahead - 3)))
-
-  while site.planner.now < 2 * shape.lookahead {
-    now = site.planner.now
-    match rng.below(10) {
-      0..=2 => site.begin_slot()
-      3..=5 => site.submit(shape.job(edit rng, now))
-      6..=8 => {
-        first_slot = rng.below(site.prices.size + 1)
-        end = max(now + rng.below(shape.lookahead + 2) - 1, first_slot)
-        site.update_forecast(first_slot, shape.prices(edit rng, end - first_slot))
-      }
-      else => site.forget_finished()
-    }
-
-    site.check_plan()
-    if shape.has_changes and rng.below(shape.lookahead) < 6 { site.change_a_job(shape, edit rng) }
-    if shape.has_new_capacities and rng.below(shape.lookahead) < 4 {
-      site.set_capacity(shape.new_capacity(edit rng))
-      site.check_plan()
-    }
-  }
-
-  site.finish()
-  site
-}
-
-// A site that's offered more work than it can do, while its first jobs are under way. With
-// by_amending, each job first asks for as little as it can, and is then amended to its real terms.
-fn run_tight_site(seed: u64, by_amending: Bool = false) -> Site {
-  shape = Shape {}
-  var rng = random.new(seed)
-  var site = Site.new(shape.capacity, shape.prices(edit rng, 5 + rng.below(4)))
-  for number in 0..10 {
-    if rng.below(6) == 0 { site.begin_slot() }
-    job = tight_job(edit rng, "job {number}", site.planner.now)
-    if by_amending {
-      site.submit(Job { ..job, duration: job.min_run, deadline: Int.max_value() })
-      if rng.below(12) == 0 { site.begin_slot() }
-      site.amend(job.name, job.duration, job.deadline)
-    } else {
-      site.submit(job)
-    }
-
-    site.check_plan()
-  }
-
-  site.finish()
-  site
-}
-
-// A site that takes on work at a high capacity, which is then lowered a step at a time for as long
-// as it can be, and raised again.
-fn run_squeezed_site(seed: u64) -> Site {
-  var rng = random.new(seed)
-  var site = Site.new(7, Shape {}.prices(edit rng, 5 + rng.below(4)))
-  for number in 0..6 {
-    if rng.below(6) == 0 { site.begin_slot() }
-    site.submit(tight_job(edit rng, "job {number}", site.planner.now))
-  }
-
-  for capacity in [Load(6), 5, 4, 3, 2, 3, 4, 5] {
-    site.set_capacity(capacity)
-    site.check_plan()
-  }
-
-  site.finish()
-  site
-}
-
-// A site whose jobs all want most of the same few slots. As they run, they ask for more, and the
-// capacity is lowered whenever it can be.
-fn run_depot(seed: u64) -> Site {
-  var rng = random.new(seed)
-  var site = Site.new(6, Shape {}.prices(edit rng, 7))
-  for number in 0..7 {
-    if rng.below(6) == 0 { site.begin_slot() }
-    job = depot_job(edit rng, "job {number}")
-    site.submit(job)
-    if rng.below(2) == 0 { site.amend(job.name, job.duration + 1, job.deadline) }
-    if number >= 3 and site.capacity > 2 { site.set_capacity(site.capacity - 1) }
-    site.check_plan()
-  }
-
-  site.finish()
-  site
-}
-
-fn Site.new(capacity: Load, prices: [Price]) -> Site {
+pub fn Site.new(capacity: Load, prices: [Price]) -> Site {
   Site { planner: Planner.new(capacity, prices), capacity, prices }
 }
 
 // Lets the forecast run out, by when every job has to have finished.
-fn Site.finish(edit self) {
+pub fn Site.finish(edit self) {
   for _ in @planner.now..=@prices.size {
     @begin_slot()
     @check_plan()
@@ -330,7 +52,7 @@ fn Site.finish(edit self) {
   expect @machines.is_empty()
 }
 
-fn Site.begin_slot(edit self) {
+pub fn Site.begin_slot(edit self) {
   for command in @planner.begin_slot() {
     (name, turn_on) = match command {
       :start(named) => (named, true)
@@ -358,7 +80,7 @@ fn Site.load(self) -> Int {
   @machines.sum(m => if m.is_on { Int(m.job.load) } else { 0 })
 }
 
-fn Site.forget_finished(edit self) {
+pub fn Site.forget_finished(edit self) {
   finished = @machines.filter(machine => machine.is_finished())
   expected = @report_on(finished)
   expect @planner.forget_finished() == expected
@@ -373,7 +95,7 @@ fn Site.forget_finished(edit self) {
 
 fn Machine.is_finished(self) -> Bool { not @is_on and @history.count("#") == @job.duration }
 
-fn Site.submit(edit self, job: Job) {
+pub fn Site.submit(edit self, job: Job) {
   before = @plan()
   fault = @fault_of(job)
   @planner.submit(job) catch refusal {
@@ -397,25 +119,12 @@ fn Machine.stage(self) -> Stage {
 }
 
 // The name of one of the jobs, or now and then of none.
-fn Site.name_of(self, pick: Int) -> Text {
+pub fn Site.name_of(self, pick: Int) -> Text {
   if @machines.get(pick % (@machines.size + 1)) is some(machine) { return machine.job.name }
   @machines.map(machine => machine.job.name).join("") + "?"
 }
 
-// Amends or cancels one of the jobs, or now and then one that may not be there.
-fn Site.change_a_job(edit self, shape: Shape, edit rng: Rng) {
-  job = @machines.get(rng.below(@machines.size + 1))?.job else shape.job(edit rng, @planner.now)
-  if rng.below(4) == 0 {
-    @cancel(job.name)
-  } else {
-    terms = shape.amended(edit rng, job)
-    @amend(terms.name, terms.duration, terms.deadline)
-  }
-
-  @check_plan()
-}
-
-fn Site.amend(edit self, name: Str, duration: SlotCount, deadline: Int) {
+pub fn Site.amend(edit self, name: Str, duration: SlotCount, deadline: Int) {
   before = @plan()
   index = @machines.find_where(machine => machine.job.name == name) else {
     expect @planner.amend(name, duration, deadline) fails :unknown_job
@@ -463,7 +172,7 @@ fn Site.fault_of_amending(self, index: Int, job: Job) -> AmendRefusal? {
   none
 }
 
-fn Site.cancel(edit self, name: Str) {
+pub fn Site.cancel(edit self, name: Str) {
   before = @plan()
   index = @machines.find_where(machine => machine.job.name == name) else {
     expect @planner.cancel(name) fails :unknown_job
@@ -500,7 +209,7 @@ fn Site.fault_of(self, job: Job) -> Refusal? {
   none
 }
 
-fn Site.update_forecast(edit self, first_slot: Int, prices: [Price]) {
+pub fn Site.update_forecast(edit self, first_slot: Int, prices: [Price]) {
   if first_slot > @prices.size {
     expect @planner.update_forecast(first_slot, prices) fails offpeak.ForecastGap { .. }
     return
@@ -521,7 +230,7 @@ fn Site.update_forecast(edit self, first_slot: Int, prices: [Price]) {
   if @is_small() { @check_new_plan(:forecast, before.at_prices(@prices)) }
 }
 
-fn Site.set_capacity(edit self, capacity: Load) {
+pub fn Site.set_capacity(edit self, capacity: Load) {
   (planner_before, before) = (copy @planner, @plan())
   @planner.set_capacity(capacity) catch :no_room {
     expect capacity < @capacity and not before.is_within(capacity)
@@ -554,7 +263,7 @@ fn Site.check_new_plan(edit self, cause: Cause, expected: Choice) {
   }
 }
 
-fn Site.check_plan(self) {
+pub fn Site.check_plan(self) {
   for machine in @machines {
     (job, picture) = (machine.job, @picture_of(machine))
     expect picture.pad_end(@planner.now, '.').starts_with(machine.history)
