@@ -34,7 +34,7 @@ fn tight_queue() {
     planner.submit(Job { name: "job {place}", duration: 1, deadline: place + 2 })
   }
 
-  check_slowdown("a tight queue, as prices turn to falling", planner, rising, rising.reversed())
+  check_forecast("a tight queue, as prices turn to falling", planner, rising, rising.reversed())
   check_changes("a tight queue", planner, rising, Job { name: "job 0", duration: 2, deadline: 2 })
   check_capacities("a tight queue", planner, rising)
 }
@@ -63,10 +63,7 @@ fn creeping_jobs() {
     if trial.report().planned_cost > 131_017_160 { panic("the kiln and the batch cost too much") }
   })
 
-  slowdown = micros.ceil_div(max(micros_to_replan(planner, first), 1))
-  if slowdown > 10 {
-    panic("the kiln and the batch: replanning took {slowdown} times as long")
-  }
+  check_slowdown("the kiln and the batch: replanning", micros, planner, first, limit: 10)
 }
 
 // The supply is cut until the vans have to take turns. Their penalties then take many rounds to
@@ -100,18 +97,13 @@ fn hopeless_jobs() {
     planner.submit(Job { name: "job {number}", duration: 30, deadline: 672, load: 3 })
   }
 
-  check_refusal(planner, prices, Job { name: "too heavy", duration: 1, deadline: 5, load: 2 })
+  too_heavy = Job { name: "too heavy", duration: 1, deadline: 5, load: 2 }
+  check_quick_refusal("a job that's too heavy", planner, prices, trial => trial.submit(too_heavy))
+
   planner.submit(Job { name: "pump", duration: 3, deadline: 5 })
-  check_refusal(planner, prices, Job { name: "too long", duration: 2, deadline: 4 })
-
-  micros = least_micros(planner, trial => {
-    trial.amend("job 0", 1, 5) catch :no_room { return }
-    panic("a hopeless amendment was accepted")
-  })
-
-  if micros > micros_to_replan(planner, prices) / 10 {
-    panic("an amendment was slow to be refused")
-  }
+  too_long = Job { name: "too long", duration: 2, deadline: 4 }
+  check_quick_refusal("a job that's too long", planner, prices, trial => trial.submit(too_long))
+  check_quick_refusal("a hopeless amendment", planner, prices, trial => trial.amend("job 0", 1, 5))
 }
 
 // No job has to be planned to see that one is too heavy, or that together they're too much work.
@@ -122,29 +114,28 @@ fn hopeless_capacities() {
     planner.submit(Job { name: "job {number}", duration: 30, deadline: 600, load: 3 })
   }
 
-  check_capacity_refusal(planner, prices, 14)
+  check_quick_refusal("a capacity of 14", planner, prices, trial => trial.set_capacity(14))
   planner.submit(Job { name: "kiln", duration: 1, deadline: 672, load: 50 })
-  check_capacity_refusal(planner, prices, 49)
+  check_quick_refusal("a capacity of 49", planner, prices, trial => trial.set_capacity(49))
 }
 
-fn check_capacity_refusal(planner: Planner, prices: [Price], capacity: Load) {
+// The call has to get no_room in a tenth of the time of a forecast that changes nothing.
+fn check_quick_refusal(
+  title: Str,
+  planner: Planner,
+  prices: [Price],
+  call: fn(edit Planner) fails Refusal | AmendRefusal | CapacityRefusal,
+) {
   micros = least_micros(planner, trial => {
-    trial.set_capacity(capacity) catch :no_room { return }
-    panic("a capacity of {capacity} was accepted")
+    call(edit trial) catch refusal {
+      if refusal is Refusal.no_room | AmendRefusal.no_room | CapacityRefusal.no_room { return }
+      fail refusal
+    }
+
+    panic("{title} was accepted")
   })
 
-  if micros > micros_to_replan(planner, prices) / 10 {
-    panic("a capacity of {capacity} was slow to be refused")
-  }
-}
-
-fn check_refusal(planner: Planner, prices: [Price], job: Job) {
-  micros = least_micros(planner, trial => {
-    trial.submit(job) catch :no_room { return }
-    panic("{job.name} was accepted")
-  })
-
-  if micros > micros_to_replan(planner, prices) / 10 { panic("{job.name} was slow to be refused") }
+  if micros > micros_to_replan(planner, prices) / 10 { panic("{title} was slow to be refused") }
 }
 
 // No quick test shows that the taxi can't fit, and going by load plans all the vans before it.
@@ -225,7 +216,7 @@ fn random_site(seed: u64) {
   }
 
   for _ in 0..4 {
-    check_slowdown("site {seed}", planner, old_prices, curve(edit rng, slots))
+    check_forecast("site {seed}", planner, old_prices, curve(edit rng, slots))
   }
 
   check_capacities("site {seed}", planner, old_prices)
@@ -269,9 +260,9 @@ fn curve(edit rng: Rng, slots: Int) -> List<Price> {
   prices
 }
 
-fn check_slowdown(title: Str, planner: Planner, old_prices: [Price], new_prices: [Price]) {
-  slowdown = micros_to_replan(planner, new_prices) / max(micros_to_replan(planner, old_prices), 1)
-  if slowdown > slowdown_limit { panic("{title}: replanning took {slowdown} times as long") }
+fn check_forecast(title: Str, planner: Planner, old_prices: [Price], new_prices: [Price]) {
+  micros = micros_to_replan(planner, new_prices)
+  check_slowdown("{title}: replanning", micros, planner, old_prices)
 
   var replanned = copy planner
   replanned.update_forecast(0, new_prices)
@@ -292,10 +283,7 @@ fn check_changes(title: Str, planner: Planner, prices: [Price], terms: Job) {
     trial.amend(terms.name, terms.duration, terms.deadline) catch :no_room {}
   })
 
-  slowdown = max(to_cancel, to_amend) / max(micros_to_replan(planner, prices), 1)
-  if slowdown > slowdown_limit {
-    panic("{title}: changing a job took {slowdown} times as long")
-  }
+  check_slowdown("{title}: changing a job", max(to_cancel, to_amend), planner, prices)
 }
 
 // Times raising the capacity, and then lowering it again, which may be refused.
@@ -307,10 +295,19 @@ fn check_capacities(title: Str, planner: Planner, prices: [Price]) {
     trial.set_capacity(planner.capacity) catch :no_room {}
   })
 
-  slowdown = max(to_raise, to_lower) / max(micros_to_replan(planner, prices), 1)
-  if slowdown > slowdown_limit {
-    panic("{title}: changing the capacity took {slowdown} times as long")
-  }
+  check_slowdown("{title}: changing the capacity", max(to_raise, to_lower), planner, prices)
+}
+
+// Compares a call's time with that of sending the planner the prices that it already has.
+fn check_slowdown(
+  title: Str,
+  micros: Int,
+  planner: Planner,
+  prices: [Price],
+  limit: Int = slowdown_limit,
+) {
+  slowdown = micros.ceil_div(max(micros_to_replan(planner, prices), 1))
+  if slowdown > limit { panic("{title} took {slowdown} times as long") }
 }
 
 fn micros_to_replan(planner: Planner, prices: [Price]) -> Int {
