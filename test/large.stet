@@ -29,11 +29,7 @@ fn timed(
 
 fn busy_week() {
   var rng = random.new(1)
-  var planner = Planner.new(60, forecast(edit rng, 672))
-  for number in 0..200 {
-    planner.submit(random_job(edit rng, number, 96 + rng.below(577)))
-  }
-
+  var planner = with_week_of_jobs(edit rng)
   var commands = 0
   while planner.now <= 672 {
     if planner.now < 96 and planner.now % 4 == 0 {
@@ -67,14 +63,10 @@ fn long_job_changed() {
 
 fn changed_week() {
   var rng = random.new(1)
-  var planner = Planner.new(60, forecast(edit rng, 672))
-  for number in 0..200 {
-    planner.submit(random_job(edit rng, number, 96 + rng.below(577)))
-  }
-
+  var planner = with_week_of_jobs(edit rng)
   for number in 0..200 {
     if number % 4 == 0 { _ = planner.begin_slot() }
-    job = random_job(edit rng, number, 96 + rng.below(577))
+    job = job_due_this_week(edit rng, number)
     if number % 10 == 0 {
       planner.cancel(job.name)
     } else {
@@ -89,11 +81,7 @@ fn changed_week() {
 
 fn throttled_week() {
   var rng = random.new(1)
-  var planner = Planner.new(60, forecast(edit rng, 672))
-  for number in 0..200 {
-    planner.submit(random_job(edit rng, number, 96 + rng.below(577)))
-  }
-
+  var planner = with_week_of_jobs(edit rng)
   for _ in 0..50 {
     capacity = Load(u32(45 + rng.below(40)))
     planner.set_capacity(capacity)
@@ -130,6 +118,18 @@ fn year() {
     for _ in 0..96 { _ = planner.begin_slot() }
     if planner.forget_finished().saving <= 0 { panic("waiting saved nothing") }
   }
+}
+
+// A planner that has accepted 200 jobs, over a week of quarter hours.
+fn with_week_of_jobs(edit rng: random.Rng) -> Planner {
+  var planner = Planner.new(60, forecast(edit rng, 672))
+  for number in 0..200 { planner.submit(job_due_this_week(edit rng, number)) }
+  planner
+}
+
+// It's due at any time after the first day.
+fn job_due_this_week(edit rng: random.Rng, number: Int) -> Job {
+  random_job(edit rng, number, 96 + rng.below(577))
 }
 
 // Prices that rise and fall every 96 slots, with noise.

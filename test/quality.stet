@@ -16,14 +16,25 @@ fn main() {
   check_penalties(penalty: 1000, most_on_average: 7.0)
 }
 
-fn check_refusals(percent_full: Int, at_most_one_in: Int) {
-  var submitted = 0, refused = 0, sites_that_refused = 0
-  for seed in 0..3000 {
+// A small site with tight deadlines, whose jobs are known to fit.
+data Site { capacity: Load, prices: List<Price>, jobs: List<Job> }
+
+fn tight_sites(percent_full: Int) -> List<Site> {
+  List.filled_by(3000, seed => {
     var rng = random.new(u64(seed))
     (capacity, slots) = (1 + rng.below(8), 6 + rng.below(19))
-    var planner = Planner.new(Load(u32(capacity)), List.filled_by(slots, _ => Price(rng.below(30))))
+    prices = List.filled_by(slots, _ => Price(rng.below(30)))
+    jobs = jobs_that_fit(edit rng, capacity, slots, percent_full)
+    Site { capacity: Load(u32(capacity)), prices, jobs }
+  })
+}
+
+fn check_refusals(percent_full: Int, at_most_one_in: Int) {
+  var submitted = 0, refused = 0, sites_that_refused = 0
+  for site in tight_sites(percent_full) {
+    var planner = Planner.new(site.capacity, site.prices)
     refused_before = refused
-    for job in jobs_that_fit(edit rng, capacity, slots, percent_full) {
+    for job in site.jobs {
       submitted += 1
       planner.submit(job) catch :no_room { refused += 1 }
     }
@@ -37,17 +48,16 @@ fn check_refusals(percent_full: Int, at_most_one_in: Int) {
 
 // The same sites take their jobs at a capacity that's no limit, and are then given their own.
 fn check_capacity_refusals(percent_full: Int, at_most_one_in: Int) {
+  sites = tight_sites(percent_full)
   var refused = 0
-  for seed in 0..3000 {
-    var rng = random.new(u64(seed))
-    (capacity, slots) = (1 + rng.below(8), 6 + rng.below(19))
-    var planner = Planner.new(u32.max_value(), List.filled_by(slots, _ => Price(rng.below(30))))
-    for job in jobs_that_fit(edit rng, capacity, slots, percent_full) { planner.submit(job) }
-    planner.set_capacity(Load(u32(capacity))) catch :no_room { refused += 1 }
+  for site in sites {
+    var planner = Planner.new(u32.max_value(), site.prices)
+    for job in site.jobs { planner.submit(job) }
+    planner.set_capacity(site.capacity) catch :no_room { refused += 1 }
   }
 
   Console.print("{percent_full}% full: {refused} sites refused their capacity")
-  if refused > 3000 / at_most_one_in { panic("too many capacities that fit were refused") }
+  if refused > sites.size / at_most_one_in { panic("too many capacities that fit were refused") }
 }
 
 // Nights of 48 slots at a depot of 40 vans, whose supply is cut by 10%, from 20 chargers to 18.
