@@ -12,6 +12,7 @@ fn Planner.picture(self, name: Str) -> Text {
   picture
 }
 
+// Every job's picture, in the order in which they were accepted.
 fn Planner.pictures(self) -> List<Text> { @bookings.map(booking => @picture(booking.job.name)) }
 
 fn Planner.pass(edit self, slots: Int) {
@@ -343,11 +344,11 @@ test "a job that the flat plan moved for nothing goes back to its cheapest slot"
   expect planner.picture("kiln") == ".###" and planner.picture("car") == ".....#"
 }
 
-test "short jobs take turns beside one that can't wait for its deadline or the forecast's end" {
+test "a job with no time to spare, by its deadline or the forecast's end, chooses first to fit" {
   var planner = Planner.new(2, [5, 5, 5])
   for name in ["a", "b"] { planner.submit(Job { name, duration: 1, deadline: 2 }) }
   planner.submit(Job { name: "c", duration: 3, deadline: each(3, 50) })
-  expect ["a", "b", "c"].map(name => planner.picture(name)) == ["#", ".#", "###"]
+  expect planner.pictures() == ["#", ".#", "###"]
   expect planner.report().planned_cost == 25
 
   before = copy planner
@@ -360,7 +361,7 @@ test "a job gives up the cheapest slot to make room beside one that can't wait" 
   planner.submit(Job { name: "a", duration: 1, deadline: 2 })
   planner.submit(Job { name: "b", duration: 2, deadline: 3, min_run: 2 })
   planner.submit(Job { name: "c", duration: 4, deadline: 4 })
-  expect ["a", "b", "c"].map(name => planner.picture(name)) == ["#", ".##", "####"]
+  expect planner.pictures() == ["#", ".##", "####"]
   expect planner.report().planned_cost == 15
 }
 
@@ -415,12 +416,12 @@ test "a job gives up the cheapest slot to spare another a penalty" {
   expect planner.pictures() == [".###", "#"]
 }
 
-test "the plan at flat prices isn't taken if it only ties" {
+test "the flat plan isn't taken if it only ties" {
   planner = with_batch_and_car(0)
   expect planner.pictures() == ["#.##", ".#"] and planner.report().planned_cost == 20
 }
 
-test "the plan at flat prices is improved before it's taken" {
+test "the flat plan is improved before it's taken" {
   var planner = Planner.new(1, [9, 3, 1, 2, 2])
   planner.submit(Job { name: "car", duration: 1, deadline: 3 })
   planner.submit(Job { name: "batch", duration: 3, deadline: 5, interruption_penalty: 1000 })
@@ -435,7 +436,7 @@ test "a slot that's freed after a job's turn is offered first to the job that fi
   for name in ["first", "second"] { planner.submit(Job { name, duration: 1, deadline: 3 }) }
   planner.submit(Job { name: "third", duration: 1, deadline: 4 })
   planner.update_forecast(0, [5, 5, 1, 0])
-  expect ["first", "second", "third"].map(name => planner.picture(name)) == ["#", "..#", "...#"]
+  expect planner.pictures() == ["#", "..#", "...#"]
 }
 
 // The batch fills all but one slot of a week around the kiln, so the two can only creep toward its
@@ -466,7 +467,7 @@ test "a call that runs out of rounds keeps what it gained, and the next one carr
   var planner = with_creeping_jobs()
   expect planner.runs("kiln") == [Run { start: 69, end: 129 }]
 
-  // A dearer first day keeps the plan at flat prices from winning.
+  // A dearer first day keeps the flat plan from winning.
   var daily = falling_week()
   for slot in 0..60 { daily[slot] += 2 }
   planner.update_forecast(4, daily)
@@ -477,7 +478,7 @@ test "a call that runs out of rounds keeps what it gained, and the next one carr
   expect planner.report().planned_cost < cost
 }
 
-test "jobs that creep leave some rounds for the plan at flat prices" {
+test "jobs that creep leave some rounds for the flat plan" {
   var planner = with_creeping_jobs()
   planner.submit(Job { name: "lamp", duration: 1, deadline: 424 })
   planner.update_forecast(4, falling_week())
@@ -500,7 +501,7 @@ test "a job that's canceled before it starts is dropped, which frees its slots a
   var planner = Planner.new(1, [1, 5, 9])
   a = Job { name: "a", duration: 1, deadline: 2 }
   for job in [a, Job { name: "b", duration: 1, deadline: 3 }] { planner.submit(job) }
-  expect planner.picture("a") == "#" and planner.picture("b") == ".#"
+  expect planner.pictures() == ["#", ".#"]
 
   planner.cancel("a")
   expect planner.picture("b") == "#" and planner.report() == costs(1, 1, 0)
@@ -669,12 +670,12 @@ test "a job that's canceled and submitted again loses its place in ties" {
 test "a higher capacity lets jobs share the cheapest slot" {
   var planner = Planner.new(1, [1, 5, 9])
   for name in ["a", "b"] { planner.submit(Job { name, duration: 1, deadline: 3 }) }
-  expect planner.picture("a") == "#" and planner.picture("b") == ".#"
+  expect planner.pictures() == ["#", ".#"]
   expect planner.report() == costs(6, 2, -4)
 
   planner.set_capacity(2)
   expect planner.capacity == 2
-  expect planner.picture("a") == "#" and planner.picture("b") == "#"
+  expect planner.pictures() == ["#", "#"]
   expect planner.report() == costs(2, 2, 0)
   expect planner.begin_slot() == [:start("a"), :start("b")]
 }
@@ -683,14 +684,14 @@ test "a lower capacity moves the less urgent job, and a higher one lets it move 
   var planner = Planner.new(2, [4, 1, 2])
   planner.submit(Job { name: "a", duration: 1, deadline: 3 })
   planner.submit(Job { name: "b", duration: 1, deadline: 2 })
-  expect planner.picture("a") == ".#" and planner.picture("b") == ".#"
+  expect planner.pictures() == [".#", ".#"]
 
   planner.set_capacity(1)
-  expect planner.picture("a") == "..#" and planner.picture("b") == ".#"
+  expect planner.pictures() == ["..#", ".#"]
   expect planner.report() == costs(3, 8, 5)
 
   planner.set_capacity(2)
-  expect planner.picture("a") == ".#" and planner.picture("b") == ".#"
+  expect planner.pictures() == [".#", ".#"]
   expect planner.report() == costs(2, 8, 6)
 }
 
@@ -723,11 +724,11 @@ test "a lower capacity interrupts a running job, and leaves the past as it was" 
   var planner = Planner.new(2, [1, 2, 3, 9])
   planner.submit(Job { name: "a", duration: 2, deadline: 3, interruption_penalty: 4 })
   planner.submit(Job { name: "b", duration: 2, deadline: 4, interruption_penalty: 4 })
-  expect planner.picture("a") == "##" and planner.picture("b") == "##"
+  expect planner.pictures() == ["##", "##"]
   planner.pass(1)
 
   planner.set_capacity(1)
-  expect planner.picture("a") == "##" and planner.picture("b") == "#.#"
+  expect planner.pictures() == ["##", "#.#"]
   expect planner.report() == costs(11, 6, -5)
   expect [0, 1, 2, 3].map(slot => planner.load_in(slot)) == [2, 1, 1, 0]
   expect planner.begin_slot() == [:stop("b")]
@@ -750,10 +751,10 @@ test "jobs give up the cheapest slots to fit in a lower capacity" {
     planner.submit(Job { name, duration: 2, deadline: 4, min_run: 2 })
   }
 
-  expect planner.picture("a") == ".##" and planner.picture("b") == ".##"
+  expect planner.pictures() == [".##", ".##"]
 
   planner.set_capacity(1)
-  expect planner.picture("a") == "##" and planner.picture("b") == "..##"
+  expect planner.pictures() == ["##", "..##"]
   expect planner.report() == costs(20, 20, 0)
 }
 
@@ -796,7 +797,7 @@ test "a capacity that would make a job miss its deadline is refused, and changes
 
   planner.amend("b", 1, 2)
   planner.set_capacity(1)
-  expect planner.picture("a") == "#" and planner.picture("b") == ".#"
+  expect planner.pictures() == ["#", ".#"]
 }
 
 test "a capacity is refused until the minimum runs that are under way fit in it" {
@@ -812,7 +813,7 @@ test "a capacity is refused until the minimum runs that are under way fit in it"
 
   planner.pass(1)
   planner.set_capacity(1)
-  expect planner.picture("a") == "####" and planner.picture("b") == "##..##"
+  expect planner.pictures() == ["####", "##..##"]
 }
 
 test "a capacity below a job's load is refused only while that job has work left" {
@@ -838,7 +839,7 @@ test "jobs that ran side by side can't both go straight on once the capacity is 
   expect planner.amend("b", 3, 6) fails :no_room
 
   planner.amend("b", 4, 6)
-  expect planner.picture("a") == "###" and planner.picture("b") == "##.##"
+  expect planner.pictures() == ["###", "##.##"]
 }
 
 test "the capacity can be set before there's a forecast, and after it has run out" {
@@ -858,10 +859,10 @@ test "the saving counts loads and penalties, from when each job was accepted" {
   planner.submit(Job { name: "car", duration: 2, deadline: 5, load: 3, interruption_penalty: 4 })
   planner.pass(1)
   planner.submit(Job { name: "backup", duration: 1, deadline: 5 })
-  expect planner.report_for("car") == Report { planned_cost: 13, immediate_cost: 90, saving: 77 }
-  expect planner.report_for("backup") == Report { planned_cost: 1, immediate_cost: 20, saving: 19 }
+  expect planner.report_for("car") == costs(13, 90, 77)
+  expect planner.report_for("backup") == costs(1, 20, 19)
   expect planner.report_for("bus") is none
-  expect planner.report() == Report { planned_cost: 14, immediate_cost: 110, saving: 96 }
+  expect planner.report() == costs(14, 110, 96)
 }
 
 test "a new forecast reprices only the slots that haven't begun" {
@@ -869,7 +870,7 @@ test "a new forecast reprices only the slots that haven't begun" {
   planner.submit(Job { name: "car", duration: 2, deadline: 2 })
   planner.pass(1)
   planner.update_forecast(0, [100, -200])
-  expect planner.report() == Report { planned_cost: -199, immediate_cost: -199, saving: 0 }
+  expect planner.report() == costs(-199, -199, 0)
 }
 
 test "a job that's crowded out of its first slot can have a negative saving" {
@@ -926,11 +927,11 @@ test "a job can be forgotten once its last stop has been issued, which frees its
   backup = Job { name: "backup", duration: 1, deadline: 4 }
   planner.submit(backup)
   planner.pass(2)
-  expect planner.forget_finished() == Report { planned_cost: 0, immediate_cost: 0, saving: 0 }
+  expect planner.forget_finished() == costs(0, 0, 0)
 
   expect planner.begin_slot() == [:stop("backup")]
   expect planner.submit(backup) fails :name_in_use
-  expect planner.forget_finished() == Report { planned_cost: 1, immediate_cost: 5, saving: 4 }
+  expect planner.forget_finished() == costs(1, 5, 4)
   expect planner.runs("backup") is none and planner.report().planned_cost == 0
 
   planner.submit(backup)
