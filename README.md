@@ -1,7 +1,9 @@
 # offpeak
 A Stet package that defers flexible jobs, such as charging, backups and batch work, into the cheapest slots of a changing forecast. It keeps each job's deadline and minimum run, and a capacity that the jobs share. It tells you when to start and stop each one, and what waiting saved.
 
-Add it to your project with `stet add PATH_TO_THIS_FOLDER home/offpeak`.
+It doesn't always find the cheapest plan, or room for every job that could fit. [Its limits](#its-limits) says how close it comes, and how long it takes.
+
+Add it to your project with `stet add PATH_TO_THIS_FOLDER home/offpeak`. Then put this program in src/main.stet, and run it with `stet run src/main.stet`.
 
 ```stet
 import home/offpeak { Job, Planner }
@@ -62,9 +64,35 @@ A duration, a minimum run, a load and the capacity are each at least 1, and a pe
 | `report()`, `report_for(name)` | Give the planned cost, the cost of starting immediately and the saving, as `i128`s. |
 | `forget_finished()` | Drops finished jobs and returns their report. Call it now and then in a program that keeps running. |
 
+The planner assumes that its commands are carried out. The package has no call that saves a planner across a restart.
+
+## Its limits
 **A job that's in no hurry can fill a short forecast, and get an urgent one refused** with `no_room`, since prices are never guessed, and every job is planned within the forecast. To avoid that, extend the forecast with high estimates. They count in reports until a later forecast replaces them.
 
-The planner assumes that its commands are carried out. The package has no call that saves a planner across a restart.
+**A lower capacity can be refused, and jobs then go on starting by the old one.** [Changing the capacity](#changing-the-capacity) says what to do then.
+
+### How good the plans are
+test/quality.stet measures these two limits.
+- **The plan may not be the cheapest of all.** Over 200 nights with four appliances that can't be interrupted, it cost 1.2% more than the best one on average, and 11% more at worst. Over 1,000 nights with two cars that can be interrupted but can't charge together, it was always within 1% of the best if they had no penalty. With a penalty of 50 it cost 3.6% more on average and 14% at worst, and with 1,000 it was 6.1% and 37%. Other jobs and prices can do worse. In particular, a plan can pay an avoidable penalty of any size, if the plan at flat prices doesn't fit or pays one too.
+- **A job may be refused though some rearrangement would fit it.** So may a lower capacity. The table is for 3,000 small sites with tight deadlines, where everything could fit. For its last column, a site takes all its jobs at a far higher capacity, and is then set to its own. A depot of 40 vans refused none of 97 cuts of 10% that it could meet.
+
+| How full the sites are | Jobs refused | Sites that refused a job | Capacities refused |
+|-|-|-|-|
+| At least 80% | 3 of 22,395 | 3 | 3 |
+| Completely | 531 of 44,337, or 1 in 83 | 504, or 1 in 6 | 512, or 1 in 6 |
+
+### How long a call takes
+Planning one job takes time and memory in proportion to its duration times the slots that it could sit out. A long minimum run adds time in proportion to its length times the slots before the deadline. Each `submit`, `amend`, `cancel`, `update_forecast` or `set_capacity` plans all the unfinished jobs again, but **no call plans a job more than 32 times, or 133 if it tries [taking turns](#how-it-plans),** whatever the prices.
+
+| The planner holds | A call takes |
+|-|-|
+| 200 jobs over a week of quarter hours | A few hundredths of a second |
+| One job that needs half of 10,080 slots | 0.5 seconds and 50 MB |
+| One job that needs four hours of a day of seconds | About 20 seconds and 2 GB |
+
+A refusal takes at most about twice as long as accepting a job of that size on the same site. A planner also keeps the price and the load of every slot that has begun, which is 8 bytes a slot.
+
+If a call uses all its rounds of improving the plan, a job may be left that could do better by moving alone, and later calls carry on from there. That has only been seen with long jobs that were made to hem each other in, and in none of 85,000 plans on drawn sites.
 
 ## Changing a job
 ```stet
@@ -143,7 +171,23 @@ A higher capacity, or any that the plan is already within, is never refused, and
 **A lower capacity can be refused,** with `no_room`, since the planner never drops a job, misses a deadline or cuts a minimum run short. A capacity can't be forced. The old capacity and plan then stay in force, so **jobs go on starting by the old capacity,** and carrying out the commands can overdraw a supply that really has dropped. In that case, amend or cancel some jobs, or wait for a minimum run to end, and set it again.
 
 ## How it plans
-To plan *afresh*, it takes the unfinished jobs in some order, and gives each its cheapest slots in the capacity that remains. That leaves alone the slots that have begun, and the rest of a minimum run that's under way. If a running job would then have too little left for a separate run, it has to go straight on, so those slots are set aside too. There are three orders:
+Every call that plans takes the same three steps, whose terms are explained below.
+
+1. **It finds a plan that fits every job.** That's the current plan if possible, with a new or amended job in the cheapest slots that the others leave. An amended job keeps its slots if they still *suit* it, which they do if its duration is the same and they end by the new deadline. If the job doesn't fit around the current plan, or a slot that hasn't begun is over a new capacity, the planner *makes room* by taking the first of these six plans that fits. If none does, or a quick test shows that no plan could, the call gets `no_room`.
+   - Afresh by urgency.
+   - Afresh by urgency at flat prices, which is called the *flat plan*.
+   - Afresh by greatest load.
+   - Afresh by least time to spare.
+   - Afresh by least time to spare at flat prices.
+   - Taking turns.
+2. **It improves that plan.**
+3. **It compares three rivals with it:** afresh by urgency, afresh by greatest load, and the flat plan. Each in turn replaces the best so far if it fits every job and, as it stands, is strictly cheaper at the real prices. The winner is then improved, if it still needs to be.
+
+So a forecast, a cancellation, a capacity that the plan is within, or an amendment that the job's slots still suit, moves nothing unless the plan gets cheaper.
+
+No step changes the slots that have begun, or the rest of a minimum run that's under way. If a running job would then have too little left for a separate run, it has to go straight on, so those slots are set aside too.
+
+**Planning afresh** takes the unfinished jobs in one of three orders, and gives each its cheapest slots in the capacity that remains.
 
 | Order | Who chooses first |
 |-|-|
@@ -151,39 +195,13 @@ To plan *afresh*, it takes the unfinished jobs in some order, and gives each its
 | Greatest load | The heaviest job. Ties go by urgency. |
 | Least time to spare | The job with the fewest slots from `now` to its deadline, or to the forecast's end if that's sooner, less its work left. Ties go by urgency. |
 
-For a new forecast, or a job that fits around the current plan, it makes three plans:
-1. The current plan, improved a job at a time: first by urgency, and then sweeping backward and forward by when the jobs finish, until none moves or it has had 12 rounds.
-2. Afresh by urgency.
-3. Afresh by greatest load.
+**Flat prices** are zero in every slot, so each job runs as early as it can without a penalty that it could avoid.
 
-Of those that fit every job, it keeps the cheapest, and a tie goes to the first.
+**Taking turns** fills the slots one at a time from `now`. Runs that must go on come first. Then each other job with work left gets the slot if its load still fits, by least time to spare and then urgency, as they stand at that slot.
 
-For a job that doesn't fit around the current plan, it chooses between the last two in the same way. If urgency leaves a job without room, it tries that order again at flat prices, which packs the jobs early, and then improves the result. If there's still no plan, it goes by the least time to spare, at the real prices and then at flat ones.
+**Improving** goes in rounds, until no job moves. In a round, each job moves to its cheapest slots in the capacity that the others leave, if it gains by that. The first round goes by urgency, and later ones sweep backward and forward by when the jobs finish. A plan that was made afresh at the real prices needs no rounds.
 
-Its last resort is to let the jobs *take turns*, by filling the slots one at a time from `now`. Runs that must go on come first. Then each other job with work left gets the slot if its load still fits, by least time to spare and then urgency, as they stand at that slot. If that fits every job, it's improved a job at a time. Only if it doesn't does the job get `no_room`.
-
-Whenever it plans the jobs again, it also plans afresh by urgency at flat prices, where each job runs as early as it can without a penalty that it could avoid. If that fits every job and, as it stands, is strictly cheaper at the real prices than the plan that was chosen, it's improved and taken instead.
-
-A cancellation is planned as a new forecast is. So is an amendment if the job's slots still suit it, which they do if its duration is the same and they end by the new deadline. Otherwise the work that it has left is fitted in all the ways that a new job is.
-
-A new capacity is planned as a new forecast is, if the slots that haven't begun are within it. Otherwise the jobs are planned afresh within it, in the ways that make room for a job that doesn't fit around the current plan.
-
-**No call plans a job more than 32 times, or 133 if it tries taking turns,** whatever the prices. A call has 25 rounds of improving, and plans a job once in each, up to five times afresh, and twice to see whether it can fit at all. The rounds that the current plan doesn't use at first go to the plan that's taken, if it still needs them. Taking turns plans a job once more, and gets 125 rounds, since its short runs are slow to join up.
-
-If a call uses all its rounds, a job may be left that could do better by moving alone, and later calls carry on from there. That has only been seen with long jobs that were made to hem each other in, and in none of 85,000 plans on drawn sites.
-
-There are two other limits, which test/quality.stet measures:
-- **The plan may not be the cheapest of all.** Over 200 nights with four appliances that can't be interrupted, it cost 1.2% more than the best one on average, and 11% more at worst. Over 1,000 nights with two cars that can be interrupted but can't charge together, it was always within 1% of the best if they had no penalty. With a penalty of 50 it cost 3.6% more on average and 14% at worst, and with 1,000 it was 6.1% and 37%. Other jobs and prices can do worse. In particular, a plan can pay an avoidable penalty of any size, if the plan at flat prices doesn't fit or pays one too.
-- **A job may be refused though some rearrangement would fit it.** So may a lower capacity. The table is for 3,000 small sites with tight deadlines, where everything could fit. For its last column, a site takes all its jobs at a far higher capacity, and is then set to its own. A depot of 40 vans refused none of 97 cuts of 10% that it could meet.
-
-| How full the sites are | Jobs refused | Sites that refused a job | Capacities refused |
-|-|-|-|-|
-| At least 80% | 3 of 22,395 | 3 | 3 |
-| Completely | 531 of 44,337, or 1 in 83 | 504, or 1 in 6 | 512, or 1 in 6 |
-
-Planning one job takes time and memory in proportion to its duration times the slots that it could sit out, and each `submit`, `amend`, `cancel`, `update_forecast` or `set_capacity` plans every unfinished job a few times. With 200 jobs over a week of quarter hours, a call takes a few hundredths of a second. One job that needs half of 10,080 slots takes 0.5 seconds and 50 MB, and one that needs four hours of a day of seconds takes about 20 seconds and 2 GB. A refusal tries up to six plans, unless a quick test shows that no plan could fit them all, and takes at most about twice as long as accepting a job of that size on the same site.
-
-A long minimum run adds time in proportion to its length times the slots before the deadline. A planner also keeps the price and the load of every slot that has begun, which is 8 bytes a slot.
+A call has 25 rounds, of which the current plan may use 12 in step 2, and the rest go to the winner of step 3. It plans a job once in each round, up to five times afresh, and twice to see whether it can fit at all, which makes 32. Taking turns plans a job once more, and gets 125 rounds, since its short runs are slow to join up. That makes 133.
 
 ## What's proved
 These hold after any sequence of calls. A job is *unfinished* until its last stop has been issued.
@@ -201,7 +219,7 @@ These hold after any sequence of calls. A job is *unfinished* until its last sto
 - At the new prices, a new forecast's plan costs no more than keeping the old one, with penalties counted.
 - Raising the capacity, or setting any that the plan is within, is never refused, and never makes the plan dearer.
 - Canceling a job that the planner holds, or only giving an unfinished one a later deadline, is never refused. The work that remains then costs no more in total than it did in the old plan.
-- After a job, an amendment, a forecast or a capacity is accepted, or an unfinished job is canceled, no job could do better by moving alone, unless the call used all its rounds. Either way, the plan costs no more than planning afresh by urgency, or by greatest load, wherever that fits every job at the real prices. Nor does it cost more, at the real prices, than the plan by urgency at flat ones, wherever that fits every job.
+- After a job, an amendment, a forecast or a capacity is accepted, or an unfinished job is canceled, no job could do better by moving alone, unless the call used all its rounds. Either way, the plan costs no more than planning afresh by urgency, or by greatest load, wherever that fits every job at the real prices. Nor does it cost more, at the real prices, than the flat plan, wherever that fits every job.
 - A report's costs and saving are exact.
 
 **Refusals**
@@ -230,4 +248,4 @@ The proofs stop here:
 - That a new forecast, a cancellation, a capacity that the plan is within, or an amendment that the job's slots still suit, moves nothing unless the plan gets cheaper.
 - Which reason a refusal gives when several are true, and the slot that a `ForecastGap` names.
 
-Random sites compare each plan, slot for slot, with that of a plain planner that tries every possibility (tests/plain.tests). They have any capacity, which may change as they run, numbers up to the ends of their types, jobs that are amended, canceled and forgotten, and names that are used again. That comparison looks up to 12 slots ahead. Sites that look 200 ahead check only rules 1 to 7 and 10 in NOTES.md and the reasons for refusals.
+Random sites (tests/random_sites.tests) compare each plan, slot for slot, with that of a plain planner that tries every possibility (tests/plain.tests). They have any capacity, which may change as they run, numbers up to the ends of their types, jobs that are amended, canceled and forgotten, and names that are used again. That comparison looks up to 12 slots ahead. Sites that look 200 ahead check only rules 1 to 7 and 10 in NOTES.md and the reasons for refusals.
