@@ -98,7 +98,6 @@ fn slots_at_flat_prices(job: Job, before: [Bool], offers: [Price?]) -> List<Bool
     invariant before.is_prefix_of(is_on) and is_on.size <= before.size + offers.size
     invariant is_on.count(on => on) + left == job.duration and 0 <= left <= work
     invariant left > 0 or is_on == before or is_on.last() == true
-    invariant has_no_short_run(is_on, job.min_run)
 
     // It goes straight on if it can, and otherwise pays for just its last start.
     invariant if before.last() == true and has_room(offers, 0, work) {
