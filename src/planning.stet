@@ -14,7 +14,6 @@ import ./improving { Improvement, improved }
 import ./job { Load, Price }
 import ./orders { by_priority }
 import ./turns { in_turns }
-import ./orders { Priority, by_end, by_priority, by_urgency, lists_unfinished }
 
 // Finds any slots that a new or amended job still needs. Returns none if no way to fit it is found.
 pub fn admitted(current: Draft, index: Size, prices: [Price]) -> Draft? {
