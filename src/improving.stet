@@ -13,21 +13,21 @@ pub data Improvement { plan: Draft, rounds_used: Size }
 // The first round goes by urgency. A job that moves often frees room for its neighbor in time, so
 // later rounds sweep the plan backward and forward in turn. That shifts a whole queue in one round,
 // where a fixed order could take a round for each job.
-pub fn improved(start: Draft, prices: [Price], rounds: Size) -> Improvement {
-  require prices.size == start.horizon()
-  proved require start.is_complete()
-  claim completes(result.plan, start)
+pub fn improved(take plan: Draft, prices: [Price], rounds: Size) -> Improvement {
+  require prices.size == plan.horizon()
+  proved require plan.is_complete()
+  claim completes(result.plan, old plan)
   claim is_settled(result.plan, prices) or result.rounds_used == rounds
-  claim total_cost(result.plan.bookings, prices) <= total_cost(start.bookings, prices)
+  claim total_cost(result.plan.bookings, prices) <= total_cost((old plan).bookings, prices)
   claim improve_once.calls.size == result.rounds_used and result.rounds_used <= rounds
   claim plans_each_job_at_most(result.rounds_used)
 
-  urgent_first = by_urgency(start)
-  var plan = copy start, order = copy urgent_first
+  urgent_first = by_urgency(plan)
+  var order = copy urgent_first
   for round in 0..rounds {
     // Each round leaves a whole plan, with the same jobs, past and capacity.
-    invariant completes(plan, start)
-    invariant total_cost(plan.bookings, prices) <= total_cost(start.bookings, prices)
+    invariant completes(plan, old plan)
+    invariant total_cost(plan.bookings, prices) <= total_cost((old plan).bookings, prices)
     invariant lists_unfinished(order, plan) and lists_unfinished(urgent_first, plan)
     invariant improve_once.calls.size == round and plans_each_job_at_most(round)
 

@@ -110,8 +110,8 @@ fn slots_at_flat_prices(job: Job, before: [Bool], offers: [Price?]) -> List<Bool
     (at, was_on) = (is_on.size - before.size, is_on.last() == true)
     if offers.size - at < left or (not was_on and left < job.min_run) { return none }
 
-    is_penalty_due = not was_on and job.interruption_penalty > 0
-    slots = if is_penalty_due { left } else { shortest_stint(job, left, was_on) }
+    pays_no_penalty = was_on or job.interruption_penalty == 0
+    slots = if pays_no_penalty { shortest_stint(job, left, was_on) } else { left }
     if offers[at..at + slots].any(offer => offer is none) {
       is_on.push(false)
     } else {
